@@ -1,0 +1,68 @@
+// The palace's geometry, and what a room is made of.
+
+// Each floor is a square grid with this many places along a side.
+pub const floor_size = 5
+
+// How many rooms the courier can hold in mind.
+pub const memory_size = 7
+
+pub table Side | dx: Int | dy: Int | arrow: Str {
+  north        | 0       | -1      | "↑"
+  east         | 1       | 0       | "→"
+  south        | 0       | 1       | "↓"
+  west         | -1      | 0       | "←"
+}
+
+pub table opposite(side: Side) -> Side {
+  :north => :south
+  :east  => :west
+  :south => :north
+  :west  => :east
+}
+
+pub type Coordinate = Int where 0 <= it < floor_size
+pub data Place { x: Coordinate, y: Coordinate }
+
+// Returns none at the palace's outer wall.
+pub fn Place.next(self, side: Side) -> Place? {
+  Place { x: try Coordinate.of(@x + side.dx), y: try Coordinate.of(@y + side.dy) }
+}
+
+pub type Door = wall | open
+
+pub data Doors { north: Door, east: Door, south: Door, west: Door }
+
+pub fn Doors.on(self, side: Side) -> Door {
+  match side {
+    :north => @north
+    :east => @east
+    :south => @south
+    :west => @west
+  }
+}
+
+pub table Kind | title: Str {
+  hall         | "Hall"
+  closet       | "Closet"
+  garden       | "Garden"
+  library      | "Library"
+  armory       | "Armory"
+  kitchen      | "Kitchen"
+  well         | "Well"
+}
+
+// The key that the player presses to name a room. It lasts as long as the room does.
+pub type RoomNumber = Int where 1 <= it <= memory_size
+
+pub data Room { number: RoomNumber, kind: Kind, doors: Doors }
+
+// The rooms that the courier remembers. Any other place is a gap.
+pub type Rooms = Map<Place, Room>
+
+test "a step can be taken back" (place: Place, side: Side) {
+  if place.next(side) is some(next) { expect next != place and next.next(opposite(side)) == place }
+}
+
+expect Place { x: 0, y: 0 }.next(:north) is none
+expect Place { x: 4, y: 2 }.next(:east) is none
+expect Place { x: 2, y: 2 }.next(:south) == Place { x: 2, y: 3 }
