@@ -1,0 +1,59 @@
+// Builds the room behind a door.
+import random { Rng }
+import ./room { Door, Doors, Kind, Place, Room, RoomNumber, Rooms, Side, opposite }
+
+// Each door is the same from both sides, and none leads out of the palace.
+pub spec fn doors_match(rooms: Rooms, place: Place, doors: Doors) -> Bool {
+  every side: Side {
+    match place.next(side) {
+      none => doors.on(side) == :wall
+      some(next) => if rooms.get(next) is some(neighbor) {
+        doors.on(side) == neighbor.doors.on(opposite(side))
+      }
+    }
+  }
+}
+
+// How often a room has a door in a wall that no neighbor has settled.
+table door_percent(kind: Kind) -> Int {
+  :hall   => 100
+  :closet => 0
+  else    => 65
+}
+
+pub fn build(rooms: Rooms, place: Place, number: RoomNumber, edit rng: Rng) -> Room {
+  claim doors_match(rooms, place, result.doors)
+
+  kind = Kind.all[rng.below(Kind.all.size)]
+  doors = Doors {
+    north: fit_door(rooms, place, :north, roll_door(kind, edit rng)),
+    east: fit_door(rooms, place, :east, roll_door(kind, edit rng)),
+    south: fit_door(rooms, place, :south, roll_door(kind, edit rng)),
+    west: fit_door(rooms, place, :west, roll_door(kind, edit rng)),
+  }
+
+  Room { number, kind, doors }
+}
+
+// The room where a floor begins has a door on every side that can have one.
+pub fn first_room(place: Place, kind: Kind) -> Room {
+  doors = Doors {
+    north: fit_door(Map(), place, :north, :open),
+    east: fit_door(Map(), place, :east, :open),
+    south: fit_door(Map(), place, :south, :open),
+    west: fit_door(Map(), place, :west, :open),
+  }
+
+  Room { number: 1, kind, doors }
+}
+
+fn roll_door(kind: Kind, edit rng: Rng) -> Door {
+  if rng.below(100) < door_percent(kind) { :open } else { :wall }
+}
+
+// Chance only gets its wish where there's a gap on the other side.
+fn fit_door(rooms: Rooms, place: Place, side: Side, wish: Door) -> Door {
+  next = place.next(side) else return :wall
+  neighbor = rooms.get(next) else return wish
+  neighbor.doors.on(opposite(side))
+}

@@ -1,0 +1,94 @@
+// The state of one game, and what the courier can do. This module knows nothing about the screen.
+import random { Rng }
+import ./builder { doors_match }
+import ./room { Place, Room, RoomNumber, Rooms, Side, memory_size }
+
+const entrance = Place { x: 2, y: 4 }
+
+pub type Game {
+  pub readonly rooms: Rooms,
+  pub readonly place: Place,
+  pub readonly steps: Size = 0,
+  rng: Rng,
+}
+  // **Seven rooms.** She remembers at most seven, and one is the room that she's in.
+  claim @rooms.size <= 7 and @rooms.has(@place)
+
+  // **Doors match.**
+  claim every place, room in @rooms { doors_match(@rooms, place, room.doors) }
+
+  // **Never walled in.**
+  claim every _, room in @rooms { has_open_door(room) }
+
+spec fn has_open_door(room: Room) -> Bool {
+  doors = room.doors
+  doors.north == :open or doors.east == :open or doors.south == :open or doors.west == :open
+}
+
+pub table Refusal | message: Str {
+  wall            | "There's no door on that side."
+  memory_full     | "You can't hold another room in mind."
+  standing_there  | "You can't forget the room that you're standing in."
+  not_remembered  | "You don't remember such a room."
+}
+
+pub fn Game.new(seed: Int) -> Game {
+  var rooms = Rooms()
+  rooms[entrance] = builder.first_room(entrance, :well)
+  Game { rooms, place: entrance, rng: random.new(seed) }
+}
+
+pub fn Game.here(self) -> Room { @rooms[@place] }
+
+pub fn Game.place_of(self, number: Int) -> Place? {
+  for place, room in @rooms {
+    if room.number == number { return place }
+  }
+
+  none
+}
+
+// Goes through a door, and builds the room behind it unless she remembers one.
+pub fn Game.walk(edit self, side: Side) {
+  // She can use any open door, unless it leads to an eighth room.
+  claim succeeds
+    == ((old self).here().doors.on(side) == :open
+      and (old @place).next(side) is some(next)
+      and ((old @rooms).has(next) or old @rooms.size < 7))
+
+  claim if succeeds { (old @place).next(side) == some(@place) }
+  claim if fails { identical(self, old self) }
+
+  // Walking neither changes a room nor forgets one.
+  claim every place, room in old @rooms { @rooms.get(place) == some(room) }
+
+  if @here().doors.on(side) is :wall { fail Refusal.wall }
+  next = @place.next(side) else panic("a door leads out of the palace")
+  if not @rooms.has(next) {
+    if @rooms.size == memory_size { fail Refusal.memory_full }
+    @rooms[next] = builder.build(@rooms, next, free_number(@rooms), edit @rng)
+  }
+
+  @place = next
+  @steps += 1
+}
+
+pub fn Game.forget(edit self, place: Place) {
+  claim succeeds == ((old @rooms).has(place) and place != old @place)
+  claim if succeeds { not @rooms.has(place) } else { identical(self, old self) }
+  claim every other: Place {
+    other == place or @rooms.get(other) == (old @rooms).get(other)
+  }
+
+  if place == @place { fail Refusal.standing_there }
+  if not @rooms.has(place) { fail Refusal.not_remembered }
+  _ = @rooms.swap_remove(place)
+}
+
+fn free_number(rooms: Rooms) -> RoomNumber {
+  for number in 1..=memory_size {
+    if rooms.all((_, room) => room.number != number) { return number }
+  }
+
+  panic("a room was built while her memory was full")
+}

@@ -1,0 +1,48 @@
+// Wanders until she holds seven rooms and stands by a door to an eighth, and returns its side.
+fn Game.fill_memory(edit self) -> Side {
+  var dice = random.new(1)
+  loop {
+    side = Side.all[dice.below(4)]
+    @walk(side) catch refusal {
+      if refusal is :memory_full { return side }
+    }
+  }
+}
+
+test "a remembered room is the same when she comes back" (seed: Int) {
+  var game = Game.new(seed)
+  game.walk(:north)
+  first = game.here()
+  game.walk(:south)
+  game.walk(:north)
+  expect game.here() == first and game.steps == 3 and game.rooms.size == 2
+}
+
+test "a forgotten room is built afresh, with its door still in place" {
+  var game = Game.new(1), seen = Set<Room>()
+  for _ in 0..6 {
+    game.walk(:north)
+    seen.add(game.here())
+    game.walk(:south)
+    game.forget(Place { x: 2, y: 3 })
+  }
+
+  expect seen.size > 3 and game.rooms.size == 1
+}
+
+test "an eighth room needs one to be forgotten, and takes its number" {
+  var game = Game.new(1)
+  side = game.fill_memory()
+  expect game.rooms.size == 7
+  number = if game.here().number == 3 { 4 } else { 3 }
+  game.forget(game.place_of(number) else panic("each number is in use"))
+  game.walk(side)
+  expect game.here().number == number
+}
+
+test "she can't walk through a wall, or forget where she stands" {
+  var game = Game.new(1)
+  expect game.walk(:south) fails :wall
+  expect game.forget(entrance) fails :standing_there
+  expect game.forget(Place { x: 0, y: 0 }) fails :not_remembered
+}
