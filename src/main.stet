@@ -6,22 +6,29 @@ import io
 import screen_io { ScreenIo }
 import terminal
 import extra/term_ui as ui
-import ./room { Doors, Place, Room, Rooms }
+import ./app { App }
 import ./view
 
 // Carry a parcel to the Queen, through a palace where only seven rooms stay fixed.
-data Options is cli.Cli {}
+data Options {
+  seed: Int?,  // the same seed and the same keys give the same game
+}
+
+Options is cli.Cli { seed as "--seed N" }
 
 // How long the program has to finish after a signal such as SIGTERM.
 const time_to_stop = 5s
 
-const entrance = Place { x: 2, y: 4 }
+// A seed that's picked at random is short, so that it's easy to pass on.
+const random_seeds = 1_000_000
 
 // Takes over the terminal, runs the view until it ends, and then puts the terminal back.
-fn run_on_screen(edit rooms: Rooms) -> ui.Ending {
+fn run_on_screen(edit app: App) -> ui.Ending {
+  // Keys are pressed quickly here, and Esc and a letter mustn't be read as Alt.
+  options = ui.Options { uses_mouse: false, uses_alt: false }
   (ending, received) = terminal.full_screen(time_to_stop, screen => with ScreenIo = screen.io() {
-    ui.run(edit rooms, (edit draft, edit provider) => with ui.View = edit provider {
-      view.show(draft, entrance)
+    ui.run(edit app, options, (edit draft, edit provider) => with ui.View = edit provider {
+      view.show(edit draft)
     })
   })
 
@@ -31,10 +38,9 @@ fn run_on_screen(edit rooms: Rooms) -> ui.Ending {
 }
 
 fn main() -> u8 {
-  _ = cli.read<Options>("seven-rooms") catch e { return cli.report(e) }
-  doors = Doors { north: :open, east: :open, south: :wall, west: :open }
-  var rooms = Map.of_pairs([(entrance, Room { number: 1, kind: :well, doors })])
-  ending = run_on_screen(edit rooms) catch e {
+  options = cli.read<Options>("seven-rooms") catch e { return cli.report(e) }
+  var app = App.new(options.seed else Random.below(random_seeds))
+  ending = run_on_screen(edit app) catch e {
     return io.report(1, "seven-rooms: can't use the terminal: {e}")
   }
 

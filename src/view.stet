@@ -1,11 +1,84 @@
-// What the screen shows, and what each key does.
+// Lays out the screen, and passes keys to the app.
 import extra/term_ui as ui
+import extra/tui { Run, Style }
+import ./app { App, Mode }
+import ./game { Game }
+import ./keys
 import ./plan
-import ./room { Place, Rooms }
+import ./room { memory_size }
 
-pub fn show(rooms: Rooms, courier: Place) {
-  ui.label("Seven Rooms Remembered")
-  ui.canvas((edit frame) => plan.draw(edit frame, rooms, courier))
-  if ui.is_pressed(:char('q'), help: "quit") { ui.quit() }
-  ui.key_help()
+const screen_width = 80
+const screen_height = 24
+
+const bold = Style { bold: true }
+const faint = Style { dim: true }
+const notice = Style { color: :yellow, bold: true }
+
+pub fn show(edit state: App) {
+  ui.intercept_keys(event => {
+    :key(key, :plain) = event else return false
+    input = keys.input_for(key) else return false
+    state.handle(input)
+    true
+  })
+
+  if ui.is_pressed(:char('q')) { ui.quit() }
+
+  ui.with_size((columns, rows) => {
+    margins = (max(columns - screen_width, 0) / 2, max(rows - screen_height, 0) / 2)
+    ui.column(height: :fill, padding: margins, () => game_screen(state))
+  })
+}
+
+fn game_screen(state: App) {
+  status_line(state.game)
+  ui.canvas(width: :fixed(plan.width), height: :fixed(plan.height), (edit frame) => {
+    plan.draw(edit frame, state.game.rooms, state.game.place)
+  })
+
+  memory_line(state.game)
+  question(state)
+  ui.spacer()
+  ui.label(state.message, style: notice)
+  ui.label(key_hints(state.mode), style: faint)
+}
+
+fn status_line(game: Game) {
+  runs: List<Run> = [
+    Run { text: "Seven Rooms Remembered", style: bold },
+    Run { text: "  Steps {game.steps}" },
+  ]
+  ui.styled_text(runs, wraps: false)
+}
+
+fn memory_line(game: Game) {
+  var runs = List<Run>()
+  for number in 1..=memory_size {
+    runs.push(
+      if game.place_of(number) is some(place) {
+        kind = game.rooms[place].kind
+        Run { text: " {number} {kind.title}".pad_end(10), style: plan.kind_style(kind) }
+      } else {
+        Run { text: " {number} ·".pad_end(10), style: faint }
+      }
+    )
+    runs.push(Run { text: " " })
+  }
+
+  ui.styled_text(runs, wraps: false)
+}
+
+fn question(state: App) {
+  match state.mode {
+    :exploring => {}
+    :forgetting(none) => ui.label("Which room will you forget?", style: bold)
+    :forgetting(some(side)) => {
+      ui.label("Your mind is full. Which room will you forget, to go {side.name}?", style: bold)
+    }
+  }
+}
+
+table key_hints(mode: Mode) -> Str {
+  :exploring     => "arrows walk   f forget   q quit"
+  :forgetting(_) => "1-7 forget that room   esc keep them all"
 }
