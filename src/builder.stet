@@ -1,6 +1,7 @@
 // Builds the room behind a door.
 import random { Rng }
-import ./room { Door, Doors, Kind, Place, Room, RoomNumber, Rooms, Side, opposite }
+import ./room { Door, Doors, Floor, Kind, Place, Room, RoomNumber, Rooms, Side, opposite }
+import ./rules { Chance, obeys_rules }
 
 // Each door is the same from both sides, and none leads out of the palace.
 pub spec fn doors_match(rooms: Rooms, place: Place, doors: Doors) -> Bool {
@@ -21,10 +22,11 @@ table door_percent(kind: Kind) -> Int {
   else    => 65
 }
 
-pub fn build(rooms: Rooms, place: Place, number: RoomNumber, edit rng: Rng) -> Room {
+pub fn build(rooms: Rooms, floor: Floor, place: Place, number: RoomNumber, edit rng: Rng) -> Room {
   claim doors_match(rooms, place, result.doors)
+  claim obeys_rules(rooms, floor, place, result.kind)
 
-  kind = Kind.all[rng.below(Kind.all.size)]
+  kind = roll_kind(rules.chances(rooms, floor, place), edit rng)
   doors = Doors {
     north: fit_door(rooms, place, :north, roll_door(kind, edit rng)),
     east: fit_door(rooms, place, :east, roll_door(kind, edit rng)),
@@ -45,6 +47,18 @@ pub fn first_room(place: Place, kind: Kind) -> Room {
   }
 
   Room { number: 1, kind, doors }
+}
+
+fn roll_kind(chances: [Chance], edit rng: Rng) -> Kind {
+  claim chances.any(chance => chance.kind == result)
+
+  var roll = rng.below(chances.sum(chance => chance.weight))
+  for chance in chances {
+    if roll < chance.weight { return chance.kind }
+    roll -= chance.weight
+  }
+
+  panic("the roll is less than the total weight")
 }
 
 fn roll_door(kind: Kind, edit rng: Rng) -> Door {

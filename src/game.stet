@@ -1,12 +1,14 @@
 // The state of one game, and what the courier can do. This module knows nothing about the screen.
 import random { Rng }
 import ./builder { doors_match }
-import ./room { Place, Room, RoomNumber, Rooms, Side, memory_size }
+import ./room { Floor, Place, Room, RoomNumber, Rooms, Side, memory_size }
+import ./rules { obeys_rules, suits_neighbors }
 
 const entrance = Place { x: 2, y: 4 }
 
 pub type Game {
   pub readonly rooms: Rooms,
+  pub readonly floor: Floor = :ground,
   pub readonly place: Place,
   pub readonly steps: Size = 0,
   rng: Rng,
@@ -16,6 +18,9 @@ pub type Game {
 
   // **Doors match.**
   claim every place, room in @rooms { doors_match(@rooms, place, room.doors) }
+
+  // **No bad neighbors.**
+  claim every place, room in @rooms { suits_neighbors(@rooms, place, room.kind) }
 
   // **Never walled in.**
   claim every _, room in @rooms { has_open_door(room) }
@@ -62,11 +67,14 @@ pub fn Game.walk(edit self, side: Side) {
   // Walking neither changes a room nor forgets one.
   claim every place, room in old @rooms { @rooms.get(place) == some(room) }
 
+  // **A new room obeys the rules.**
+  claim if not (old @rooms).has(@place) { obeys_rules(old @rooms, @floor, @place, @here().kind) }
+
   if @here().doors.on(side) is :wall { fail Refusal.wall }
   next = @place.next(side) else panic("a door leads out of the palace")
   if not @rooms.has(next) {
     if @rooms.size == memory_size { fail Refusal.memory_full }
-    @rooms[next] = builder.build(@rooms, next, free_number(@rooms), edit @rng)
+    @rooms[next] = builder.build(@rooms, @floor, next, free_number(@rooms), edit @rng)
   }
 
   @place = next

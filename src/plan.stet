@@ -21,6 +21,12 @@ table floor_color(kind: Kind) -> u8 {
   :armory  => 60
   :kitchen => 88
   :well    => 25
+  :mirror  => 30
+  :chapel  => 54
+  :gallery => 89
+  :vault   => 58
+  :stairs  => 130
+  :throne  => 127
 }
 
 // A kind of room has the same colors wherever it's named.

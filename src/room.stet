@@ -6,6 +6,8 @@ pub const floor_size = 5
 // How many rooms the courier can hold in mind.
 pub const memory_size = 7
 
+pub type Floor = ground | middle | top
+
 pub table Side | dx: Int | dy: Int | arrow: Str {
   north        | 0       | -1      | "↑"
   east         | 1       | 0       | "→"
@@ -49,6 +51,12 @@ pub table Kind | title: Str {
   armory       | "Armory"
   kitchen      | "Kitchen"
   well         | "Well"
+  mirror       | "Mirror"
+  chapel       | "Chapel"
+  gallery      | "Gallery"
+  vault        | "Vault"
+  stairs       | "Stairs"
+  throne       | "Throne"
 }
 
 // The key that the player presses to name a room. It lasts as long as the room does.
