@@ -1,7 +1,9 @@
 // Draws the floor plan. Neighbors share a wall, so the plan is a lattice of corners and walls, with
 // a room or a gap in each cell.
 import extra/tui { Color, Frame, Style }
-import ./room { Door, Kind, Place, Room, Rooms, Side, floor_size, opposite }
+import ./room { Door, Floor, Kind, Place, Room, Rooms, Side, floor_size, opposite }
+import ./rules
+import ./styles { faint, notice }
 
 // A cell's size includes the walls to its north and west.
 const cell_width = 9
@@ -10,8 +12,6 @@ const inner_width = cell_width - 1
 
 pub const width = floor_size * cell_width + 1
 pub const height = floor_size * cell_height + 1
-
-const faint = Style { dim: true }
 
 table floor_color(kind: Kind) -> u8 {
   :hall    => 239
@@ -34,9 +34,13 @@ pub fn kind_style(kind: Kind) -> Style {
   Style { color: :numbered(231), background: :numbered(floor_color(kind)) }
 }
 
-pub fn draw(edit frame: Frame, rooms: Rooms, courier: Place) {
+pub fn draw(edit frame: Frame, rooms: Rooms, floor: Floor, courier: Place) {
   for y in 0..=floor_size {
     for x in 0..=floor_size { draw_corner(edit frame, rooms, x, y) }
+  }
+
+  for y in 0..floor_size {
+    for x in 0..floor_size { draw_forecast(edit frame, rooms, floor, Place { x, y }) }
   }
 
   for place, room in rooms {
@@ -45,8 +49,22 @@ pub fn draw(edit frame: Frame, rooms: Rooms, courier: Place) {
   }
 }
 
+// Names the room that a gap is forced to become.
+fn draw_forecast(edit frame: Frame, rooms: Rooms, floor: Floor, place: Place) {
+  if rooms.has(place) { return }
+  kind = rules.forced_kind(rooms, floor, place) else return
+  (left, top) = inner_corner(place)
+  style = if kind == rules.goal(floor).makes { notice } else { Style { italic: true } }
+  frame.put(left, top, centered(kind.title), style)
+  frame.put(left, top + 1, centered("forced"), faint)
+}
+
+fn inner_corner(place: Place) -> (Int, Int) {
+  (place.x * cell_width + 1, place.y * cell_height + 1)
+}
+
 fn draw_room(edit frame: Frame, place: Place, room: Room, has_courier: Bool) {
-  (left, top) = (place.x * cell_width + 1, place.y * cell_height + 1)
+  (left, top) = inner_corner(place)
   style = kind_style(room.kind)
   frame.put(left, top, centered(room.kind.title), style)
   frame.put(left, top + 1, "{room.number}".pad_end(inner_width), Style { ..style, bold: true })

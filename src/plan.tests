@@ -2,7 +2,7 @@ import ./room { Doors }
 
 fn drawn(rooms: Rooms, courier: Place) -> List<Text> {
   var frame = Frame.new((width, height))
-  draw(edit frame, rooms, courier)
+  draw(edit frame, rooms, :ground, courier)
   frame.text().lines().map(line => Text(line.trim_end()))
 }
 
@@ -20,4 +20,15 @@ test "neighbors share a wall, and a door is a hole in it" {
     "│1        2  @    │",
     "└─╴    ╶─┴────────┘        ·        ·        ·",
   ]
+}
+
+test "a gap that's forced says what it will be" {
+  doors = Doors { north: :wall, east: :wall, south: :open, west: :wall }
+  rooms = Map.of_pairs([
+    (Place { x: 0, y: 0 }, Room { number: 1, kind: :library, doors }),
+    (Place { x: 2, y: 0 }, Room { number: 2, kind: :kitchen, doors }),
+  ])
+
+  expect drawn(rooms, Place { x: 0, y: 0 })[1..3]
+    == ["│Library │ Stairs │Kitchen │", "│1  @    │ forced │2       │"]
 }

@@ -37,6 +37,8 @@ table weight(kind: Kind, is_remembered: Bool) -> Size {
   :chapel or :gallery or :vault or :stairs or :throne | _     => 0
 }
 
+pub fn comes_by_chance(kind: Kind) -> Bool { weight(kind, is_remembered: false) > 0 }
+
 fn is_beside(rooms: Rooms, place: Place, kind: Kind) -> Bool {
   claim result == touches(rooms, place, kind)
 

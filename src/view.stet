@@ -3,16 +3,14 @@ import extra/term_ui as ui
 import extra/tui { Run, Style }
 import ./app { App, Mode }
 import ./game { Game }
+import ./guide
 import ./keys
 import ./plan
 import ./room { memory_size }
+import ./styles { bold, faint, notice }
 
 const screen_width = 80
 const screen_height = 24
-
-const bold = Style { bold: true }
-const faint = Style { dim: true }
-const notice = Style { color: :yellow, bold: true }
 
 pub fn show(edit state: App) {
   ui.intercept_keys(event => {
@@ -32,8 +30,12 @@ pub fn show(edit state: App) {
 
 fn game_screen(state: App) {
   status_line(state.game)
-  ui.canvas(width: :fixed(plan.width), height: :fixed(plan.height), (edit frame) => {
-    plan.draw(edit frame, state.game.rooms, state.game.place)
+  ui.row(height: :fixed(plan.height), gap: 1, () => {
+    ui.canvas(width: :fixed(plan.width), (edit frame) => {
+      plan.draw(edit frame, state.game.rooms, state.game.floor, state.game.place)
+    })
+
+    ui.column(width: :fill, () => guide.rules_panel(state.game))
   })
 
   memory_line(state.game)
@@ -70,10 +72,11 @@ fn memory_line(game: Game) {
 
 fn question(state: App) {
   match state.mode {
-    :exploring => {}
+    :exploring => guide.door_lines(state.game)
     :forgetting(none) => ui.label("Which room will you forget?", style: bold)
     :forgetting(some(side)) => {
       ui.label("Your mind is full. Which room will you forget, to go {side.name}?", style: bold)
+      if guide.forcing_advice(state.game, side) is some(advice) { ui.label(advice, style: notice) }
     }
   }
 }

@@ -53,3 +53,40 @@ test "a screen of any size can be drawn" (columns: u8, rows: u8) {
   var state = App.new(1)
   _ = render(edit state, "w", (Int(columns), Int(rows)))
 }
+
+test "the screen states the rules that are proved of new rooms" {
+  var state = App.new(1)
+  screen = render(edit state, "")
+  lines = screen.lines()
+    .map(line => line.char_list()[min(47, line.char_count())..].map(char => "{char}").join(""))
+  expect lines[2..15].map(line => line.trim()) == [
+    "Never side by side:",
+    "two of a kind, except Halls",
+    "Garden and Armory",
+    "Library and Kitchen",
+    "Forced in a gap that touches:",
+    "Library+Kitchen → Stairs*",
+    "Garden+Library → Chapel*",
+    "Library+Armory → Gallery*",
+    "Armory+Kitchen → Vault*",
+    "Garden+Kitchen → Well",
+    "Garden+Armory → Mirror",
+    "The topmost that fits wins.",
+    "* appears in no other way.",
+  ]
+}
+
+test "each door shows its odds, or the room that she remembers there" {
+  var state = App.new(1)
+  expect render(edit state, "")
+    .contains("↑ Garden/Library/Armory/Kitchen 19%  Hall/Closet 10%  Mirror 5%\n")
+  expect render(edit state, "w").contains("↓ Well, as you remember it")
+}
+
+test "a forced room is named, with the rooms that it depends on" {
+  var state = App.new(3)
+  expect render(edit state, "wsaddaw").contains("→ Vault, forced by its neighbors")
+  expect guide.forcing_advice(state.game, :east)
+    == "That door leads to the Vault, unless you forget 2 or 4."
+  expect render(edit state, "").contains("↓ Well, as you remember it. Forget it to get the Vault.")
+}

@@ -1,0 +1,93 @@
+// Tells the player what the palace will do: the neighbor rules, and what's behind each door.
+import extra/term_ui as ui
+import extra/tui { Run, Style }
+import ./game { Game }
+import ./plan
+import ./room { Place, Side }
+import ./rules { Chance, Recipe }
+import ./styles { bold, faint, notice }
+
+pub fn rules_panel(game: Game) {
+  ui.label("NEIGHBOR RULES", style: bold)
+  ui.label("Never side by side:")
+  ui.label(" two of a kind, except Halls")
+  for (one, other) in rules.feuds { ui.label(" {one.title} and {other.title}") }
+  ui.label("Forced in a gap that touches:")
+  for recipe in rules.recipes(game.floor) {
+    ui.styled_text(recipe_runs(game, recipe), wraps: false)
+  }
+
+  ui.label("The topmost that fits wins.", style: faint)
+  ui.label("* appears in no other way.", style: faint)
+  ui.text("Else it's chance, which favors kinds that you don't remember.", style: faint)
+}
+
+// The kinds that she remembers are lit in their colors.
+fn recipe_runs(game: Game, recipe: Recipe) -> List<Run> {
+  var runs = List<Run>()
+  for index, kind in recipe.needs {
+    is_held = game.rooms.any((_, room) => room.kind == kind)
+    runs.push(Run { text: if index == 0 { " " } else { "+" } })
+    runs.push(Run {
+      text: kind.title,
+      style: if is_held { plan.kind_style(kind) } else { Style {} },
+    })
+  }
+
+  mark = if rules.comes_by_chance(recipe.makes) { "" } else { "*" }
+  style = if recipe == rules.goal(game.floor) { notice } else { bold }
+  runs + [Run { text: " → " }, Run { text: "{recipe.makes.title}{mark}", style }]
+}
+
+// Writes a line for each door of the room that she's in.
+pub fn door_lines(game: Game) {
+  for side in Side.all {
+    if game.here().doors.on(side) is :wall { continue }
+    next = game.place.next(side) else panic("a door leads out of the palace")
+    ui.styled_text(
+      [Run { text: " {side.arrow} ", style: bold }, behind_door(game, next)],
+      wraps: false,
+    )
+  }
+}
+
+fn behind_door(game: Game, place: Place) -> Run {
+  match (game.rooms.get(place)?.kind, rules.forced_kind(game.rooms, game.floor, place)) {
+    (some(kind), some(forced)) if forced != kind => {
+      Run { text: "{kind.title}, as you remember it. Forget it to get the {forced.title}." }
+    }
+    (some(kind), _) => Run { text: "{kind.title}, as you remember it", style: faint }
+    (none, some(forced)) => Run { text: "{forced.title}, forced by its neighbors", style: notice }
+    (none, none) => Run { text: odds_text(rules.chances(game.rooms, game.floor, place)) }
+  }
+}
+
+// Kinds that are equally likely share one figure, so that the line fits on the screen.
+fn odds_text(chances: [Chance]) -> Text {
+  total = chances.sum(chance => chance.weight)
+  var groups = List<Text>()
+  for weight, group in chances
+      .sorted_by(chance => -chance.weight)
+      .group_by(chance => chance.weight) {
+    names = group.map(chance => Text(chance.kind.title)).join("/")
+    groups.push("{names} {(weight * 100 + total / 2) / total}%")
+  }
+
+  groups.join("  ")
+}
+
+// If the room behind this door is forced, says which rooms she has to keep for it to stay so.
+pub fn forcing_advice(game: Game, side: Side) -> Text? {
+  gap = try game.place.next(side)
+  kind = try rules.forced_kind(game.rooms, game.floor, gap)
+  var needed = List<Text>()
+  for place, room in game.rooms {
+    var others = copy game.rooms
+    _ = others.swap_remove(place)
+    if rules.forced_kind(others, game.floor, gap) != kind { needed.push("{room.number}") }
+  }
+
+  numbers = needed.sorted().join(" or ")
+  exception = if needed.is_empty() { "" } else { ", unless you forget {numbers}" }
+  "That door leads to the {kind.title}{exception}."
+}
