@@ -2,20 +2,26 @@
 import ./game { Game, Refusal }
 import ./room { Place, Side }
 
-pub type Input = move(Side) | number(Int) | forget | cancel
+pub type Input = move(Side) | number(Int) | forget | cancel | next_palace | retry
 
 pub type Mode =
   | exploring
   // She's picking a room to forget. `door` is the one that she'll then go through.
   | forgetting(door: Side?)
 
-pub data App { game: Game, mode: Mode = :exploring, message: Text = "" }
+pub data App { seed: Int, game: Game, mode: Mode = :exploring, message: Text = "" }
 
-pub fn App.new(seed: Int) -> App { App { game: Game.new(seed) } }
+pub fn App.new(seed: Int) -> App { App { seed, game: Game.new(seed) } }
 
 pub fn App.handle(edit self, input: Input) {
   @message.clear()
-  @dispatch(input) catch refusal { @message = refusal.message }
+  if @game.ending is none {
+    @dispatch(input) catch refusal { @message = refusal.message }
+  } else if input is :next_palace {
+    self = App.new(@seed +% 1)
+  } else if input is :retry {
+    self = App.new(@seed)
+  }
 }
 
 fn App.dispatch(edit self, input: Input) {

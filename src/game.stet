@@ -6,11 +6,19 @@ import ./rules { obeys_rules, suits_neighbors }
 
 const entrance = Place { x: 2, y: 4 }
 
+// The flask holds this many sips of water.
+pub const flask_size = 24
+type Sips = Int where 0 <= it <= flask_size
+
+pub type Ending = parched
+
 pub type Game {
   pub readonly rooms: Rooms,
   pub readonly floor: Floor = :ground,
   pub readonly place: Place,
   pub readonly steps: Size = 0,
+  pub readonly water: Sips = flask_size,
+  pub readonly ending: Ending? = none,
   rng: Rng,
 }
   // **Seven rooms.** She remembers at most seven, and one is the room that she's in.
@@ -77,8 +85,23 @@ pub fn Game.walk(edit self, side: Side) {
     @rooms[next] = builder.build(@rooms, @floor, next, free_number(@rooms), edit @rng)
   }
 
-  @place = next
+  @step_to(next)
+}
+
+// A step that she has no water for is her last, unless it ends at a Well.
+fn Game.step_to(edit self, place: Place) {
+  require @rooms.has(place)
+
+  @place = place
   @steps += 1
+  if @here().kind is :well {
+    @water = flask_size
+  } else if @water >= 1 {
+    @water -= 1
+  } else {
+    @water = 0
+    @ending = :parched
+  }
 }
 
 pub fn Game.forget(edit self, place: Place) {

@@ -46,3 +46,32 @@ test "she can't walk through a wall, or forget where she stands" {
   expect game.forget(entrance) fails :standing_there
   expect game.forget(Place { x: 0, y: 0 }) fails :not_remembered
 }
+
+// Paces between the room that she's in and the one to its north, which mustn't be Wells.
+fn Game.pace(edit self, steps: Int) {
+  for step in 0..steps {
+    @walk(if step % 2 == 0 { :north } else { :south })
+  }
+}
+
+test "each step costs a sip, and a Well fills the flask" {
+  var game = Game.new(3)
+  game.walk(:north)
+  game.pace(4)
+  expect game.water == flask_size - 5
+  game.walk(:south)
+  expect game.water == flask_size
+}
+
+test "with a dry flask, only a step to a Well saves her" {
+  var game = Game.new(3)
+  game.walk(:north)
+  game.pace(flask_size - 2)
+  game.water -= 1
+  expect game.water == 0 and game.ending is none
+
+  var saved = copy game
+  saved.walk(:south)
+  game.walk(:north)
+  expect saved.ending is none and game.ending == :parched
+}

@@ -21,6 +21,8 @@ fn input_for_char(char: Char) -> Input? {
     's' => :move(:south)
     'a' => :move(:west)
     'f' => :forget
+    'n' => :next_palace
+    'r' => :retry
     '1'..='7' => :number(Int(char) - Int('0'))
     else => none
   }

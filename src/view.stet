@@ -2,15 +2,18 @@
 import extra/term_ui as ui
 import extra/tui { Run, Style }
 import ./app { App, Mode }
-import ./game { Game }
+import ./game { Ending, Game, flask_size }
 import ./guide
 import ./keys
 import ./plan
 import ./room { memory_size }
-import ./styles { bold, faint, notice }
+import ./styles { alarm, bold, faint, notice }
 
 const screen_width = 80
 const screen_height = 24
+
+// The gauge turns red when it's down to this many sips.
+const low_water = 6
 
 pub fn show(edit state: App) {
   ui.intercept_keys(event => {
@@ -39,6 +42,7 @@ fn game_screen(state: App) {
   })
 
   memory_line(state.game)
+  if state.game.ending is some(ending) { return ending_lines(state, ending) }
   question(state)
   ui.spacer()
   ui.label(state.message, style: notice)
@@ -46,11 +50,26 @@ fn game_screen(state: App) {
 }
 
 fn status_line(game: Game) {
+  water_style = if game.water <= low_water { alarm } else { Style { color: :cyan } }
   runs: List<Run> = [
-    Run { text: "Seven Rooms Remembered", style: bold },
-    Run { text: "  Steps {game.steps}" },
+    Run { text: "Steps {game.steps}  Water " },
+    Run { text: "█".repeat(game.water), style: water_style },
+    Run { text: "░".repeat(flask_size - game.water), style: faint },
+    Run { text: " {game.water}".pad_end(3), style: water_style },
   ]
   ui.styled_text(runs, wraps: false)
+}
+
+fn ending_lines(state: App, ending: Ending) {
+  ui.spacer()
+  match ending {
+    :parched =>
+      ui.label("Your flask is dry. You sit down, and the palace forgets you.", style: alarm)
+  }
+
+  ui.label("That was palace {state.seed}, and you took {state.game.steps} steps.")
+  ui.spacer()
+  ui.label("n next palace   r this one again   q quit", style: faint)
 }
 
 fn memory_line(game: Game) {

@@ -90,3 +90,14 @@ test "a forced room is named, with the rooms that it depends on" {
     == "That door leads to the Vault, unless you forget 2 or 4."
   expect render(edit state, "").contains("↓ Well, as you remember it. Forget it to get the Vault.")
 }
+
+test "thirst ends the game, and then only a new one can begin" {
+  var state = App.new(3)
+  expect render(edit state, "wnr").contains("█░ 23") and state.seed == 3
+  expect render(edit state, "ws".repeat(20)).contains("Your flask is dry.")
+  expect state.game.steps == 25
+
+  var again = copy state
+  expect render(edit again, "r").contains("Steps 0") and again.seed == 3
+  expect render(edit state, "n").contains("Steps 0") and state.seed == 4
+}
