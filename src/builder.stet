@@ -1,6 +1,6 @@
 // Builds the room behind a door.
 import random { Rng }
-import ./room { Door, Doors, Floor, Kind, Place, Room, RoomNumber, Rooms, Side, opposite }
+import ./room { Door, Doors, Floor, Item, Kind, Place, Room, RoomNumber, Rooms, Side, opposite }
 import ./rules { Chance, obeys_rules }
 
 // Each door is the same from both sides, and none leads out of the palace.
@@ -22,9 +22,18 @@ table door_percent(kind: Kind) -> Int {
   else    => 65
 }
 
-pub fn build(rooms: Rooms, floor: Floor, place: Place, number: RoomNumber, edit rng: Rng) -> Room {
+// `missing` lists the items that are nowhere in the palace, and so may turn up here.
+pub fn build(
+  rooms: Rooms,
+  floor: Floor,
+  place: Place,
+  number: RoomNumber,
+  missing: [Item],
+  edit rng: Rng,
+) -> Room {
   claim doors_match(rooms, place, result.doors)
   claim obeys_rules(rooms, floor, place, result.kind)
+  claim if result.item is some(item) { missing.has(item) }
 
   kind = roll_kind(rules.chances(rooms, floor, place), edit rng)
   doors = Doors {
@@ -34,8 +43,10 @@ pub fn build(rooms: Rooms, floor: Floor, place: Place, number: RoomNumber, edit 
     west: fit_door(rooms, place, :west, roll_door(kind, edit rng)),
   }
 
-  Room { number, kind, doors }
+  Room { number, kind, doors, item: missing.first_where(item => turns_up_in(item) == kind) }
 }
+
+table turns_up_in(item: Item) -> Kind { :parcel => :vault }
 
 // The room where a floor begins has a door on every side that can have one.
 pub fn first_room(place: Place, kind: Kind) -> Room {

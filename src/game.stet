@@ -1,7 +1,7 @@
 // The state of one game, and what the courier can do. This module knows nothing about the screen.
 import random { Rng }
 import ./builder { doors_match }
-import ./room { Floor, Place, Room, RoomNumber, Rooms, Side, memory_size }
+import ./room { Floor, Item, Place, Room, RoomNumber, Rooms, Side, memory_size }
 import ./rules { obeys_rules, suits_neighbors }
 
 const entrance = Place { x: 2, y: 4 }
@@ -16,6 +16,8 @@ pub type Game {
   pub readonly rooms: Rooms,
   pub readonly floor: Floor = :ground,
   pub readonly place: Place,
+  pub readonly hand: Item? = some(:parcel),
+  pub readonly has_ever_lost_parcel: Bool = false,
   pub readonly steps: Size = 0,
   pub readonly water: Sips = flask_size,
   pub readonly ending: Ending? = none,
@@ -30,6 +32,14 @@ pub type Game {
   // **No bad neighbors.**
   claim every place, room in @rooms { suits_neighbors(@rooms, place, room.kind) }
 
+  // **No duplicates.** What's in her hand isn't also in a room, and nothing is in two rooms.
+  claim every _, room in @rooms { room.item is none or room.item != @hand }
+  claim every place, room in @rooms {
+    every other_place, other in @rooms {
+      room.item is none or room.item != other.item or place == other_place
+    }
+  }
+
   // **Never walled in.**
   claim every _, room in @rooms { has_open_door(room) }
 
@@ -43,6 +53,7 @@ pub table Refusal | message: Str {
   memory_full     | "You can't hold another room in mind."
   standing_there  | "You can't forget the room that you're standing in."
   not_remembered  | "You don't remember such a room."
+  nothing_to_take | "There's nothing here to pick up."
 }
 
 pub fn Game.new(seed: Int) -> Game {
@@ -53,7 +64,16 @@ pub fn Game.new(seed: Int) -> Game {
 
 pub fn Game.here(self) -> Room { @rooms[@place] }
 
+// An item that isn't within reach was never found, or was forgotten with its room.
+pub fn Game.is_within_reach(self, item: Item) -> Bool {
+  @hand == item or @rooms.any((_, room) => room.item == item)
+}
+
+pub fn Game.step_cost(self) -> Size { @hand?.sips else 1 }
+
 pub fn Game.place_of(self, number: Int) -> Place? {
+  claim if result is some(place) { @rooms.get(place)?.number == number }
+
   for place, room in @rooms {
     if room.number == number { return place }
   }
@@ -82,7 +102,8 @@ pub fn Game.walk(edit self, side: Side) {
   next = @place.next(side) else panic("a door leads out of the palace")
   if not @rooms.has(next) {
     if @rooms.size == memory_size { fail Refusal.memory_full }
-    @rooms[next] = builder.build(@rooms, @floor, next, free_number(@rooms), edit @rng)
+    missing = Item.all.filter(item => not @is_within_reach(item))
+    @rooms[next] = builder.build(@rooms, @floor, next, free_number(@rooms), missing, edit @rng)
   }
 
   @step_to(next)
@@ -96,8 +117,8 @@ fn Game.step_to(edit self, place: Place) {
   @steps += 1
   if @here().kind is :well {
     @water = flask_size
-  } else if @water >= 1 {
-    @water -= 1
+  } else if @water >= @step_cost() {
+    @water -= @step_cost()
   } else {
     @water = 0
     @ending = :parched
@@ -112,8 +133,16 @@ pub fn Game.forget(edit self, place: Place) {
   }
 
   if place == @place { fail Refusal.standing_there }
-  if not @rooms.has(place) { fail Refusal.not_remembered }
-  _ = @rooms.swap_remove(place)
+  room = @rooms.swap_remove(place) else fail Refusal.not_remembered
+  if room.item == :parcel { @has_ever_lost_parcel = true }
+}
+
+// She has one free hand, so picking a thing up, putting it down and trading it are all one action.
+pub fn Game.swap_item(edit self) {
+  claim @hand == (old self).here().item and @here().item == old @hand
+
+  if @hand is none and @here().item is none { fail Refusal.nothing_to_take }
+  swap(edit @hand, edit @rooms[@place].item)
 }
 
 fn free_number(rooms: Rooms) -> RoomNumber {

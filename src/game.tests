@@ -56,6 +56,7 @@ fn Game.pace(edit self, steps: Int) {
 
 test "each step costs a sip, and a Well fills the flask" {
   var game = Game.new(3)
+  game.swap_item()
   game.walk(:north)
   game.pace(4)
   expect game.water == flask_size - 5
@@ -65,6 +66,7 @@ test "each step costs a sip, and a Well fills the flask" {
 
 test "with a dry flask, only a step to a Well saves her" {
   var game = Game.new(3)
+  game.swap_item()
   game.walk(:north)
   game.pace(flask_size - 2)
   game.water -= 1
@@ -74,4 +76,45 @@ test "with a dry flask, only a step to a Well saves her" {
   saved.walk(:south)
   game.walk(:north)
   expect saved.ending is none and game.ending == :parched
+}
+
+test "the parcel doubles the cost of a step, and one sip isn't enough for it" {
+  var game = Game.new(3)
+  game.walk(:north)
+  expect game.water == flask_size - 2
+  game.water = 1
+  game.walk(:north)
+  expect game.ending == :parched
+}
+
+test "the parcel stays where she puts it" {
+  var game = Game.new(3)
+  game.swap_item()
+  game.walk(:north)
+  expect game.hand is none and game.rooms[entrance].item == :parcel
+  expect game.swap_item() fails :nothing_to_take
+  game.walk(:south)
+  game.swap_item()
+  expect game.hand == :parcel and game.here().item is none
+}
+
+// In this palace, these steps end in an Armory that has a Vault forced to its east.
+fn Game.walk_to_vault_door(edit self) {
+  for side in [Side.north, :south, :west, :east, :east, :west, :north] { @walk(side) }
+}
+
+test "a parcel that was forgotten turns up in the next Vault, and in no other" {
+  var game = Game.new(3)
+  game.walk_to_vault_door()
+  var careful = copy game
+  careful.walk(:east)
+  expect careful.here().kind == :vault and careful.here().item != :parcel
+
+  game.walk(:south)
+  game.swap_item()
+  game.walk(:north)
+  game.forget(entrance)
+  expect not game.is_within_reach(:parcel) and game.has_ever_lost_parcel
+  game.walk(:east)
+  expect game.here().kind == :vault and game.here().item == :parcel
 }

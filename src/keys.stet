@@ -21,7 +21,10 @@ fn input_for_char(char: Char) -> Input? {
     's' => :move(:south)
     'a' => :move(:west)
     'f' => :forget
-    'n' => :next_palace
+    ' ' => :swap_item
+    'y' => :yes
+    'n' => :no
+    'p' => :play_on
     'r' => :retry
     '1'..='7' => :number(Int(char) - Int('0'))
     else => none

@@ -1,7 +1,7 @@
 // Draws the floor plan. Neighbors share a wall, so the plan is a lattice of corners and walls, with
 // a room or a gap in each cell.
 import extra/tui { Color, Frame, Style }
-import ./room { Door, Floor, Kind, Place, Room, Rooms, Side, floor_size, opposite }
+import ./room { Door, Floor, Item, Kind, Place, Room, Rooms, Side, floor_size, opposite }
 import ./rules
 import ./styles { faint, notice }
 
@@ -32,6 +32,12 @@ table floor_color(kind: Kind) -> u8 {
 // A kind of room has the same colors wherever it's named.
 pub fn kind_style(kind: Kind) -> Style {
   Style { color: :numbered(231), background: :numbered(floor_color(kind)) }
+}
+
+pub table item_glyph(item: Item) -> Str { :parcel => "[P]" }
+
+pub table item_style(item: Item) -> Style {
+  :parcel => Style { color: :numbered(16), background: :numbered(216), bold: true }
 }
 
 pub fn draw(edit frame: Frame, rooms: Rooms, floor: Floor, courier: Place) {
@@ -68,6 +74,10 @@ fn draw_room(edit frame: Frame, place: Place, room: Room, has_courier: Bool) {
   style = kind_style(room.kind)
   frame.put(left, top, centered(room.kind.title), style)
   frame.put(left, top + 1, "{room.number}".pad_end(inner_width), Style { ..style, bold: true })
+  if room.item is some(item) {
+    frame.put(left + 5, top + 1, item_glyph(item), item_style(item))
+  }
+
   if has_courier {
     courier = Style { color: :numbered(16), background: :numbered(226), bold: true }
     frame.put(left + 2, top + 1, " @ ", courier)

@@ -59,10 +59,15 @@ pub table Kind | title: Str {
   throne       | "Throne"
 }
 
+// There's at most one of each. `sips` is what a step costs while she carries it.
+pub table Item | title: Str | sips: Size {
+  parcel       | "parcel"   | 2
+}
+
 // The key that the player presses to name a room. It lasts as long as the room does.
 pub type RoomNumber = Int where 1 <= it <= memory_size
 
-pub data Room { number: RoomNumber, kind: Kind, doors: Doors }
+pub data Room { number: RoomNumber, kind: Kind, doors: Doors, item: Item? = none }
 
 // The rooms that the courier remembers. Any other place is a gap.
 pub type Rooms = Map<Place, Room>

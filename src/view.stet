@@ -51,12 +51,18 @@ fn game_screen(state: App) {
 
 fn status_line(game: Game) {
   water_style = if game.water <= low_water { alarm } else { Style { color: :cyan } }
-  runs: List<Run> = [
+  var runs: List<Run> = [
     Run { text: "Steps {game.steps}  Water " },
     Run { text: "█".repeat(game.water), style: water_style },
     Run { text: "░".repeat(flask_size - game.water), style: faint },
     Run { text: " {game.water}".pad_end(3), style: water_style },
+    Run { text: "  Hand " },
   ]
+  runs.push(match game.hand {
+    some(item) => Run { text: " {item.title} ", style: plan.item_style(item) }
+    none => Run { text: "empty", style: faint }
+  })
+
   ui.styled_text(runs, wraps: false)
 }
 
@@ -69,7 +75,7 @@ fn ending_lines(state: App, ending: Ending) {
 
   ui.label("That was palace {state.seed}, and you took {state.game.steps} steps.")
   ui.spacer()
-  ui.label("n next palace   r this one again   q quit", style: faint)
+  ui.label("p play the next palace   r this one again   q quit", style: faint)
 }
 
 fn memory_line(game: Game) {
@@ -97,10 +103,16 @@ fn question(state: App) {
       ui.label("Your mind is full. Which room will you forget, to go {side.name}?", style: bold)
       if guide.forcing_advice(state.game, side) is some(advice) { ui.label(advice, style: notice) }
     }
+    :warning(place, _) => {
+      kind = state.game.rooms[place].kind
+      ui.label("Your parcel is in that {kind.title}! Forget it anyway?", style: alarm)
+      ui.label("The parcel would be lost until you build a new Vault.")
+    }
   }
 }
 
 table key_hints(mode: Mode) -> Str {
-  :exploring     => "arrows walk   f forget   q quit"
+  :exploring     => "arrows walk   f forget   space pick up or put down   q quit"
   :forgetting(_) => "1-7 forget that room   esc keep them all"
+  :warning(_, _) => "y forget it and lose the parcel   n pick another room   esc keep them all"
 }

@@ -93,11 +93,31 @@ test "a forced room is named, with the rooms that it depends on" {
 
 test "thirst ends the game, and then only a new one can begin" {
   var state = App.new(3)
-  expect render(edit state, "wnr").contains("█░ 23") and state.seed == 3
+  expect render(edit state, " wpr").contains("█░ 23") and state.seed == 3
   expect render(edit state, "ws".repeat(20)).contains("Your flask is dry.")
   expect state.game.steps == 25
 
   var again = copy state
   expect render(edit again, "r").contains("Steps 0") and again.seed == 3
-  expect render(edit state, "n").contains("Steps 0") and state.seed == 4
+  expect render(edit state, "p").contains("Steps 0") and state.seed == 4
+}
+
+test "forgetting the parcel's room needs a yes, which no other key gives" {
+  var state = App.new(3)
+  expect render(edit state, " wf1").contains("Your parcel is in that Well! Forget it anyway?")
+  expect render(edit state, "11 \rwsf").contains("Your parcel is in that Well!")
+  expect render(edit state, "n").contains("Which room will you forget?")
+  expect render(edit state, "y1\x1by").contains("[P]") and state.game.rooms.size == 2
+  expect not render(edit state, "f1y").contains("[P]") and state.game.rooms.size == 1
+}
+
+test "she's warned as well when an eighth room would push the parcel out" {
+  var state = App.new(1)
+  _ = render(edit state, " ")
+  _ = wander_until_full(edit state)
+  steps = state.game.steps
+  expect render(edit state, "1").contains("Your parcel is in that Well!")
+  expect state.game.steps == steps and state.game.is_within_reach(:parcel)
+  _ = render(edit state, "y")
+  expect state.game.steps == steps + 1 and state.game.has_ever_lost_parcel
 }
