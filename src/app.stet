@@ -2,7 +2,17 @@
 import ./game { Game, Refusal }
 import ./room { Place, Side }
 
-pub type Input = move(Side) | number(Int) | forget | swap_item | yes | no | cancel | play_on | retry
+pub type Input =
+  | move(Side)
+  | number(Int)
+  | forget
+  | swap_item
+  | use_room
+  | yes
+  | no
+  | cancel
+  | play_on
+  | retry
 
 pub type Mode =
   | exploring
@@ -16,11 +26,12 @@ pub data App { seed: Int, game: Game, mode: Mode = :exploring, message: Text = "
 pub fn App.new(seed: Int) -> App { App { seed, game: Game.new(seed) } }
 
 pub fn App.handle(edit self, input: Input) {
-  // **Only what she chooses.** A room leaves her memory when she names it, or confirms that she
-  // did.
+  // **Only what she chooses.** A room leaves her memory when she names it, confirms that she did,
+  // or climbs away from it.
   claim every place, room in old @game.rooms {
     if old @game.ending is none and not @game.rooms.has(place) {
       is_confirmed(old @mode, input, place)
+        or (input is :use_room and @game.floor != old @game.floor)
         or (old @mode is :forgetting(_) and input == :number(room.number))
     }
   }
@@ -65,6 +76,7 @@ fn App.dispatch(edit self, input: Input) {
     (:warning(place, door), :yes) => @forget(place, door)
     (:warning(_, door), :no) => @mode = :forgetting(door)
     (:exploring, :swap_item) => @game.swap_item()
+    (:exploring, :use_room) => @game.use_room()
     else => {}
   }
 }

@@ -1,7 +1,7 @@
 // The state of one game, and what the courier can do. This module knows nothing about the screen.
 import random { Rng }
 import ./builder { doors_match }
-import ./room { Floor, Item, Place, Room, RoomNumber, Rooms, Side, memory_size }
+import ./room { Floor, Item, Kind, Place, Room, RoomNumber, Rooms, Side, floor_above, memory_size }
 import ./rules { obeys_rules, suits_neighbors }
 
 const entrance = Place { x: 2, y: 4 }
@@ -10,7 +10,7 @@ const entrance = Place { x: 2, y: 4 }
 pub const flask_size = 24
 type Sips = Int where 0 <= it <= flask_size
 
-pub type Ending = parched
+pub type Ending = parched | delivered
 
 pub type Game {
   pub readonly rooms: Rooms,
@@ -40,6 +40,9 @@ pub type Game {
     }
   }
 
+  // Every staircase leads somewhere.
+  claim every _, room in @rooms { room.kind != :stairs or @floor != :top }
+
   // **Never walled in.**
   claim every _, room in @rooms { has_open_door(room) }
 
@@ -54,12 +57,12 @@ pub table Refusal | message: Str {
   standing_there  | "You can't forget the room that you're standing in."
   not_remembered  | "You don't remember such a room."
   nothing_to_take | "There's nothing here to pick up."
+  needs_parcel    | "You need to have the parcel in your hand."
+  nothing_to_use  | "There's nothing here to use."
 }
 
 pub fn Game.new(seed: Int) -> Game {
-  var rooms = Rooms()
-  rooms[entrance] = builder.first_room(entrance, :well)
-  Game { rooms, place: entrance, rng: random.new(seed) }
+  Game { rooms: only_room(entrance, :well), place: entrance, rng: random.new(seed) }
 }
 
 pub fn Game.here(self) -> Room { @rooms[@place] }
@@ -143,6 +146,30 @@ pub fn Game.swap_item(edit self) {
 
   if @hand is none and @here().item is none { fail Refusal.nothing_to_take }
   swap(edit @hand, edit @rooms[@place].item)
+}
+
+// Climbs the stairs or delivers the parcel, if this is the room for it.
+pub fn Game.use_room(edit self) {
+  claim if fails { identical(self, old self) }
+
+  kind = @here().kind
+  if kind is not :stairs | :throne { fail Refusal.nothing_to_use }
+  if @hand != :parcel { fail Refusal.needs_parcel }
+  if kind is :stairs { @climb() } else { @ending = :delivered }
+}
+
+// The new floor has no Well yet, so she starts it with a full flask.
+fn Game.climb(edit self) {
+  @floor = floor_above(@floor) else panic("the top floor has no stairs")
+  @rooms = only_room(@place, :hall)
+  @water = flask_size
+  @steps += 1
+}
+
+fn only_room(place: Place, kind: Kind) -> Rooms {
+  var rooms = Rooms()
+  rooms[place] = builder.first_room(place, kind)
+  rooms
 }
 
 fn free_number(rooms: Rooms) -> RoomNumber {

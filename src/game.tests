@@ -118,3 +118,21 @@ test "a parcel that was forgotten turns up in the next Vault, and in no other" {
   game.walk(:east)
   expect game.here().kind == :vault and game.here().item == :parcel
 }
+
+// Starts a game in a room that would take many steps to reach.
+pub fn starting_in(floor: Floor, kind: Kind) -> Game {
+  Game { rooms: only_room(entrance, kind), floor, place: entrance, rng: random.new(1) }
+}
+
+test "the stairs need the parcel, and lead to a fresh floor with a full flask" {
+  var game = starting_in(:ground, :stairs)
+  game.swap_item()
+  game.walk(:north)
+  expect game.use_room() fails :nothing_to_use
+  game.walk(:south)
+  expect game.use_room() fails :needs_parcel
+  game.swap_item()
+  game.use_room()
+  expect game.floor == :middle and game.rooms.size == 1 and game.here().kind == :hall
+  expect game.water == flask_size and game.hand == :parcel and game.steps == 3
+}

@@ -3,7 +3,7 @@ import extra/term_ui as ui
 import extra/tui { Run, Style }
 import ./game { Game }
 import ./plan
-import ./room { Place, Side }
+import ./room { Kind, Place, Side }
 import ./rules { Chance, Recipe }
 import ./styles { bold, faint, notice }
 
@@ -90,4 +90,36 @@ pub fn forcing_advice(game: Game, side: Side) -> Text? {
   numbers = needed.sorted().join(" or ")
   exception = if needed.is_empty() { "" } else { ", unless you forget {numbers}" }
   "That door leads to the {kind.title}{exception}."
+}
+
+// Says what there is to do in the room that she's in.
+pub fn room_hint(game: Game) -> Text {
+  room = game.here()
+  match (room.kind, game.hand, room.item) {
+    (:stairs, some(:parcel), _) => "Press Enter to climb. This floor will fade behind you."
+    (:throne, some(:parcel), _) =>
+      "The Queen holds out her hands. Press Enter to deliver the parcel."
+    (_, none, some(item)) => "The {item.title} lies here. Space picks it up."
+    (_, some(held), some(item)) =>
+      "The {item.title} lies here. Space trades the {held.title} for it."
+    (:stairs | :throne, _, _) => "Keep this room in mind, and bring the parcel here."
+    _ if not game.is_within_reach(:parcel) =>
+      "The parcel is lost. It will be in the next Vault that's built."
+    (kind, _, _) => scenery(kind)
+  }
+}
+
+table scenery(kind: Kind) -> Str {
+  :hall              => "Your footsteps come back a little late. Halls have plenty of doors."
+  :closet            => "Brooms, mostly. A dead end is well worth forgetting."
+  :garden            => "Pear trees grow up through the parquet."
+  :library           => "Every book here is one that you once meant to finish."
+  :armory            => "A row of helmets turns to watch you pass."
+  :kitchen           => "The soup has been nearly ready for a hundred years."
+  :well              => "You fill your flask. It's a good room to remember."
+  :mirror            => "The glass shows every room that you remember."
+  :chapel            => "Seven candles. Whenever an eighth is lit, one goes out."
+  :gallery           => "The paintings are all of rooms that you've forgotten."
+  :vault             => "Whatever the palace mislays ends up on these shelves."
+  :stairs or :throne => "This is the room that you came for."
 }

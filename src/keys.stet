@@ -8,6 +8,7 @@ pub fn input_for(key: Key) -> Input? {
     :right => :move(:east)
     :down => :move(:south)
     :left => :move(:west)
+    :enter => :use_room
     :escape => :cancel
     :char(char) => input_for_char(char.lower_ascii())
     else => none

@@ -8,6 +8,12 @@ pub const memory_size = 7
 
 pub type Floor = ground | middle | top
 
+pub table floor_above(floor: Floor) -> Floor? {
+  :ground => :middle
+  :middle => :top
+  :top    => none
+}
+
 pub table Side | dx: Int | dy: Int | arrow: Str {
   north        | 0       | -1      | "↑"
   east         | 1       | 0       | "→"

@@ -6,7 +6,7 @@ import ./game { Ending, Game, flask_size }
 import ./guide
 import ./keys
 import ./plan
-import ./room { memory_size }
+import ./room { Floor, memory_size }
 import ./styles { alarm, bold, faint, notice }
 
 const screen_width = 80
@@ -45,14 +45,19 @@ fn game_screen(state: App) {
   if state.game.ending is some(ending) { return ending_lines(state, ending) }
   question(state)
   ui.spacer()
-  ui.label(state.message, style: notice)
+  if state.message.is_empty() and state.mode is :exploring {
+    ui.label(guide.room_hint(state.game))
+  } else {
+    ui.label(state.message, style: notice)
+  }
+
   ui.label(key_hints(state.mode), style: faint)
 }
 
 fn status_line(game: Game) {
   water_style = if game.water <= low_water { alarm } else { Style { color: :cyan } }
   var runs: List<Run> = [
-    Run { text: "Steps {game.steps}  Water " },
+    Run { text: "Floor {Int(game.floor) + 1} of {Floor.all.size}  Steps {game.steps}  Water " },
     Run { text: "█".repeat(game.water), style: water_style },
     Run { text: "░".repeat(flask_size - game.water), style: faint },
     Run { text: " {game.water}".pad_end(3), style: water_style },
@@ -69,6 +74,13 @@ fn status_line(game: Game) {
 fn ending_lines(state: App, ending: Ending) {
   ui.spacer()
   match ending {
+    :delivered => {
+      ui.label(
+        "The Queen unwraps her parcel. It's a map of the palace, quite blank.",
+        style: notice,
+      )
+      if state.game.has_ever_lost_parcel { ui.label("She asks why it smells of the Vault.") }
+    }
     :parched =>
       ui.label("Your flask is dry. You sit down, and the palace forgets you.", style: alarm)
   }
@@ -112,7 +124,7 @@ fn question(state: App) {
 }
 
 table key_hints(mode: Mode) -> Str {
-  :exploring     => "arrows walk   f forget   space pick up or put down   q quit"
+  :exploring     => "arrows walk   f forget   space pick up, put down   enter use   q quit"
   :forgetting(_) => "1-7 forget that room   esc keep them all"
   :warning(_, _) => "y forget it and lose the parcel   n pick another room   esc keep them all"
 }

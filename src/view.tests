@@ -1,5 +1,6 @@
 // A Session runs the view with no terminal.
 import random
+import ./game { starting_in }
 
 fn render(edit state: App, keys: Str, size: (Int, Int) = (80, 24)) -> Text {
   var session = ui.Session.new(size)
@@ -120,4 +121,19 @@ test "she's warned as well when an eighth room would push the parcel out" {
   expect state.game.steps == steps and state.game.is_within_reach(:parcel)
   _ = render(edit state, "y")
   expect state.game.steps == steps + 1 and state.game.has_ever_lost_parcel
+}
+
+test "Enter delivers the parcel in the throne room, and wins" {
+  var state = App { seed: 1, game: starting_in(:top, :throne) }
+  expect render(edit state, " \r").contains("You need to have the parcel in your hand.")
+  expect render(edit state, " ").contains("Press Enter to deliver the parcel.")
+  expect render(edit state, "\r").contains("The Queen unwraps her parcel.")
+}
+
+test "the upper floors show their own goals" {
+  var state = App { seed: 1, game: starting_in(:ground, :stairs) }
+  screen = render(edit state, "\r")
+  expect screen.contains("Floor 2 of 3") and screen.contains(" Chapel+Armory → Stairs*")
+  state.game = starting_in(:top, :hall)
+  expect render(edit state, "").contains(" Chapel+Gallery+Kitchen → Throne*")
 }
