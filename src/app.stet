@@ -83,6 +83,7 @@ fn App.dispatch(edit self, input: Input) {
 
 fn App.walk(edit self, side: Side) {
   @mode = :exploring
+  if @game.here().doors.on(side) is :locked { @game.unlock(side) }
   @game.walk(side) catch :memory_full { @mode = :forgetting(side) }
 }
 

@@ -22,6 +22,9 @@ table door_percent(kind: Kind) -> Int {
   else    => 65
 }
 
+// How many of the doors on the upper floors are locked.
+const lock_percent = 12
+
 // `missing` lists the items that are nowhere in the palace, and so may turn up here.
 pub fn build(
   rooms: Rooms,
@@ -37,16 +40,34 @@ pub fn build(
 
   kind = roll_kind(rules.chances(rooms, floor, place), edit rng)
   doors = Doors {
-    north: fit_door(rooms, place, :north, roll_door(kind, edit rng)),
-    east: fit_door(rooms, place, :east, roll_door(kind, edit rng)),
-    south: fit_door(rooms, place, :south, roll_door(kind, edit rng)),
-    west: fit_door(rooms, place, :west, roll_door(kind, edit rng)),
+    north: fit_door(rooms, place, :north, roll_door(kind, floor, edit rng)),
+    east: fit_door(rooms, place, :east, roll_door(kind, floor, edit rng)),
+    south: fit_door(rooms, place, :south, roll_door(kind, floor, edit rng)),
+    west: fit_door(rooms, place, :west, roll_door(kind, floor, edit rng)),
   }
 
-  Room { number, kind, doors, item: missing.first_where(item => turns_up_in(item) == kind) }
+  item = missing.first_where(item => hiding_place(item) == kind and is_used_on(item, floor))
+  Room { number, kind, doors, item, gate: gate_key(kind, floor) }
 }
 
-table turns_up_in(item: Item) -> Kind { :parcel => :vault }
+pub table hiding_place(item: Item) -> Kind {
+  :parcel or :gold_key => :vault
+  :iron_key            => :closet
+}
+
+// An item only turns up on the floors where it has a use.
+table is_used_on(item: Item, floor: Floor) -> Bool {
+  :parcel   | _               => true
+  :iron_key | :middle or :top => true
+  :gold_key | :top            => true
+  _         | _               => false
+}
+
+table gate_key(kind: Kind, floor: Floor) -> Item? {
+  :stairs | :middle => :iron_key
+  :throne | _       => :gold_key
+  _       | _       => none
+}
 
 // The room where a floor begins has a door on every side that can have one.
 pub fn first_room(place: Place, kind: Kind) -> Room {
@@ -72,8 +93,9 @@ fn roll_kind(chances: [Chance], edit rng: Rng) -> Kind {
   panic("the roll is less than the total weight")
 }
 
-fn roll_door(kind: Kind, edit rng: Rng) -> Door {
-  if rng.below(100) < door_percent(kind) { :open } else { :wall }
+fn roll_door(kind: Kind, floor: Floor, edit rng: Rng) -> Door {
+  if rng.below(100) >= door_percent(kind) { return :wall }
+  if floor is not :ground and rng.below(100) < lock_percent { :locked } else { :open }
 }
 
 // Chance only gets its wish where there's a gap on the other side.

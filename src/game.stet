@@ -1,7 +1,9 @@
 // The state of one game, and what the courier can do. This module knows nothing about the screen.
 import random { Rng }
 import ./builder { doors_match }
-import ./room { Floor, Item, Kind, Place, Room, RoomNumber, Rooms, Side, floor_above, memory_size }
+import ./room {
+  Floor, Item, Kind, Place, Room, RoomNumber, Rooms, Side, floor_above, memory_size, opposite,
+}
 import ./rules { obeys_rules, suits_neighbors }
 
 const entrance = Place { x: 2, y: 4 }
@@ -46,6 +48,28 @@ pub type Game {
   // **Never walled in.**
   claim every _, room in @rooms { has_open_door(room) }
 
+  // **Remembered rooms stay fixed,** whatever she does on a floor.
+  claim every method {
+    every place, was in (old self).rooms {
+      if @floor == (old self).floor and @rooms.get(place) is some(now) {
+        is_her_doing(was, now, (old self).hand, is_here: place == (old self).place)
+      }
+    }
+  }
+
+// All that can happen to a room is that she trades what's in her hand for what's in it, or opens
+// one of its locks with the right key.
+spec fn is_her_doing(was: Room, now: Room, hand: Item?, is_here: Bool) -> Bool {
+  now.number == was.number
+    and now.kind == was.kind
+    and (now.item == was.item or (is_here and now.item == hand))
+    and (now.gate == was.gate or (is_here and was.gate == hand and now.gate is none))
+    and every side: Side {
+      now.doors.on(side) == was.doors.on(side)
+        or (hand == :iron_key and was.doors.on(side) == :locked and now.doors.on(side) == :open)
+    }
+}
+
 spec fn has_open_door(room: Room) -> Bool {
   doors = room.doors
   doors.north == :open or doors.east == :open or doors.south == :open or doors.west == :open
@@ -53,6 +77,8 @@ spec fn has_open_door(room: Room) -> Bool {
 
 pub table Refusal | message: Str {
   wall            | "There's no door on that side."
+  locked          | "That door is locked. The iron key would open it."
+  needs_key       | "A gate bars the way, and its key isn't in your hand."
   memory_full     | "You can't hold another room in mind."
   standing_there  | "You can't forget the room that you're standing in."
   not_remembered  | "You don't remember such a room."
@@ -101,7 +127,12 @@ pub fn Game.walk(edit self, side: Side) {
   // **A new room obeys the rules.**
   claim if not (old @rooms).has(@place) { obeys_rules(old @rooms, @floor, @place, @here().kind) }
 
-  if @here().doors.on(side) is :wall { fail Refusal.wall }
+  match @here().doors.on(side) {
+    :wall => fail Refusal.wall
+    :locked => fail Refusal.locked
+    :open => {}
+  }
+
   next = @place.next(side) else panic("a door leads out of the palace")
   if not @rooms.has(next) {
     if @rooms.size == memory_size { fail Refusal.memory_full }
@@ -110,6 +141,16 @@ pub fn Game.walk(edit self, side: Side) {
   }
 
   @step_to(next)
+}
+
+// Opens a locked door from both sides. It stays open while she remembers either.
+pub fn Game.unlock(edit self, side: Side) {
+  require @here().doors.on(side) == :locked
+
+  if @hand != :iron_key { fail Refusal.locked }
+  next = @place.next(side) else panic("a door leads out of the palace")
+  @rooms[@place].doors.set(side, :open)
+  if edit @rooms.get(next) is some(neighbor) { neighbor.doors.set(opposite(side), :open) }
 }
 
 // A step that she has no water for is her last, unless it ends at a Well.
@@ -148,12 +189,18 @@ pub fn Game.swap_item(edit self) {
   swap(edit @hand, edit @rooms[@place].item)
 }
 
-// Climbs the stairs or delivers the parcel, if this is the room for it.
+// Opens a gate, climbs the stairs or delivers the parcel, if this is the room for it.
 pub fn Game.use_room(edit self) {
   claim if fails { identical(self, old self) }
 
   kind = @here().kind
   if kind is not :stairs | :throne { fail Refusal.nothing_to_use }
+  if @here().gate is some(key) {
+    if @hand != key { fail Refusal.needs_key }
+    @rooms[@place].gate = none
+    return
+  }
+
   if @hand != :parcel { fail Refusal.needs_parcel }
   if kind is :stairs { @climb() } else { @ending = :delivered }
 }

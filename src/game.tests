@@ -136,3 +136,59 @@ test "the stairs need the parcel, and lead to a fresh floor with a full flask" {
   expect game.floor == :middle and game.rooms.size == 1 and game.here().kind == :hall
   expect game.water == flask_size and game.hand == :parcel and game.steps == 3
 }
+
+// Forgets the room to the north and enters it again, until it's one that `is_wanted`.
+fn Game.reroll_north(edit self, is_wanted: fn(Room) -> Bool) {
+  for _ in 0..500 {
+    @walk(:north)
+    if is_wanted(@here()) { return }
+    tried = @place
+    @walk(:south)
+    @forget(tried)
+  }
+
+  panic("no such room was built")
+}
+
+test "the iron key is in the first Closet, and in another only once that's forgotten" {
+  var game = starting_in(:middle, :well)
+  game.reroll_north(room => room.kind == :closet)
+  expect game.here().item == :iron_key
+  closet = game.place
+  game.walk(:south)
+  game.forget(closet)
+  game.reroll_north(room => room.kind == :closet)
+  game.swap_item()
+  expect game.hand == :iron_key and game.here().item == :parcel
+
+  game.walk(:south)
+  game.forget(closet)
+  game.reroll_north(room => room.kind == :closet)
+  expect game.here().item is none
+}
+
+test "a locked door needs the iron key, and then stays open" {
+  var game = starting_in(:middle, :well)
+  game.reroll_north(room => room.doors.north == :locked)
+  expect game.walk(:north) fails :locked
+  expect game.unlock(:north) fails :locked
+  game.hand = :iron_key
+  game.unlock(:north)
+  game.hand = none
+  game.walk(:north)
+  expect game.here().doors.south == :open
+}
+
+test "a gate opens only to its own key, and the parcel is needed after that" {
+  var game = starting_in(:top, :throne)
+  game.rooms[entrance].gate = :gold_key
+  for wrong in [Item.parcel, :iron_key] {
+    game.hand = wrong
+    expect game.use_room() fails :needs_key
+  }
+
+  game.hand = :gold_key
+  game.use_room()
+  expect game.here().gate is none
+  expect game.use_room() fails :needs_parcel
+}

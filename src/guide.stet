@@ -1,11 +1,12 @@
 // Tells the player what the palace will do: the neighbor rules, and what's behind each door.
 import extra/term_ui as ui
 import extra/tui { Run, Style }
+import ./builder
 import ./game { Game }
 import ./plan
-import ./room { Kind, Place, Side }
+import ./room { Item, Kind, Place, Side }
 import ./rules { Chance, Recipe }
-import ./styles { bold, faint, notice }
+import ./styles { alarm, bold, faint, notice }
 
 pub fn rules_panel(game: Game) {
   ui.label("NEIGHBOR RULES", style: bold)
@@ -42,12 +43,12 @@ fn recipe_runs(game: Game, recipe: Recipe) -> List<Run> {
 // Writes a line for each door of the room that she's in.
 pub fn door_lines(game: Game) {
   for side in Side.all {
-    if game.here().doors.on(side) is :wall { continue }
+    door = game.here().doors.on(side)
+    if door is :wall { continue }
     next = game.place.next(side) else panic("a door leads out of the palace")
-    ui.styled_text(
-      [Run { text: " {side.arrow} ", style: bold }, behind_door(game, next)],
-      wraps: false,
-    )
+    var runs: List<Run> = [Run { text: " {side.arrow} ", style: bold }]
+    if door is :locked { runs.push(Run { text: "Locked. ", style: alarm }) }
+    ui.styled_text(runs + [behind_door(game, next)], wraps: false)
   }
 }
 
@@ -95,6 +96,11 @@ pub fn forcing_advice(game: Game, side: Side) -> Text? {
 // Says what there is to do in the room that she's in.
 pub fn room_hint(game: Game) -> Text {
   room = game.here()
+  if room.gate is some(key) {
+    if game.hand == key { return "Press Enter to open the gate with the {key.title}." }
+    return "The gate needs the {key.title}. {where_to_find(game, key)}"
+  }
+
   match (room.kind, game.hand, room.item) {
     (:stairs, some(:parcel), _) => "Press Enter to climb. This floor will fade behind you."
     (:throne, some(:parcel), _) =>
@@ -103,10 +109,17 @@ pub fn room_hint(game: Game) -> Text {
     (_, some(held), some(item)) =>
       "The {item.title} lies here. Space trades the {held.title} for it."
     (:stairs | :throne, _, _) => "Keep this room in mind, and bring the parcel here."
-    _ if not game.is_within_reach(:parcel) =>
-      "The parcel is lost. It will be in the next Vault that's built."
+    _ if not game.is_within_reach(:parcel) => "The parcel is lost. {where_to_find(game, :parcel)}"
     (kind, _, _) => scenery(kind)
   }
+}
+
+fn where_to_find(game: Game, item: Item) -> Text {
+  for _, room in game.rooms {
+    if room.item == item { return "You remember it in {room.kind.title} {room.number}." }
+  }
+
+  "It will turn up in a new {builder.hiding_place(item).title}."
 }
 
 table scenery(kind: Kind) -> Str {

@@ -3,7 +3,7 @@
 import extra/tui { Color, Frame, Style }
 import ./room { Door, Floor, Item, Kind, Place, Room, Rooms, Side, floor_size, opposite }
 import ./rules
-import ./styles { faint, notice }
+import ./styles { alarm, faint, notice }
 
 // A cell's size includes the walls to its north and west.
 const cell_width = 9
@@ -34,10 +34,16 @@ pub fn kind_style(kind: Kind) -> Style {
   Style { color: :numbered(231), background: :numbered(floor_color(kind)) }
 }
 
-pub table item_glyph(item: Item) -> Str { :parcel => "[P]" }
+pub table item_glyph(item: Item) -> Str {
+  :parcel   => "[P]"
+  :iron_key => "[i]"
+  :gold_key => "[g]"
+}
 
 pub table item_style(item: Item) -> Style {
-  :parcel => Style { color: :numbered(16), background: :numbered(216), bold: true }
+  :parcel   => Style { color: :numbered(16), background: :numbered(216), bold: true }
+  :iron_key => Style { color: :numbered(16), background: :numbered(252), bold: true }
+  :gold_key => Style { color: :numbered(16), background: :numbered(220), bold: true }
 }
 
 pub fn draw(edit frame: Frame, rooms: Rooms, floor: Floor, courier: Place) {
@@ -74,6 +80,7 @@ fn draw_room(edit frame: Frame, place: Place, room: Room, has_courier: Bool) {
   style = kind_style(room.kind)
   frame.put(left, top, centered(room.kind.title), style)
   frame.put(left, top + 1, "{room.number}".pad_end(inner_width), Style { ..style, bold: true })
+  if room.gate is some(key) { frame.put(left + 1, top + 1, "#", item_style(key)) }
   if room.item is some(item) {
     frame.put(left + 5, top + 1, item_glyph(item), item_style(item))
   }
@@ -89,22 +96,25 @@ fn centered(text: Str) -> Text {
 }
 
 table level_wall(door: Door) -> Str {
-  :wall => "────────"
-  :open => "─╴    ╶─"
+  :wall   => "────────"
+  :open   => "─╴    ╶─"
+  :locked => "─╴╪╪╪╪╶─"
 }
 
 table upright_wall(door: Door) -> [Str; 2] {
-  :wall => ["│", "│"]
-  :open => [" ", " "]
+  :wall   => ["│", "│"]
+  :open   => [" ", " "]
+  :locked => ["╫", "╫"]
 }
 
 fn draw_wall(edit frame: Frame, place: Place, side: Side, door: Door) {
   left = (place.x + max(side.dx, 0)) * cell_width
   top = (place.y + max(side.dy, 0)) * cell_height
+  style = if door is :locked { alarm } else { Style {} }
   match side {
-    :north | :south => frame.put(left + 1, top, level_wall(door), Style {})
+    :north | :south => frame.put(left + 1, top, level_wall(door), style)
     :east | :west => for row, glyph in upright_wall(door) {
-      frame.put(left, top + 1 + row, glyph, Style {})
+      frame.put(left, top + 1 + row, glyph, style)
     }
   }
 }

@@ -36,7 +36,7 @@ pub fn Place.next(self, side: Side) -> Place? {
   Place { x: try Coordinate.of(@x + side.dx), y: try Coordinate.of(@y + side.dy) }
 }
 
-pub type Door = wall | open
+pub type Door = wall | open | locked
 
 pub data Doors { north: Door, east: Door, south: Door, west: Door }
 
@@ -46,6 +46,15 @@ pub fn Doors.on(self, side: Side) -> Door {
     :east => @east
     :south => @south
     :west => @west
+  }
+}
+
+pub fn Doors.set(edit self, side: Side, door: Door) {
+  match side {
+    :north => @north = door
+    :east => @east = door
+    :south => @south = door
+    :west => @west = door
   }
 }
 
@@ -68,12 +77,21 @@ pub table Kind | title: Str {
 // There's at most one of each. `sips` is what a step costs while she carries it.
 pub table Item | title: Str | sips: Size {
   parcel       | "parcel"   | 2
+  iron_key     | "iron key" | 1
+  gold_key     | "gold key" | 1
 }
 
 // The key that the player presses to name a room. It lasts as long as the room does.
 pub type RoomNumber = Int where 1 <= it <= memory_size
 
-pub data Room { number: RoomNumber, kind: Kind, doors: Doors, item: Item? = none }
+pub data Room {
+  number: RoomNumber,
+  kind: Kind,
+  doors: Doors,
+  item: Item? = none,
+  // While a gate bars the stairs or the throne, this is the key that opens it.
+  gate: Item? = none,
+}
 
 // The rooms that the courier remembers. Any other place is a gap.
 pub type Rooms = Map<Place, Room>
