@@ -20,30 +20,17 @@ pub type Mode =
   | forgetting(door: Side?)
   // She has picked the room with the parcel, and is being asked whether she means it.
   | warning(place: Place, door: Side?)
+  // She's at a Mirror, picking a room to step into.
+  | gazing
 
 pub data App { seed: Int, game: Game, mode: Mode = :exploring, message: Text = "" }
 
 pub fn App.new(seed: Int) -> App { App { seed, game: Game.new(seed) } }
 
 pub fn App.handle(edit self, input: Input) {
-  // **Only what she chooses.** A room leaves her memory when she names it, confirms that she did,
-  // or climbs away from it.
-  claim every place, room in old @game.rooms {
-    if old @game.ending is none and not @game.rooms.has(place) {
-      is_confirmed(old @mode, input, place)
-        or (input is :use_room and @game.floor != old @game.floor)
-        or (old @mode is :forgetting(_) and input == :number(room.number))
-    }
-  }
-
-  // **The warning.** The parcel only goes when she says yes to a warning about its room.
-  claim if old @game.ending is none and old @game.hand == :parcel { @game.is_within_reach(:parcel) }
-  claim every place, room in old @game.rooms {
-    if old @game.ending is none
-        and room.item == :parcel
-        and not is_confirmed(old @mode, input, place) {
-      @game.hand == :parcel or @game.rooms.get(place)?.item == :parcel
-    }
+  claim if old @game.ending is none { forgets_by_choice(old @game, old @mode, input, @game) }
+  claim if old @game.ending is none {
+    keeps_parcel_unless_warned(old @game, old @mode, input, @game)
   }
 
   @message.clear()
@@ -56,14 +43,13 @@ pub fn App.handle(edit self, input: Input) {
   }
 }
 
-spec fn is_confirmed(mode: Mode, input: Input, place: Place) -> Bool {
-  mode is :warning(warned, _) and warned == place and input is :yes
-}
-
 fn App.dispatch(edit self, input: Input) {
+  claim forgets_by_choice(old @game, old @mode, input, @game)
+  claim keeps_parcel_unless_warned(old @game, old @mode, input, @game)
+
   match (@mode, input) {
     (_, :cancel) => @mode = :exploring
-    (:exploring | :forgetting(_), :move(side)) => @walk(side)
+    (:exploring | :forgetting(_) | :gazing, :move(side)) => @walk(side)
     (:exploring, :forget) => @mode = :forgetting(none)
     (:forgetting(door), :number(number)) => {
       place = @game.place_of(number) else fail Refusal.not_remembered
@@ -76,12 +62,22 @@ fn App.dispatch(edit self, input: Input) {
     (:warning(place, door), :yes) => @forget(place, door)
     (:warning(_, door), :no) => @mode = :forgetting(door)
     (:exploring, :swap_item) => @game.swap_item()
+    (:exploring, :use_room) if @game.here().kind is :mirror => @mode = :gazing
     (:exploring, :use_room) => @game.use_room()
+    (:gazing, :number(number)) => {
+      @game.pass_through_mirror(@game.place_of(number) else fail Refusal.not_remembered)
+      @mode = :exploring
+    }
     else => {}
   }
 }
 
 fn App.walk(edit self, side: Side) {
+  claim @game.hand == old @game.hand
+  claim every place, room in old @game.rooms {
+    @game.rooms.get(place) is some(now) and now.item == room.item
+  }
+
   @mode = :exploring
   if @game.here().doors.on(side) is :locked { @game.unlock(side) }
   @game.walk(side) catch :memory_full { @mode = :forgetting(side) }
@@ -89,7 +85,39 @@ fn App.walk(edit self, side: Side) {
 
 // The room is forgotten first, so it has no say in the one that's built behind `door`.
 fn App.forget(edit self, place: Place, door: Side?) {
+  claim @game.hand == old @game.hand
+  claim every other, room in old @game.rooms {
+    other == place or (@game.rooms.get(other) is some(now) and now.item == room.item)
+  }
+
   @game.forget(place)
   @mode = :exploring
   if door is some(side) { @walk(side) }
+}
+
+// **Only what she chooses.** A room leaves her memory when she names it, confirms that she did, or
+// climbs away from it.
+spec fn forgets_by_choice(was: Game, mode: Mode, input: Input, now: Game) -> Bool {
+  every place, room in was.rooms {
+    now.rooms.has(place)
+      or (mode is :forgetting(_) and input == :number(room.number))
+      or is_confirmed(mode, input, place)
+      or (input is :use_room and now.floor != was.floor)
+  }
+}
+
+// **The warning.** The parcel stays in her hand or in its room, unless she says yes to a warning
+// about that room.
+spec fn keeps_parcel_unless_warned(was: Game, mode: Mode, input: Input, now: Game) -> Bool {
+  (was.hand != :parcel or has_parcel(now, was.place)) and every place, room in was.rooms {
+    room.item != :parcel or has_parcel(now, place) or is_confirmed(mode, input, place)
+  }
+}
+
+spec fn has_parcel(game: Game, place: Place) -> Bool {
+  game.hand == :parcel or game.rooms.get(place)?.item == :parcel
+}
+
+spec fn is_confirmed(mode: Mode, input: Input, place: Place) -> Bool {
+  mode is :warning(warned, _) and warned == place and input is :yes
 }

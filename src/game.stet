@@ -81,6 +81,7 @@ pub table Refusal | message: Str {
   needs_key       | "A gate bars the way, and its key isn't in your hand."
   memory_full     | "You can't hold another room in mind."
   standing_there  | "You can't forget the room that you're standing in."
+  already_there   | "You're in that room already."
   not_remembered  | "You don't remember such a room."
   nothing_to_take | "There's nothing here to pick up."
   needs_parcel    | "You need to have the parcel in your hand."
@@ -141,6 +142,17 @@ pub fn Game.walk(edit self, side: Side) {
   }
 
   @step_to(next)
+}
+
+// A Mirror is a shortcut. It leads to any room that she remembers, in one step.
+pub fn Game.pass_through_mirror(edit self, place: Place) {
+  claim identical(@rooms, old @rooms)
+  claim if succeeds { (old self).here().kind == :mirror and @place == place }
+
+  if @here().kind is not :mirror { fail Refusal.nothing_to_use }
+  if not @rooms.has(place) { fail Refusal.not_remembered }
+  if place == @place { fail Refusal.already_there }
+  @step_to(place)
 }
 
 // Opens a locked door from both sides. It stays open while she remembers either.

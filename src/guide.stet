@@ -130,7 +130,7 @@ table scenery(kind: Kind) -> Str {
   :armory            => "A row of helmets turns to watch you pass."
   :kitchen           => "The soup has been nearly ready for a hundred years."
   :well              => "You fill your flask. It's a good room to remember."
-  :mirror            => "The glass shows every room that you remember."
+  :mirror            => "The glass shows every room that you remember. Press Enter to step into one."
   :chapel            => "Seven candles. Whenever an eighth is lit, one goes out."
   :gallery           => "The paintings are all of rooms that you've forgotten."
   :vault             => "Whatever the palace mislays ends up on these shelves."

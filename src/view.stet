@@ -115,6 +115,7 @@ fn question(state: App) {
       ui.label("Your mind is full. Which room will you forget, to go {side.name}?", style: bold)
       if guide.forcing_advice(state.game, side) is some(advice) { ui.label(advice, style: notice) }
     }
+    :gazing => ui.label("Which room will you step into?", style: bold)
     :warning(place, _) => {
       kind = state.game.rooms[place].kind
       ui.label("Your parcel is in that {kind.title}! Forget it anyway?", style: alarm)
@@ -126,5 +127,6 @@ fn question(state: App) {
 table key_hints(mode: Mode) -> Str {
   :exploring     => "arrows walk   f forget   space pick up, put down   enter use   q quit"
   :forgetting(_) => "1-7 forget that room   esc keep them all"
+  :gazing        => "1-7 step into that room   esc look away"
   :warning(_, _) => "y forget it and lose the parcel   n pick another room   esc keep them all"
 }

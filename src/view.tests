@@ -137,3 +137,15 @@ test "the upper floors show their own goals" {
   state.game = starting_in(:top, :hall)
   expect render(edit state, "").contains(" Chapel+Gallery+Kitchen → Throne*")
 }
+
+test "a Mirror leads to any remembered room in one step, and no other room does" {
+  var state = App { seed: 1, game: starting_in(:ground, :mirror) }
+  _ = render(edit state, "w")
+  north = state.game.place
+  expect render(edit state, "\r1").contains("Steps 1") and state.game.place == north
+  expect render(edit state, "s\r").contains("Which room will you step into?")
+  expect render(edit state, "1").contains("You're in that room already.")
+  expect render(edit state, "5").contains("You don't remember such a room.")
+  expect render(edit state, "2").contains("Steps 3") and state.game.place == north
+  expect state.game.water == flask_size - 6 and state.mode is :exploring
+}
