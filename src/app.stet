@@ -13,6 +13,8 @@ pub type Input =
   | cancel
   | play_on
   | retry
+  | help
+  | quit
 
 pub type Mode =
   | exploring
@@ -22,8 +24,17 @@ pub type Mode =
   | warning(place: Place, door: Side?)
   // She's at a Mirror, picking a room to step into.
   | gazing
+  | reading_help
+  // The quit key is next to the ones that she walks with, so a game in progress asks first.
+  | confirming_quit
+  | finished
 
-pub data App { seed: Int, game: Game, mode: Mode = :exploring, message: Text = "" }
+pub type App {
+  pub readonly seed: Int,
+  pub readonly game: Game,
+  pub readonly mode: Mode = :exploring,
+  pub readonly message: Text = "",
+}
 
 pub fn App.new(seed: Int) -> App { App { seed, game: Game.new(seed) } }
 
@@ -40,6 +51,8 @@ pub fn App.handle(edit self, input: Input) {
     self = App.new(@seed +% 1)
   } else if input is :retry {
     self = App.new(@seed)
+  } else if input is :quit {
+    @mode = :finished
   }
 }
 
@@ -48,7 +61,11 @@ fn App.dispatch(edit self, input: Input) {
   claim keeps_parcel_unless_warned(old @game, old @mode, input, @game)
 
   match (@mode, input) {
-    (_, :cancel) => @mode = :exploring
+    (:confirming_quit, :yes) => @mode = :finished
+    (_, :quit) if @game.steps == 0 => @mode = :finished
+    (_, :quit) => @mode = :confirming_quit
+    (_, :cancel) | (:reading_help | :confirming_quit, _) => @mode = :exploring
+    (_, :help) => @mode = :reading_help
     (:exploring | :forgetting(_) | :gazing, :move(side)) => @walk(side)
     (:exploring, :forget) => @mode = :forgetting(none)
     (:forgetting(door), :number(number)) => {

@@ -27,6 +27,8 @@ fn input_for_char(char: Char) -> Input? {
     'n' => :no
     'p' => :play_on
     'r' => :retry
+    '?' => :help
+    'q' => :quit
     '1'..='7' => :number(Int(char) - Int('0'))
     else => none
   }

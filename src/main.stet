@@ -40,6 +40,7 @@ fn run_on_screen(edit app: App) -> ui.Ending {
 fn main() -> u8 {
   options = cli.read<Options>("seven-rooms") catch e { return cli.report(e) }
   var app = App.new(options.seed else Random.below(random_seeds))
+  app.handle(:help)
   ending = run_on_screen(edit app) catch e {
     return io.report(1, "seven-rooms: can't use the terminal: {e}")
   }

@@ -4,6 +4,7 @@ import extra/tui { Run, Style }
 import ./app { App, Mode }
 import ./game { Ending, Game, flask_size }
 import ./guide
+import ./help
 import ./keys
 import ./plan
 import ./room { Floor, memory_size }
@@ -16,19 +17,30 @@ const screen_height = 24
 const low_water = 6
 
 pub fn show(edit state: App) {
+  ui.with_size((columns, rows) => {
+    if columns < screen_width or rows < screen_height { return too_small() }
+    take_keys(edit state)
+    margins = ((columns - screen_width) / 2, (rows - screen_height) / 2)
+    ui.column(height: :fill, padding: margins, () => {
+      if state.mode is :reading_help { help.page() } else { game_screen(state) }
+    })
+  })
+}
+
+fn take_keys(edit state: App) {
   ui.intercept_keys(event => {
     :key(key, :plain) = event else return false
     input = keys.input_for(key) else return false
     state.handle(input)
+    if state.mode is :finished { ui.quit() }
     true
   })
+}
 
+// The game takes no keys here, since a warning might not be seen.
+fn too_small() {
+  ui.text("Make the terminal at least {screen_width} by {screen_height}, or press q to quit.")
   if ui.is_pressed(:char('q')) { ui.quit() }
-
-  ui.with_size((columns, rows) => {
-    margins = (max(columns - screen_width, 0) / 2, max(rows - screen_height, 0) / 2)
-    ui.column(height: :fill, padding: margins, () => game_screen(state))
-  })
 }
 
 fn game_screen(state: App) {
@@ -115,6 +127,8 @@ fn question(state: App) {
       ui.label("Your mind is full. Which room will you forget, to go {side.name}?", style: bold)
       if guide.forcing_advice(state.game, side) is some(advice) { ui.label(advice, style: notice) }
     }
+    :confirming_quit => ui.label("Give up this delivery and quit?", style: bold)
+    :reading_help | :finished => {}
     :gazing => ui.label("Which room will you step into?", style: bold)
     :warning(place, _) => {
       kind = state.game.rooms[place].kind
@@ -125,8 +139,10 @@ fn question(state: App) {
 }
 
 table key_hints(mode: Mode) -> Str {
-  :exploring     => "arrows walk   f forget   space pick up, put down   enter use   q quit"
-  :forgetting(_) => "1-7 forget that room   esc keep them all"
-  :gazing        => "1-7 step into that room   esc look away"
-  :warning(_, _) => "y forget it and lose the parcel   n pick another room   esc keep them all"
+  :exploring                 => "arrows walk   f forget   space pick up, put down   enter use   ? help   q quit"
+  :forgetting(_)             => "1-7 forget that room   esc keep them all"
+  :confirming_quit           => "y quit   n play on"
+  :reading_help or :finished => ""
+  :gazing                    => "1-7 step into that room   esc look away"
+  :warning(_, _)             => "y forget it and lose the parcel   n pick another room   esc keep them all"
 }

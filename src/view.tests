@@ -1,5 +1,6 @@
 // A Session runs the view with no terminal.
 import random
+import ./app { playing }
 import ./game { starting_in }
 
 fn render(edit state: App, keys: Str, size: (Int, Int) = (80, 24)) -> Text {
@@ -124,22 +125,22 @@ test "she's warned as well when an eighth room would push the parcel out" {
 }
 
 test "Enter delivers the parcel in the throne room, and wins" {
-  var state = App { seed: 1, game: starting_in(:top, :throne) }
+  var state = playing(starting_in(:top, :throne))
   expect render(edit state, " \r").contains("You need to have the parcel in your hand.")
   expect render(edit state, " ").contains("Press Enter to deliver the parcel.")
   expect render(edit state, "\r").contains("The Queen unwraps her parcel.")
 }
 
 test "the upper floors show their own goals" {
-  var state = App { seed: 1, game: starting_in(:ground, :stairs) }
+  var state = playing(starting_in(:ground, :stairs))
   screen = render(edit state, "\r")
   expect screen.contains("Floor 2 of 3") and screen.contains(" Chapel+Armory → Stairs*")
-  state.game = starting_in(:top, :hall)
+  state = playing(starting_in(:top, :hall))
   expect render(edit state, "").contains(" Chapel+Gallery+Kitchen → Throne*")
 }
 
 test "a Mirror leads to any remembered room in one step, and no other room does" {
-  var state = App { seed: 1, game: starting_in(:ground, :mirror) }
+  var state = playing(starting_in(:ground, :mirror))
   _ = render(edit state, "w")
   north = state.game.place
   expect render(edit state, "\r1").contains("Steps 1") and state.game.place == north
@@ -148,4 +149,31 @@ test "a Mirror leads to any remembered room in one step, and no other room does"
   expect render(edit state, "5").contains("You don't remember such a room.")
   expect render(edit state, "2").contains("Steps 3") and state.game.place == north
   expect state.game.water == flask_size - 6 and state.mode is :exploring
+}
+
+test "the help fits the screen, and the key that closes it does nothing else" {
+  var state = App.new(1)
+  screen = render(edit state, "?")
+  expect screen.contains("deliver the parcel") and screen.contains("enter play")
+  expect not screen.contains("…")
+  expect render(edit state, "w").contains("Steps 0")
+}
+
+test "q asks first, unless there's nothing to lose" {
+  var state = App.new(3)
+  expect render(edit state, "wq").contains("Give up this delivery and quit?")
+  expect render(edit state, "n").contains("Steps 1") and state.mode is :exploring
+  _ = render(edit state, "qy")
+  expect state.mode is :finished
+
+  state = App.new(3)
+  _ = render(edit state, "q")
+  expect state.mode is :finished
+}
+
+test "a terminal that's too small says so, and plays no keys" {
+  var state = App.new(1)
+  expect render(edit state, "w", (79, 24)).contains("at least 80 by 24") and state.game.steps == 0
+  expect render(edit state, "w", (80, 23)).contains("at least 80 by 24") and state.game.steps == 0
+  expect render(edit state, "w", (131, 45)).contains("Steps 1")
 }

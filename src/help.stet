@@ -1,0 +1,46 @@
+// The page that opens the game, and that ? brings back.
+import extra/term_ui as ui
+import extra/tui { Run }
+import ./styles { bold, faint, notice }
+
+const story = """
+  You have a parcel for the Queen, three floors up, and a terrible memory. You
+  can hold seven rooms in mind, and only those stay put. A room that you forget
+  is built afresh the next time you open its door.
+  """
+
+const advice = """
+  You won't stumble on the stairs. They only appear in a gap that shares walls
+  with the right remembered rooms, doors or no doors. If another room is in that
+  spot, step out, forget it on purpose and walk back in.
+
+      ┌────────┐        ┌────────┐
+      │Library │ Stairs │Kitchen │    Around a corner works too.
+      └────────┘        └────────┘
+
+  A step costs a sip of water, or two with the parcel. Wells refill the flask,
+  and a step that you have no water for is your last, unless it reaches one.
+  You carry one thing at a time, so put the parcel down while you explore.
+  Upstairs, keys lie in Closets and Vaults. Mirrors lead to any room in mind.
+  """
+
+const controls: [(Str, Str); 4] = [
+  ("arrows, wasd", "walk, or unlock a door with the iron key [i]"),
+  ("f, then 1-7", "forget a room"),
+  ("space", "pick up or put down the parcel [P] or a key"),
+  ("enter", "climb, open a gate #, use a Mirror, deliver the parcel"),
+]
+
+pub fn page() {
+  ui.label("SEVEN ROOMS REMEMBERED", style: notice)
+  for line in story.lines() { ui.label(line) }
+  ui.label("")
+  for line in advice.lines() { ui.label(line) }
+  ui.label("")
+  for (key, action) in controls {
+    ui.styled_text([Run { text: key.pad_end(14), style: bold }, Run { text: action }], wraps: false)
+  }
+
+  ui.spacer()
+  ui.label("enter play   ? this page, at any time   q quit", style: faint)
+}
