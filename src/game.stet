@@ -9,7 +9,7 @@ import ./rules { obeys_rules, suits_neighbors }
 const entrance = Place { x: 2, y: 4 }
 
 // The flask holds this many sips of water.
-pub const flask_size = 24
+pub const flask_size = 30
 type Sips = Int where 0 <= it <= flask_size
 
 pub type Ending = parched | delivered

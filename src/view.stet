@@ -14,7 +14,7 @@ const screen_width = 80
 const screen_height = 24
 
 // The gauge turns red when it's down to this many sips.
-const low_water = 6
+const low_water = 8
 
 pub fn show(edit state: App) {
   ui.with_size((columns, rows) => {
@@ -69,7 +69,7 @@ fn game_screen(state: App) {
 fn status_line(game: Game) {
   water_style = if game.water <= low_water { alarm } else { Style { color: :cyan } }
   var runs: List<Run> = [
-    Run { text: "Floor {Int(game.floor) + 1} of {Floor.all.size}  Steps {game.steps}  Water " },
+    Run { text: "Floor {Int(game.floor) + 1}/{Floor.all.size}  Steps {game.steps}  Water " },
     Run { text: "█".repeat(game.water), style: water_style },
     Run { text: "░".repeat(flask_size - game.water), style: faint },
     Run { text: " {game.water}".pad_end(3), style: water_style },

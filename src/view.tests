@@ -95,9 +95,9 @@ test "a forced room is named, with the rooms that it depends on" {
 
 test "thirst ends the game, and then only a new one can begin" {
   var state = App.new(3)
-  expect render(edit state, " wpr").contains("█░ 23") and state.seed == 3
+  expect render(edit state, " wpr").contains("█░ 29") and state.seed == 3
   expect render(edit state, "ws".repeat(20)).contains("Your flask is dry.")
-  expect state.game.steps == 25
+  expect state.game.steps == 31
 
   var again = copy state
   expect render(edit again, "r").contains("Steps 0") and again.seed == 3
@@ -134,7 +134,7 @@ test "Enter delivers the parcel in the throne room, and wins" {
 test "the upper floors show their own goals" {
   var state = playing(starting_in(:ground, :stairs))
   screen = render(edit state, "\r")
-  expect screen.contains("Floor 2 of 3") and screen.contains(" Chapel+Armory → Stairs*")
+  expect screen.contains("Floor 2/3") and screen.contains(" Chapel+Armory → Stairs*")
   state = playing(starting_in(:top, :hall))
   expect render(edit state, "").contains(" Chapel+Gallery+Kitchen → Throne*")
 }
