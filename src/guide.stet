@@ -47,7 +47,7 @@ pub fn door_lines(game: Game) {
     if door is :wall { continue }
     next = game.place.next(side) else panic("a door leads out of the palace")
     var runs: List<Run> = [Run { text: " {side.arrow} ", style: bold }]
-    if door is :locked { runs.push(Run { text: "Locked. ", style: alarm }) }
+    if door is :locked { runs.push(Run { text: "Locked ", style: alarm }) }
     ui.styled_text(runs + [behind_door(game, next)], wraps: false)
   }
 }

@@ -57,13 +57,21 @@ fn game_screen(state: App) {
   if state.game.ending is some(ending) { return ending_lines(state, ending) }
   question(state)
   ui.spacer()
-  if state.message.is_empty() and state.mode is :exploring {
-    ui.label(guide.room_hint(state.game))
-  } else {
-    ui.label(state.message, style: notice)
-  }
-
+  message_line(state)
   ui.label(key_hints(state.mode), style: faint)
+}
+
+fn message_line(state: App) {
+  game = state.game
+  can_finish_here =
+    game.here().kind is :stairs | :throne and game.here().gate is none and game.hand == :parcel
+  if not state.message.is_empty() {
+    ui.label(state.message, style: notice)
+  } else if game.water < game.step_cost() and not can_finish_here {
+    ui.label("You're too thirsty to go on. Your next step has to reach a Well.", style: alarm)
+  } else if state.mode is :exploring {
+    ui.label(guide.room_hint(game))
+  }
 }
 
 fn status_line(game: Game) {

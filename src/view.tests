@@ -177,3 +177,10 @@ test "a terminal that's too small says so, and plays no keys" {
   expect render(edit state, "w", (80, 23)).contains("at least 80 by 24") and state.game.steps == 0
   expect render(edit state, "w", (131, 45)).contains("Steps 1")
 }
+
+test "she's told when her next step could be her last" {
+  var state = App.new(3)
+  expect not render(edit state, "w" + "ws".repeat(6) + "w").contains("too thirsty")
+  expect render(edit state, "s").contains("Your next step has to reach a Well.")
+  expect render(edit state, "s").contains("You fill your flask.")
+}
