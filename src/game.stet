@@ -205,6 +205,11 @@ pub fn Game.swap_item(edit self) {
 pub fn Game.use_room(edit self) {
   claim if fails { identical(self, old self) }
 
+  // The parcel is never left downstairs, and nobody wins without it or past a closed gate.
+  claim if @floor != old @floor or @ending != old @ending {
+    @hand == :parcel and (old self).here().gate is none
+  }
+
   kind = @here().kind
   if kind is not :stairs | :throne { fail Refusal.nothing_to_use }
   if @here().gate is some(key) {

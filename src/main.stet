@@ -11,10 +11,10 @@ import ./view
 
 // Carry a parcel to the Queen, through a palace where only seven rooms stay fixed.
 data Options {
-  seed: Int?,  // the same seed and the same keys give the same game
+  seed: Int?,  // a number. The same palace and the same keys give the same game
 }
 
-Options is cli.Cli { seed as "--seed N" }
+Options is cli.Cli { seed as "PALACE" }
 
 // How long the program has to finish after a signal such as SIGTERM.
 const time_to_stop = 5s

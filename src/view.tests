@@ -184,3 +184,15 @@ test "she's told when her next step could be her last" {
   expect render(edit state, "s").contains("Your next step has to reach a Well.")
   expect render(edit state, "s").contains("You fill your flask.")
 }
+
+test "any keys leave each room its own number, and every line whole" (floor: Floor, seed: Int) {
+  var state = playing(starting_in(floor, :well)), dice = random.new(seed)
+  choices = "wasdwasdwasd1234567f \ryn"
+  for _ in 0..20 {
+    var presses = ""
+    for _ in 0..12 { presses.push(choices[dice.below(choices.size)]) }
+    screen = render(edit state, presses)
+    expect not screen.contains("…")
+    expect Set.of(state.game.rooms.values().map(room => room.number)).size == state.game.rooms.size
+  }
+}
