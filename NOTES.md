@@ -13,7 +13,21 @@ SPEC.md is a brief, so these were decided here. The owner may want them otherwis
 2. A room that I remember never changes, except by something that I do.
 3. A new room's doors match those of the rooms that I remember around it.
 4. A new room obeys the neighbor rules on the screen, so the right rooms around a gap always give me
-   the staircase or the throne room.
+   the staircase or the throne room, unless there's one next door already.
 5. Nothing that I can carry is ever duplicated.
 6. I'm warned before I forget the room that has my parcel.
 7. I'm never walled in: every room has an open door.
+
+## Other rules
+- A floor is five rooms by five. The first begins at a Well, and the others in a Hall with a full flask.
+- The flask holds 30 sips, and Wells never run dry.
+- Forgetting, unlocking, opening a gate and handling an item cost no water and no steps.
+- When an eighth room is entered, the chosen room is forgotten first, so it has no say in the new one.
+  The odds on the screen are those before it's forgotten.
+- A recipe that would put a room beside its twin is passed over for the next one that fits.
+- Doors are only locked on floors 2 and 3. An unlocked door stays open while either side is remembered.
+- Keys aren't used up, and can't be taken upstairs, since the parcel has to be in her hand.
+- A key that's forgotten with its room turns up again in the next room of its kind, with no warning.
+  A Vault gives back a lost parcel before it offers the gold key.
+- After a game, p starts the palace with the next number, and r the same one again. Nothing is saved.
+- In a terminal smaller than 80 by 24, the game pauses, and only q works.
