@@ -1,5 +1,5 @@
 // Turns the player's inputs into the courier's actions, and asks the questions that come between.
-import ./game { Game, Refusal }
+import ./game { Game, Refusal, pays_for_steps }
 import ./room { Place, Side }
 
 pub type Input =
@@ -44,6 +44,13 @@ pub fn App.handle(edit self, input: Input) {
     keeps_parcel_unless_warned(old @game, old @mode, input, @game)
   }
 
+  claim if old @game.ending is none { pays_for_steps(old @game, @game) }
+
+  // **The end is the end.** All that she can do then is begin again, or quit.
+  claim if old @game.ending is not none and input is not :play_on | :retry {
+    identical(@game, old @game)
+  }
+
   @message.clear()
   if @game.ending is none {
     @dispatch(input) catch refusal { @message = refusal.message }
@@ -59,6 +66,7 @@ pub fn App.handle(edit self, input: Input) {
 fn App.dispatch(edit self, input: Input) {
   claim forgets_by_choice(old @game, old @mode, input, @game)
   claim keeps_parcel_unless_warned(old @game, old @mode, input, @game)
+  claim pays_for_steps(old @game, @game)
 
   match (@mode, input) {
     (:confirming_quit, :yes) => @mode = :finished

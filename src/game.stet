@@ -57,6 +57,9 @@ pub type Game {
     }
   }
 
+  // **Every step is paid for,** whether it's through a door or a Mirror.
+  claim every method { pays_for_steps(old self, self) }
+
 // All that can happen to a room is that she trades what's in her hand for what's in it, or opens
 // one of its locks with the right key.
 spec fn is_her_doing(was: Room, now: Room, hand: Item?, is_here: Bool) -> Bool {
@@ -68,6 +71,22 @@ spec fn is_her_doing(was: Room, now: Room, hand: Item?, is_here: Bool) -> Bool {
       now.doors.on(side) == was.doors.on(side)
         or (hand == :iron_key and was.doors.on(side) == :locked and now.doors.on(side) == :open)
     }
+}
+
+// A step costs a sip, or two with the parcel, and one that she can't pay for ends the game. A Well
+// or a new floor fills the flask, and nothing else costs water or counts as a step.
+pub spec fn pays_for_steps(was: Game, now: Game) -> Bool {
+  if now.floor == was.floor and now.place == was.place {
+    return now.steps == was.steps
+      and now.water == was.water
+      and (now.ending == was.ending or now.ending == :delivered)
+  }
+
+  is_refilled = now.floor != was.floor or now.rooms.get(now.place)?.kind == :well
+  left = if is_refilled { 30 } else if was.hand == :parcel { was.water - 2 } else { was.water - 1 }
+  now.steps == was.steps + 1
+    and now.water == max(left, 0)
+    and if left < 0 { now.ending == :parched } else { now.ending == was.ending }
 }
 
 spec fn has_open_door(room: Room) -> Bool {
@@ -147,7 +166,9 @@ pub fn Game.walk(edit self, side: Side) {
 // A Mirror is a shortcut. It leads to any room that she remembers, in one step.
 pub fn Game.pass_through_mirror(edit self, place: Place) {
   claim identical(@rooms, old @rooms)
-  claim if succeeds { (old self).here().kind == :mirror and @place == place }
+  claim succeeds
+    == ((old self).here().kind == :mirror and @rooms.has(place) and place != old @place)
+  claim if succeeds { @place == place } else { identical(self, old self) }
 
   if @here().kind is not :mirror { fail Refusal.nothing_to_use }
   if not @rooms.has(place) { fail Refusal.not_remembered }
@@ -167,7 +188,7 @@ pub fn Game.unlock(edit self, side: Side) {
 
 // A step that she has no water for is her last, unless it ends at a Well.
 fn Game.step_to(edit self, place: Place) {
-  require @rooms.has(place)
+  require @rooms.has(place) and place != @place
 
   @place = place
   @steps += 1

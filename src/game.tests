@@ -121,6 +121,8 @@ test "a parcel that was forgotten turns up in the next Vault, and in no other" {
 
 // Starts a game in a room that would take many steps to reach.
 pub fn starting_in(floor: Floor, kind: Kind) -> Game {
+  require kind != :stairs or floor != :top
+
   Game { rooms: only_room(entrance, kind), floor, place: entrance, rng: random.new(1) }
 }
 
@@ -191,4 +193,19 @@ test "a gate opens only to its own key, and the parcel is needed after that" {
   game.use_room()
   expect game.here().gate is none
   expect game.use_room() fails :needs_parcel
+}
+
+test "a step through a Mirror needs water too, unless it reaches a Well" {
+  var game = starting_in(:ground, :well)
+  game.walk(:east)
+  other = game.place
+  game.walk(:west)
+  game.reroll_north(room => room.kind == :mirror)
+  game.water = each(0, 1)
+
+  var saved = copy game
+  saved.pass_through_mirror(entrance)
+  game.pass_through_mirror(other)
+  expect saved.ending is none and saved.water == 30
+  expect game.ending == :parched and game.water == 0
 }
