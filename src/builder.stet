@@ -15,6 +15,10 @@ pub spec fn doors_match(rooms: Rooms, place: Place, doors: Doors) -> Bool {
   }
 }
 
+pub spec fn has_locked_door(doors: Doors) -> Bool {
+  doors.north == :locked or doors.east == :locked or doors.south == :locked or doors.west == :locked
+}
+
 // How often a room has a door in a wall that no neighbor has settled.
 table door_percent(kind: Kind) -> Int {
   :hall   => 100
@@ -37,6 +41,10 @@ pub fn build(
   claim doors_match(rooms, place, result.doors)
   claim obeys_rules(rooms, floor, place, result.kind)
   claim if result.item is some(item) { missing.has(item) }
+  claim result.gate == gate_key(result.kind, floor)
+  claim if floor == :ground and has_locked_door(result.doors) {
+    any _, room in rooms { has_locked_door(room.doors) }
+  }
 
   kind = roll_kind(rules.chances(rooms, floor, place), edit rng)
   doors = Doors {

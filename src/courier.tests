@@ -1,8 +1,9 @@
 // A simple player, to show that the game can be won and isn't won by luck. It uses the same inputs
 // as a person, knows only what's on the screen, and never uses a Mirror.
 import random { Rng }
-import ./app { App, Input }
+import ./app { App, Input, playing }
 import ./builder
+import ./game { starting_in }
 import ./room { Floor, Item, Kind, Place, Rooms, Side, floor_size, opposite }
 import ./rules
 
@@ -215,6 +216,36 @@ test "a simple player wins about half of its games, and never quickly" {
   wins = games.filter(game => game.ending == :delivered)
   expect 20 <= wins.size <= 45
   expect wins.all(game => game.steps > 100 and not game.has_ever_lost_parcel)
+}
+
+// Leaves the parcel next door to the Well that it starts at, and says yes to the warning.
+fn Courier.lose_parcel(edit self) {
+  @step(:north)
+  @app.handle(:swap_item)
+  left_in = @app.game.place
+  @step(:south)
+  @forget(left_in)
+  @app.handle(:yes)
+}
+
+fn Courier.recover_and_finish(edit self) {
+  @fetch(:parcel)
+  @finish_floor()
+}
+
+test "on any floor, a player who loses the parcel can find it and go on" {
+  floor = each(Floor.all)
+  var finished = 0
+  for seed in 0..12 {
+    game = starting_in(floor, :well, seed)
+    var courier = Courier { app: playing(game), dice: random.new(0), well: game.place }
+    courier.lose_parcel()
+    expect not courier.app.game.is_within_reach(:parcel)
+    courier.recover_and_finish() catch _ { continue }
+    if courier.app.game.floor != floor or courier.app.game.ending == :delivered { finished += 1 }
+  }
+
+  expect finished >= 3
 }
 
 test "walking about at random doesn't win" {

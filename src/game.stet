@@ -1,6 +1,6 @@
 // The state of one game, and what the courier can do. This module knows nothing about the screen.
 import random { Rng }
-import ./builder { doors_match }
+import ./builder { doors_match, has_locked_door }
 import ./room {
   Floor, Item, Kind, Place, Room, RoomNumber, Rooms, Side, floor_above, memory_size, opposite,
 }
@@ -42,8 +42,18 @@ pub type Game {
     }
   }
 
-  // Every staircase leads somewhere.
-  claim every _, room in @rooms { room.kind != :stairs or @floor != :top }
+  // Every staircase leads somewhere, and the Queen is on the top floor.
+  claim every _, room in @rooms {
+    room.kind != if @floor == :top { :stairs } else { :throne }
+  }
+
+  // **No lock without a key.** Each lock is on a floor where its key turns up.
+  claim every _, room in @rooms { @floor != :ground or not has_locked_door(room.doors) }
+  claim every _, room in @rooms {
+    room.gate is none
+      or (@floor == :middle and room.kind == :stairs and room.gate == :iron_key)
+      or (@floor == :top and room.kind == :throne and room.gate == :gold_key)
+  }
 
   // **Never walled in.**
   claim every _, room in @rooms { has_open_door(room) }
@@ -53,6 +63,15 @@ pub type Game {
     every place, was in (old self).rooms {
       if @floor == (old self).floor and @rooms.get(place) is some(now) {
         is_her_doing(was, now, (old self).hand, is_here: place == (old self).place)
+      }
+    }
+  }
+
+  // **Nothing is lost for good.** On every floor, what she needs is in the next room of its kind.
+  claim every method {
+    every place, room in @rooms {
+      if @floor == (old self).floor and not (old self).rooms.has(place) {
+        room.item == item_due(old self, room.kind)
       }
     }
   }
@@ -71,6 +90,20 @@ spec fn is_her_doing(was: Room, now: Room, hand: Item?, is_here: Bool) -> Bool {
       now.doors.on(side) == was.doors.on(side)
         or (hand == :iron_key and was.doors.on(side) == :locked and now.doors.on(side) == :open)
     }
+}
+
+// What a new room of this kind has in it.
+pub spec fn item_due(game: Game, kind: Kind) -> Item? {
+  match kind {
+    :vault if is_nowhere(game, :parcel) => :parcel
+    :vault if game.floor == :top and is_nowhere(game, :gold_key) => :gold_key
+    :closet if game.floor != :ground and is_nowhere(game, :iron_key) => :iron_key
+    else => none
+  }
+}
+
+spec fn is_nowhere(game: Game, item: Item) -> Bool {
+  game.hand != item and every _, room in game.rooms { room.item != item }
 }
 
 // A step costs a sip, or two with the parcel, and one that she can't pay for ends the game. A Well
@@ -115,7 +148,17 @@ pub fn Game.here(self) -> Room { @rooms[@place] }
 
 // An item that isn't within reach was never found, or was forgotten with its room.
 pub fn Game.is_within_reach(self, item: Item) -> Bool {
+  claim result == not is_nowhere(self, item)
+
   @hand == item or @rooms.any((_, room) => room.item == item)
+}
+
+// The parcel comes first, so that a Vault gives it back before it offers the gold key.
+fn Game.missing_items(self) -> List<Item> {
+  claim every item: Item { result.has(item) == is_nowhere(self, item) }
+  claim if result.has(:parcel) { result[0] == :parcel }
+
+  Item.all.filter(item => not @is_within_reach(item))
 }
 
 pub fn Game.step_cost(self) -> Size { @hand?.sips else 1 }
@@ -147,6 +190,13 @@ pub fn Game.walk(edit self, side: Side) {
   // **A new room obeys the rules.**
   claim if not (old @rooms).has(@place) { obeys_rules(old @rooms, @floor, @place, @here().kind) }
 
+  // The way on is never built without its gate.
+  claim if not (old @rooms).has(@place)
+      and @floor != :ground
+      and @here().kind is :stairs | :throne {
+    @here().gate is not none
+  }
+
   match @here().doors.on(side) {
     :wall => fail Refusal.wall
     :locked => fail Refusal.locked
@@ -156,7 +206,7 @@ pub fn Game.walk(edit self, side: Side) {
   next = @place.next(side) else panic("a door leads out of the palace")
   if not @rooms.has(next) {
     if @rooms.size == memory_size { fail Refusal.memory_full }
-    missing = Item.all.filter(item => not @is_within_reach(item))
+    missing = @missing_items()
     @rooms[next] = builder.build(@rooms, @floor, next, free_number(@rooms), missing, edit @rng)
   }
 

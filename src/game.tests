@@ -120,10 +120,10 @@ test "a parcel that was forgotten turns up in the next Vault, and in no other" {
 }
 
 // Starts a game in a room that would take many steps to reach.
-pub fn starting_in(floor: Floor, kind: Kind) -> Game {
-  require kind != :stairs or floor != :top
+pub fn starting_in(floor: Floor, kind: Kind, seed: Int = 1) -> Game {
+  require kind != if floor == :top { :stairs } else { :throne }
 
-  Game { rooms: only_room(entrance, kind), floor, place: entrance, rng: random.new(1) }
+  Game { rooms: only_room(entrance, kind), floor, place: entrance, rng: random.new(seed) }
 }
 
 test "the stairs need the parcel, and lead to a fresh floor with a full flask" {

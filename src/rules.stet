@@ -74,6 +74,13 @@ pub fn chances(rooms: Rooms, floor: Floor, place: Place) -> List<Chance> {
   claim result.size > 0
   claim every chance in result { obeys_rules(rooms, floor, place, chance.kind) }
 
+  // Whatever the rules allow has a chance, so she can always get a kind that she needs.
+  claim every kind: Kind {
+    if obeys_rules(rooms, floor, place, kind) { result.any(chance => chance.kind == kind) }
+  }
+
+  claim every chance in result { chance.weight > 0 }
+
   if forced_kind(rooms, floor, place) is some(kind) { return [Chance { kind, weight: 1 }] }
   Kind.all
     .filter(kind => not is_banned(rooms, place, kind))
