@@ -41,7 +41,7 @@ pub fn build(
   claim doors_match(rooms, place, result.doors)
   claim obeys_rules(rooms, floor, place, result.kind)
   claim if result.item is some(item) { missing.has(item) }
-  claim result.gate == gate_key(result.kind, floor)
+  claim result.number == number and result.gate == gate_key(result.kind, floor)
   claim if floor == :ground and has_locked_door(result.doors) {
     any _, room in rooms { has_locked_door(room.doors) }
   }

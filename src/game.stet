@@ -28,6 +28,11 @@ pub type Game {
   // **Seven rooms.** She remembers at most seven, and one is the room that she's in.
   claim @rooms.size <= 7 and @rooms.has(@place)
 
+  // **A number names one room,** so she can't forget another than the one that she meant.
+  claim every place, room in @rooms {
+    every other_place, other in @rooms { room.number != other.number or place == other_place }
+  }
+
   // **Doors match.**
   claim every place, room in @rooms { doors_match(@rooms, place, room.doors) }
 
@@ -165,6 +170,7 @@ pub fn Game.step_cost(self) -> Size { @hand?.sips else 1 }
 
 pub fn Game.place_of(self, number: Int) -> Place? {
   claim if result is some(place) { @rooms.get(place)?.number == number }
+  claim every place, room in @rooms { room.number != number or result == some(place) }
 
   for place, room in @rooms {
     if room.number == number { return place }
@@ -308,6 +314,8 @@ fn only_room(place: Place, kind: Kind) -> Rooms {
 }
 
 fn free_number(rooms: Rooms) -> RoomNumber {
+  claim every _, room in rooms { room.number != result }
+
   for number in 1..=memory_size {
     if rooms.all((_, room) => room.number != number) { return number }
   }

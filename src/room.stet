@@ -33,7 +33,24 @@ pub data Place { x: Coordinate, y: Coordinate }
 
 // Returns none at the palace's outer wall.
 pub fn Place.next(self, side: Side) -> Place? {
+  claim result == match side {
+    :north => if @y == 0 { none } else { some(Place { x: @x, y: @y - 1 }) }
+    :east => if @x == 4 { none } else { some(Place { x: @x + 1, y: @y }) }
+    :south => if @y == 4 { none } else { some(Place { x: @x, y: @y + 1 }) }
+    :west => if @x == 0 { none } else { some(Place { x: @x - 1, y: @y }) }
+  }
+
   Place { x: try Coordinate.of(@x + side.dx), y: try Coordinate.of(@y + side.dy) }
+}
+
+// Other claims use `opposite` and `Doors.on`, so a slip in either would change those claims too.
+pub proof fn opposite_leads_back(place: Place, side: Side) {
+  claim if place.next(side) is some(next) { next.next(opposite(side)) == some(place) }
+}
+
+pub proof fn each_side_has_its_own_door(doors: Doors) {
+  claim doors.on(:north) == doors.north and doors.on(:east) == doors.east
+  claim doors.on(:south) == doors.south and doors.on(:west) == doors.west
 }
 
 pub type Door = wall | open | locked
