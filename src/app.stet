@@ -35,6 +35,14 @@ pub type App {
   pub readonly mode: Mode = :exploring,
   pub readonly message: Text = "",
 }
+  // **A question is true of the game.** The warning is about the room that has the parcel.
+  claim match @mode {
+    :forgetting(door) => waits_at(@game, door)
+    :warning(place, door) =>
+      waits_at(@game, door) and place != @game.place and @game.rooms.get(place)?.item == :parcel
+    :gazing => @game.here().kind == :mirror
+    :exploring | :reading_help | :confirming_quit | :finished => true
+  }
 
 pub fn App.new(seed: Int) -> App { App { seed, game: Game.new(seed) } }
 
@@ -45,6 +53,7 @@ pub fn App.handle(edit self, input: Input) {
   }
 
   claim if old @game.ending is none { pays_for_steps(old @game, @game) }
+  claim if old @game.ending is none { asks_with_reason(old @game, old @mode, input, @mode) }
 
   // **The end is the end.** All that she can do then is begin again, or quit.
   claim if old @game.ending is not none and input is not :play_on | :retry {
@@ -67,6 +76,7 @@ fn App.dispatch(edit self, input: Input) {
   claim forgets_by_choice(old @game, old @mode, input, @game)
   claim keeps_parcel_unless_warned(old @game, old @mode, input, @game)
   claim pays_for_steps(old @game, @game)
+  claim asks_with_reason(old @game, old @mode, input, @mode)
 
   match (@mode, input) {
     (:confirming_quit, :yes) => @mode = :finished
@@ -145,4 +155,34 @@ spec fn has_parcel(game: Game, place: Place) -> Bool {
 
 spec fn is_confirmed(mode: Mode, input: Input, place: Place) -> Bool {
   mode is :warning(warned, _) and warned == place and input is :yes
+}
+
+// If there's a door, it's an open one to an eighth room.
+spec fn waits_at(game: Game, door: Side?) -> Bool {
+  side = door else return true
+  game.here().doors.on(side) == :open
+    and game.rooms.size == 7
+    and game.place.next(side) is some(next)
+    and not game.rooms.has(next)
+}
+
+// **No question out of the blue.** A number only forgets after she asked to, or walked into an
+// eighth room, and a yes is only about the room that she named.
+spec fn asks_with_reason(was: Game, mode: Mode, input: Input, next_mode: Mode) -> Bool {
+  next_mode == mode or match next_mode {
+    :forgetting(door) => match (mode, input) {
+      (:warning(_, earlier), :no) => door == earlier
+      (_, :forget) => door is none
+      (_, :move(side)) => door == side
+      else => false
+    }
+    :warning(place, door) => mode == :forgetting(door)
+      and input is :number(number)
+      and was.rooms.get(place)?.number == number
+    :gazing => input is :use_room
+    :reading_help => input is :help
+    :confirming_quit => input is :quit
+    :finished => (mode is :confirming_quit and input is :yes) or (input is :quit and was.steps == 0)
+    :exploring => true
+  }
 }
