@@ -1,5 +1,5 @@
 // Turns the player's inputs into the courier's actions, and asks the questions that come between.
-import ./game { Game, Refusal, pays_for_steps }
+import ./game { Game, Refusal, is_same_door, pays_for_steps }
 import ./room { Place, Side }
 
 pub type Input =
@@ -52,6 +52,8 @@ pub fn App.handle(edit self, input: Input) {
     keeps_parcel_unless_warned(old @game, old @mode, input, @game)
   }
 
+  claim if old @game.ending is none { changes_by_input(old @game, old @mode, input, @game) }
+  claim if old @game.ending is none { moves_by_input(old @game, old @mode, input, @game) }
   claim if old @game.ending is none { pays_for_steps(old @game, @game) }
   claim if old @game.ending is none { asks_with_reason(old @game, old @mode, input, @mode) }
 
@@ -75,6 +77,8 @@ pub fn App.handle(edit self, input: Input) {
 fn App.dispatch(edit self, input: Input) {
   claim forgets_by_choice(old @game, old @mode, input, @game)
   claim keeps_parcel_unless_warned(old @game, old @mode, input, @game)
+  claim changes_by_input(old @game, old @mode, input, @game)
+  claim moves_by_input(old @game, old @mode, input, @game)
   claim pays_for_steps(old @game, @game)
   claim asks_with_reason(old @game, old @mode, input, @mode)
 
@@ -108,7 +112,13 @@ fn App.dispatch(edit self, input: Input) {
 }
 
 fn App.walk(edit self, side: Side) {
-  claim @game.hand == old @game.hand
+  claim changes_by_input(old @game, :exploring, :move(side), @game)
+  claim moves_by_input(old @game, :exploring, :move(side), @game)
+  claim @game.hand == old @game.hand and @game.floor == old @game.floor
+  claim if (old @game).here().doors.on(side) != :locked {
+    every place, room in old @game.rooms { @game.rooms.get(place) == some(room) }
+  }
+
   claim every place, room in old @game.rooms {
     @game.rooms.get(place) is some(now) and now.item == room.item
   }
@@ -120,9 +130,11 @@ fn App.walk(edit self, side: Side) {
 
 // The room is forgotten first, so it has no say in the one that's built behind `door`.
 fn App.forget(edit self, place: Place, door: Side?) {
-  claim @game.hand == old @game.hand
+  proved require waits_at(@game, door)
+  claim @game.hand == old @game.hand and @game.floor == old @game.floor
   claim every other, room in old @game.rooms {
-    other == place or (@game.rooms.get(other) is some(now) and now.item == room.item)
+    @game.rooms.get(other)
+      == if other == place and place != old @game.place { none } else { some(room) }
   }
 
   @game.forget(place)
@@ -155,6 +167,51 @@ spec fn has_parcel(game: Game, place: Place) -> Bool {
 
 spec fn is_confirmed(mode: Mode, input: Input, place: Place) -> Bool {
   mode is :warning(warned, _) and warned == place and input is :yes
+}
+
+// **Only by the key for it.** An item moves when she asks to swap, a gate opens when she uses its
+// room, and a door unlocks when she walks into it. Nothing else about a room ever changes.
+spec fn changes_by_input(was: Game, mode: Mode, input: Input, now: Game) -> Bool {
+  is_swap = mode is :exploring and input is :swap_item
+  is_use = mode is :exploring and input is :use_room
+  (is_swap or now.hand == was.hand) and every place, room in was.rooms {
+    if now.floor == was.floor and now.rooms.get(place) is some(after) {
+      is_here = place == was.place
+      after.number == room.number
+        and after.kind == room.kind
+        and (after.item == room.item or (is_swap and is_here and after.item == was.hand))
+        and (after.gate == room.gate
+          or (is_use and is_here and was.hand == room.gate and after.gate is none))
+        and every side: Side {
+          after.doors.on(side) == room.doors.on(side)
+            or (was.hand == :iron_key
+              and room.doors.on(side) == :locked
+              and after.doors.on(side) == :open
+              and input is :move(toward)
+              and is_same_door(was.place, toward, place, side))
+        }
+    }
+  }
+}
+
+// **She only goes where she's sent,** and the only room that's built is the one that she enters.
+spec fn moves_by_input(was: Game, mode: Mode, input: Input, now: Game) -> Bool {
+  is_sent = match (mode, input) {
+    (:exploring | :forgetting(_) | :gazing, :move(side)) => was.place.next(side) == some(now.place)
+    (:forgetting(some(side)), :number(_)) => was.place.next(side) == some(now.place)
+    (:warning(_, some(side)), :yes) => was.place.next(side) == some(now.place)
+    (:gazing, :number(number)) => was.rooms.get(now.place)?.number == number
+    else => false
+  }
+
+  is_way_on =
+    mode is :exploring and input is :use_room and was.hand == :parcel and was.here().gate is none
+  (now.place == was.place or is_sent)
+    and (now.floor == was.floor or (is_way_on and was.here().kind == :stairs))
+    and (now.ending != :delivered
+      or was.ending == :delivered
+      or (is_way_on and was.here().kind == :throne))
+    and every place, _ in now.rooms { was.rooms.has(place) or place == now.place }
 }
 
 // If there's a door, it's an open one to an eighth room.

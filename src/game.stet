@@ -127,6 +127,12 @@ pub spec fn pays_for_steps(was: Game, now: Game) -> Bool {
     and if left < 0 { now.ending == :parched } else { now.ending == was.ending }
 }
 
+// A door has a name in each of the rooms that it joins.
+pub spec fn is_same_door(place: Place, side: Side, other_place: Place, other_side: Side) -> Bool {
+  (other_place == place and other_side == side)
+    or (place.next(side) == some(other_place) and other_side == opposite(side))
+}
+
 spec fn has_open_door(room: Room) -> Bool {
   doors = room.doors
   doors.north == :open or doors.east == :open or doors.south == :open or doors.west == :open
@@ -190,8 +196,10 @@ pub fn Game.walk(edit self, side: Side) {
   claim if succeeds { (old @place).next(side) == some(@place) }
   claim if fails { identical(self, old self) }
 
-  // Walking neither changes a room nor forgets one.
+  // Walking neither changes a room nor forgets one, and only builds the one that she enters.
   claim every place, room in old @rooms { @rooms.get(place) == some(room) }
+  claim every place, _ in @rooms { (old @rooms).has(place) or place == @place }
+  claim @hand == old @hand and @floor == old @floor
 
   // **A new room obeys the rules.**
   claim if not (old @rooms).has(@place) { obeys_rules(old @rooms, @floor, @place, @here().kind) }
@@ -235,6 +243,19 @@ pub fn Game.pass_through_mirror(edit self, place: Place) {
 // Opens a locked door from both sides. It stays open while she remembers either.
 pub fn Game.unlock(edit self, side: Side) {
   require @here().doors.on(side) == :locked
+  claim succeeds == (old @hand == :iron_key)
+  claim if succeeds { @here().doors.on(side) == :open } else { identical(self, old self) }
+  claim identical(self, Game { ..old self, rooms: @rooms }) and @rooms.size == old @rooms.size
+  claim every place: Place { @rooms.has(place) == (old @rooms).has(place) }
+
+  // That door is all that changes.
+  claim every place, was in old @rooms {
+    @rooms.get(place) is some(now)
+      and now == Room { ..was, doors: now.doors }
+      and every wall: Side {
+        now.doors.on(wall) == was.doors.on(wall) or is_same_door(@place, side, place, wall)
+      }
+  }
 
   if @hand != :iron_key { fail Refusal.locked }
   next = @place.next(side) else panic("a door leads out of the palace")
@@ -273,6 +294,7 @@ pub fn Game.forget(edit self, place: Place) {
 // She has one free hand, so picking a thing up, putting it down and trading it are all one action.
 pub fn Game.swap_item(edit self) {
   claim @hand == (old self).here().item and @here().item == old @hand
+  claim identical(self, Game { ..old self, rooms: @rooms, hand: @hand })
 
   if @hand is none and @here().item is none { fail Refusal.nothing_to_take }
   swap(edit @hand, edit @rooms[@place].item)
