@@ -56,6 +56,7 @@ pub fn App.handle(edit self, input: Input) {
   claim if old @game.ending is none { moves_by_input(old @game, old @mode, input, @game) }
   claim if old @game.ending is none { pays_for_steps(old @game, @game) }
   claim if old @game.ending is none { asks_with_reason(old @game, old @mode, input, @mode) }
+  claim if old @game.ending is none { obeys_input(old @game, old @mode, input, @game, @mode) }
 
   // **The end is the end.** All that she can do then is begin again, or quit.
   claim if old @game.ending is not none and input is not :play_on | :retry {
@@ -81,6 +82,7 @@ fn App.dispatch(edit self, input: Input) {
   claim moves_by_input(old @game, old @mode, input, @game)
   claim pays_for_steps(old @game, @game)
   claim asks_with_reason(old @game, old @mode, input, @mode)
+  claim obeys_input(old @game, old @mode, input, @game, @mode)
 
   match (@mode, input) {
     (:confirming_quit, :yes) => @mode = :finished
@@ -114,6 +116,7 @@ fn App.dispatch(edit self, input: Input) {
 fn App.walk(edit self, side: Side) {
   claim changes_by_input(old @game, :exploring, :move(side), @game)
   claim moves_by_input(old @game, :exploring, :move(side), @game)
+  claim takes_door(old @game, side, @game, @mode)
   claim @game.hand == old @game.hand and @game.floor == old @game.floor
   claim if (old @game).here().doors.on(side) != :locked {
     every place, room in old @game.rooms { @game.rooms.get(place) == some(room) }
@@ -131,6 +134,10 @@ fn App.walk(edit self, side: Side) {
 // The room is forgotten first, so it has no say in the one that's built behind `door`.
 fn App.forget(edit self, place: Place, door: Side?) {
   proved require waits_at(@game, door)
+  claim if (old @game).rooms.has(place) and place != old @game.place {
+    lets_go(old @game, place, door, @game, @mode)
+  }
+
   claim @game.hand == old @game.hand and @game.floor == old @game.floor
   claim every other, room in old @game.rooms {
     @game.rooms.get(other)
@@ -241,5 +248,64 @@ spec fn asks_with_reason(was: Game, mode: Mode, input: Input, next_mode: Mode) -
     :confirming_quit => input is :quit
     :finished => (mode is :confirming_quit and input is :yes) or (input is :quit and was.steps == 0)
     :exploring => true
+  }
+}
+
+// **Her inputs work.** The rules above would all hold of a game that ignored her, and this one
+// wouldn't.
+spec fn obeys_input(was: Game, mode: Mode, input: Input, now: Game, next_mode: Mode) -> Bool {
+  match (mode, input) {
+    (:exploring | :forgetting(_) | :gazing, :move(side)) => takes_door(was, side, now, next_mode)
+    (:exploring, :forget) => next_mode == :forgetting(none)
+    (:exploring, :swap_item) => now.hand == was.here().item and now.here().item == was.hand
+    (:exploring, :use_room) => uses_room(was, now, next_mode)
+    (:forgetting(door), :number(number)) => every place, room in was.rooms {
+      if room.number == number and place != was.place {
+        if room.item == :parcel {
+          next_mode == :warning(place, door)
+        } else {
+          lets_go(was, place, door, now, next_mode)
+        }
+      }
+    }
+    (:warning(place, door), :yes) => lets_go(was, place, door, now, next_mode)
+    (:warning(_, door), :no) => next_mode == :forgetting(door)
+    (:gazing, :number(number)) => every place, room in was.rooms {
+      if room.number == number and place != was.place {
+        now.place == place and next_mode is :exploring
+      }
+    }
+    (_, :cancel) => next_mode is :exploring
+    else => true
+  }
+}
+
+spec fn takes_door(was: Game, side: Side, now: Game, next_mode: Mode) -> Bool {
+  door = was.here().doors.on(side)
+  next = was.place.next(side) else return true
+  if door == :wall or (door == :locked and was.hand != :iron_key) { return now.place == was.place }
+  if was.rooms.has(next) or was.rooms.size < 7 {
+    now.place == next and next_mode is :exploring
+  } else {
+    next_mode == :forgetting(side)
+  }
+}
+
+spec fn lets_go(was: Game, place: Place, door: Side?, now: Game, next_mode: Mode) -> Bool {
+  not now.rooms.has(place) and next_mode is :exploring and match door {
+    some(side) => was.place.next(side) == some(now.place)
+    none => now.place == was.place
+  }
+}
+
+spec fn uses_room(was: Game, now: Game, next_mode: Mode) -> Bool {
+  room = was.here()
+  if room.kind == :mirror { return next_mode is :gazing }
+  if room.gate is some(key) { return was.hand != key or now.here().gate is none }
+  if was.hand != :parcel { return true }
+  match room.kind {
+    :stairs => Int(now.floor) == Int(was.floor) + 1
+    :throne => now.ending == :delivered
+    else => true
   }
 }
