@@ -47,6 +47,8 @@ pub type App {
 pub fn App.new(seed: Int) -> App { App { seed, game: Game.new(seed) } }
 
 pub fn App.handle(edit self, input: Input) {
+  claim never panics except [game.one_more_step]
+  claim terminates
   claim if old @game.ending is none { forgets_by_choice(old @game, old @mode, input, @game) }
   claim if old @game.ending is none {
     keeps_parcel_unless_warned(old @game, old @mode, input, @game)

@@ -90,16 +90,34 @@ pub fn first_room(place: Place, kind: Kind) -> Room {
 }
 
 fn roll_kind(chances: [Chance], edit rng: Rng) -> Kind {
+  proved require chances.size > 0 and every chance in chances { chance.weight > 0 }
   claim chances.any(chance => chance.kind == result)
+  claim before Rng.below(_, rolls) { rolls == total_weight(chances) }
 
-  var roll = rng.below(chances.sum(chance => chance.weight))
-  for chance in chances {
-    if roll < chance.weight { return chance.kind }
-    roll -= chance.weight
+  kind_for_roll(chances, rng.below(chances.sum(chance => chance.weight)))
+}
+
+fn kind_for_roll(chances: [Chance], roll: Int) -> Kind {
+  proved require 0 <= roll < total_weight(chances)
+  claim never panics
+
+  // **Fair odds.** Each chance wins a run of rolls that's as long as its weight.
+  claim any at in 0..chances.size {
+    result == chances[at].kind and 0 <= roll - total_weight(chances[..at]) < chances[at].weight
+  }
+
+  var left = roll
+  for at, chance in chances {
+    invariant 0 <= left and left == roll - total_weight(chances[..at])
+
+    if left < chance.weight { return chance.kind }
+    left -= chance.weight
   }
 
   panic("the roll is less than the total weight")
 }
+
+spec fn total_weight(chances: [Chance]) -> Int { chances.sum(chance => chance.weight) }
 
 fn roll_door(kind: Kind, floor: Floor, edit rng: Rng) -> Door {
   if rng.below(100) >= door_percent(kind) { return :wall }

@@ -268,7 +268,7 @@ fn Game.step_to(edit self, place: Place) {
   require @rooms.has(place) and place != @place
 
   @place = place
-  @steps += 1
+  @steps = one_more_step(@steps)
   if @here().kind is :well {
     @water = flask_size
   } else if @water >= @step_cost() {
@@ -326,8 +326,11 @@ fn Game.climb(edit self) {
   @floor = floor_above(@floor) else panic("the top floor has no stairs")
   @rooms = only_room(@place, :hall)
   @water = flask_size
-  @steps += 1
+  @steps = one_more_step(@steps)
 }
+
+// This is apart so that it can be the one place where the game may panic, after 2^56 steps.
+pub fn one_more_step(steps: Size) -> Size { steps + 1 }
 
 fn only_room(place: Place, kind: Kind) -> Rooms {
   var rooms = Rooms()
@@ -336,11 +339,21 @@ fn only_room(place: Place, kind: Kind) -> Rooms {
 }
 
 fn free_number(rooms: Rooms) -> RoomNumber {
+  proved require rooms.size < memory_size
+  claim never panics
   claim every _, room in rooms { room.number != result }
 
-  for number in 1..=memory_size {
+  for number in 1..memory_size + 1 {
+    invariant every taken in 1..number {
+      any _, room in rooms { room.number == taken }
+    }
+
     if rooms.all((_, room) => room.number != number) { return number }
   }
 
+  // Seven numbers can't all be in use in fewer rooms.
+  spec numbers = rooms.values().map(room => room.number)
+  prove every number in 1..8 { numbers.has(number) }
+  proof pigeonhole(range_list(1, 8), number => number, numbers)
   panic("a room was built while her memory was full")
 }

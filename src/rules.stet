@@ -26,8 +26,10 @@ pub fn recipes(floor: Floor) -> [Recipe; 6] {
   ]
 }
 
+type Weight = Int where 0 <= it <= 12
+
 // The palace favors what she doesn't have in mind, so what she holds steers even a free choice.
-table weight(kind: Kind, is_remembered: Bool) -> Size {
+table weight(kind: Kind, is_remembered: Bool) -> Weight {
   :garden or :library or :armory or :kitchen          | false => 12
   :garden or :library or :armory or :kitchen          | true  => 3
   :hall or :closet                                    | false => 6
@@ -67,7 +69,7 @@ pub fn forced_kind(rooms: Rooms, floor: Floor, place: Place) -> Kind? {
   none
 }
 
-pub data Chance { kind: Kind, weight: Size }
+pub data Chance { kind: Kind, weight: Weight }
 
 // Lists all that this gap could become. A Hall fits anywhere, so there's always something.
 pub fn chances(rooms: Rooms, floor: Floor, place: Place) -> List<Chance> {
