@@ -12,6 +12,24 @@ fn built_between(floor: Floor, kinds: [Kind], missing: [Item]) -> Room {
   build(rooms, floor, gap, 7, missing, edit rng)
 }
 
+// Makes a room of the kind that a test asks for, with far more locked doors than play would give.
+// Returns none if no game could have it there.
+pub fn staged_room(rooms: Rooms, floor: Floor, place: Place, kind: Kind, edit dice: Rng) -> Room? {
+  if rooms.has(place) or not rules.may_stand(rooms, place, kind) { return none }
+  if kind is :stairs | :throne and kind != rules.goal(floor).makes { return none }
+  wishes: List<Door> = [:wall, :open, :open, if floor is :ground { :open } else { :locked }]
+  var doors = Doors { north: :wall, east: :wall, south: :wall, west: :wall }
+  for side in Side.all {
+    doors.set(side, fit_door(rooms, place, side, wishes[dice.below(4)]))
+  }
+
+  if not Side.all.any(side => doors.on(side) is :open) { return none }
+
+  unused = List.filled_by(7, at => at + 1).filter(n => rooms.all((_, room) => room.number != n))
+  gate = if dice.below(3) == 0 { none } else { gate_key(kind, floor) }
+  Room { number: try dice.choice(unused), kind, doors, gate }
+}
+
 test "the first stairs are open, and the other goals have gates" {
   expect built_between(:ground, [:library, :kitchen], []).gate is none
   expect built_between(:middle, [:chapel, :armory], []).gate == :iron_key

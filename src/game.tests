@@ -126,6 +126,46 @@ pub fn starting_in(floor: Floor, kind: Kind, seed: Int = 1) -> Game {
   Game { rooms: only_room(entrance, kind), floor, place: entrance, rng: random.new(seed) }
 }
 
+// Sets up a game that play would seldom reach. In most, she stands by a place with a recipe's needs
+// around it. The recipe may be another floor's, which mustn't work here.
+pub fn staged(floor: Floor, seed: Int) -> Game {
+  var dice = random.new(seed), rooms = Rooms()
+  center = Place { x: dice.below(5), y: dice.below(5) }
+  var around = Side.all.filter_map(side => center.next(side))
+  dice.shuffle(edit around)
+  recipes = rules.recipes(Floor.all[dice.below(3)])
+  needs = recipes[if dice.below(2) == 0 { 0 } else { dice.below(recipes.size) }].needs
+  for at, place in around.first_items(needs.size) {
+    if builder.staged_room(rooms, floor, place, needs[at], edit dice) is some(room) {
+      rooms[place] = room
+    }
+  }
+
+  size = min(rooms.size + 1 + dice.below(12), memory_size)
+  while rooms.size < size {
+    place = Place { x: dice.below(5), y: dice.below(5) }
+    if (place.x - center.x).abs() + (place.y - center.y).abs() > 3 { continue }
+    kind = Kind.all[dice.below(Kind.all.size)]
+    if builder.staged_room(rooms, floor, place, kind, edit dice) is some(room) {
+      rooms[place] = room
+    }
+  }
+
+  places = rooms.keys()
+  var hand: Item? = none
+  for item in Item.all {
+    place = places[dice.below(places.size)]
+    match dice.below(4) {
+      0 => {}
+      1 => hand = item
+      else => rooms[place].item = item
+    }
+  }
+
+  water = dice.below(flask_size + 1)
+  Game { rooms, floor, place: places[0], hand, steps: 1, water, rng: random.new(seed) }
+}
+
 test "the stairs need the parcel, and lead to a fresh floor with a full flask" {
   var game = starting_in(:ground, :stairs)
   game.swap_item()

@@ -53,3 +53,7 @@ test "a kind that she remembers anywhere is less likely" {
   odds = Map.of(chances(rooms, :ground, gap), chance => (chance.kind, chance.weight))
   expect odds[:library] == 4 * odds[:garden]
 }
+
+pub fn may_stand(rooms: Rooms, place: Place, kind: Kind) -> Bool {
+  not is_banned(rooms, place, kind)
+}

@@ -1,12 +1,17 @@
 // A Session runs the view with no terminal.
 import random
+import extra/tui { Frame }
 import ./app { playing }
 import ./game { starting_in }
 
-fn render(edit state: App, keys: Str, size: (Int, Int) = (80, 24)) -> Text {
+pub fn frame_after(edit state: App, keys: Str, size: (Int, Int) = (80, 24)) -> Frame {
   var session = ui.Session.new(size)
   session.send_keys(keys, uses_alt: false)
-  session.render((edit provider) => with ui.View = edit provider { show(edit state) }).text()
+  session.render((edit provider) => with ui.View = edit provider { show(edit state) })
+}
+
+fn render(edit state: App, keys: Str, size: (Int, Int) = (80, 24)) -> Text {
+  frame_after(edit state, keys, size).text()
 }
 
 // Presses random direction keys until the game asks which room to forget.
