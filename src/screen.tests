@@ -100,3 +100,73 @@ pub fn Screen.rooms(self) -> Rooms {
 pub fn Screen.couriers(self) -> List<Place> {
   everywhere.filter(place => @inside(place).1.contains("@"))
 }
+
+// The kind that the plan says a gap is forced to be.
+pub fn Screen.forecast(self, place: Place) -> Kind? {
+  (title, details) = @inside(place)
+  if details.trim() == "forced" { kind_named(title) } else { none }
+}
+
+data ShownRecipe { needs: List<Kind>, makes: Kind, is_starred: Bool }
+pub type ShownRules { recipes: List<ShownRecipe> = [], feuds: List<(Kind, Kind)> = [] }
+
+pub fn Screen.rules(self) -> ShownRules {
+  var rules = ShownRules {}
+  for row in 1..17 {
+    line = @text_at(47, row, 33).trim()
+    if line.cut_text(" and ") is (one, some(other)) {
+      rules.feuds.push((kind_named(one), kind_named(other)))
+    } else if line.cut_text(" → ") is (needs, some(makes)) {
+      rules.recipes.push(ShownRecipe {
+        needs: needs.split('+').map(title => kind_named(title)),
+        makes: kind_named(makes.trim_suffix("*")),
+        is_starred: makes.ends_with("*"),
+      })
+    }
+  }
+
+  rules
+}
+
+fn kinds_around(rooms: Rooms, gap: Place) -> List<Kind> {
+  rooms.filter_map((place, room) => {
+    if (place.x - gap.x).abs() + (place.y - gap.y).abs() == 1 { room.kind } else { none }
+  })
+}
+
+fn ShownRules.permits(self, around: [Kind], kind: Kind) -> Bool {
+  around.all(other => {
+    (other != kind or kind is :hall)
+      and not @feuds.has((kind, other))
+      and not @feuds.has((other, kind))
+  })
+}
+
+// What a player would work out from the rules on the screen.
+pub fn ShownRules.forced(self, rooms: Rooms, gap: Place) -> Kind? {
+  around = kinds_around(rooms, gap)
+  @recipes.first_where(recipe => {
+    recipe.needs.all(need => around.has(need)) and @permits(around, recipe.makes)
+  })?.makes
+}
+
+pub fn ShownRules.possible(self, rooms: Rooms, gap: Place) -> List<Kind> {
+  if @forced(rooms, gap) is some(kind) { return [kind] }
+  Kind.all.filter(kind => {
+    kind is not :stairs | :throne
+      and not @recipes.any(recipe => recipe.makes == kind and recipe.is_starred)
+      and @permits(kinds_around(rooms, gap), kind)
+  })
+}
+
+// Reads a line such as "Garden/Library 25%  Hall 50%".
+pub fn odds_in(line: Str) -> Map<Kind, Int> {
+  var odds = Map<Kind, Int>()
+  for group in line.split_text("  ") {
+    (titles, some(figure)) = group.cut(' ') else panic("these aren't odds: {line}")
+    percent = figure.strip_suffix("%")?.to_int() else panic("these aren't odds: {line}")
+    for title in titles.split('/') { odds[kind_named(title)] = percent }
+  }
+
+  odds
+}

@@ -1,10 +1,11 @@
 // The screen tells the truth: it shows the game as it is, and what it promises comes about.
-import ./app { playing }
+import ./app { App, playing }
 import ./game { Game, staged }
-import ./room { Door, Floor, Item, Side }
-import ./screen { Screen, press }
+import ./room { Door, Floor, Item, Kind, Place, Side }
+import ./rules
+import ./screen { Screen, everywhere, odds_in, press }
 
-const games_per_floor = 150
+const games_per_floor = 500
 
 fn expect_to_show(shown: Screen, game: Game) {
   expect shown.rooms() == game.rooms
@@ -41,4 +42,153 @@ test "the plan, the list of rooms and the status line show just what she has" {
   // The games had everything that this floor can have.
   expect items.size == 3
   expect (doors.size, gates.size) == if floor is :ground { (8, 0) } else { (12, 1) }
+}
+
+// Each floor's games have to reach all six of its recipes, or a test could pass by trying none.
+fn expect_every_recipe(floor: Floor, seen: Set<Kind>) {
+  expect seen == Set.of(rules.recipes(floor).map(recipe => recipe.makes))
+}
+
+fn key_for(side: Side) -> Str { ["w", "d", "s", "a"][Int(side)] }
+
+fn can_open(game: Game, side: Side) -> Bool {
+  door = game.here().doors.on(side)
+  door is :open or (door is :locked and game.hand == :iron_key)
+}
+
+// Presses these keys in a copy of the game, with a yes for any warning, and returns the kind of
+// room that she's then in, which has to be at `place`.
+fn kind_reached(state: App, keys: [Text], place: Place) -> Kind {
+  var trial = copy state
+  for key in keys {
+    _ = press(edit trial, key)
+    if trial.mode is :warning(_, _) { _ = press(edit trial, "y") }
+  }
+
+  expect trial.game.place == place
+  trial.game.here().kind
+}
+
+test "the plan labels just the gaps that the rules on the screen force" {
+  floor = each(Floor.all)
+  var seen = Set<Kind>()
+  for seed in 0..games_per_floor {
+    var state = playing(staged(floor, seed))
+    shown = press(edit state, "")
+    shown_rules = shown.rules()
+    for gap in everywhere.filter(place => not state.game.rooms.has(place)) {
+      expect shown.forecast(gap) == shown_rules.forced(state.game.rooms, gap)
+      if shown.forecast(gap) is some(kind) { seen.add(kind) }
+    }
+  }
+
+  expect_every_recipe(floor, seen)
+}
+
+// Checks what a door's line says of the place behind it, and then goes to see.
+fn expect_true_of_door(state: App, shown: Screen, side: Side, said: Str) {
+  game = state.game
+  next = game.place.next(side) else panic("a door leads out of the palace")
+  forced = shown.rules().forced(game.rooms, next)
+  possible = shown.rules().possible(game.rooms, next)
+  step = Text(key_for(side))
+  if game.rooms.get(next) is some(room) {
+    offer = if forced is some(kind) and kind != room.kind {
+      ". Forget it to get the {kind.title}."
+    } else {
+      ""
+    }
+
+    expect said == "{room.kind.title}, as you remember it{offer}"
+    if can_open(game, side) {
+      expect kind_reached(state, [step], next) == room.kind
+      expect possible.has(kind_reached(state, ["f{room.number}", step], next))
+    }
+
+    return
+  }
+
+  if forced is some(kind) {
+    expect said == "{kind.title}, forced by its neighbors"
+  } else {
+    expect Set.of(odds_in(said).keys()) == Set.of(possible)
+    chances = rules.chances(game.rooms, game.floor, next)
+    total = F64(chances.sum(chance => chance.weight))
+    for chance in chances {
+      expect (F64(odds_in(said)[chance.kind]) - 100.0 * F64(chance.weight) / total).abs() <= 0.5
+    }
+  }
+
+  if can_open(game, side) and game.rooms.size < 7 {
+    expect possible.has(kind_reached(state, [step], next))
+  }
+}
+
+test "each door's line follows the rules on the screen, and so does the room that she finds" {
+  floor = each(Floor.all)
+  var seen = Set<Kind>()
+  for seed in 0..games_per_floor {
+    var state = playing(staged(floor, seed))
+    shown = press(edit state, "")
+    doors = state.game.here().doors
+    sides = Side.all.filter(side => doors.on(side) is not :wall)
+    lines = shown.prompt()
+    expect lines.size == sides.size
+    for at, side in sides {
+      start = ["↑ ", "→ ", "↓ ", "← "][Int(side)]
+        + if doors.on(side) is :locked { "Locked " } else { "" }
+      expect lines[at].starts_with(start)
+      expect_true_of_door(state, shown, side, lines[at][start.size..])
+      if state.game.place.next(side) is some(next) and shown.forecast(next) is some(kind) {
+        if can_open(state.game, side) and state.game.rooms.size < 7 { seen.add(kind) }
+      }
+    }
+  }
+
+  expect_every_recipe(floor, seen)
+}
+
+// She has seven rooms in mind, and has just tried the door to `gap`.
+fn expect_true_advice(state: App, shown: Screen, gap: Place) {
+  game = state.game
+  shown_rules = shown.rules()
+  promised = shown_rules.forced(game.rooms, gap)
+  var needed = List<Text>()
+  for place, room in game.rooms {
+    var others = copy game.rooms
+    _ = others.swap_remove(place)
+    if shown_rules.forced(others, gap) != promised { needed.push("{room.number}") }
+    if place != game.place {
+      expect shown_rules.possible(others, gap).has(kind_reached(state, ["{room.number}"], gap))
+    }
+  }
+
+  exception = if needed.is_empty() {
+    ""
+  } else {
+    ", unless you forget {needed.sorted().join(" or ")}"
+  }
+
+  advice = promised.map(kind => "That door leads to the {kind.title}{exception}.")
+  expect shown.prompt().get(1) == advice
+}
+
+test "the advice names just the rooms that a forced one depends on" {
+  floor = each(Floor.all)
+  var seen = Set<Kind>()
+  for seed in 0..games_per_floor {
+    game = staged(floor, seed)
+    for side in Side.all {
+      gap = game.place.next(side) else continue
+      if game.rooms.size < 7 or game.rooms.has(gap) or not can_open(game, side) { continue }
+      var state = playing(game)
+      shown = press(edit state, key_for(side))
+      expect shown.prompt()[0]
+        == "Your mind is full. Which room will you forget, to go {side.name}?"
+      expect_true_advice(state, shown, gap)
+      if shown.forecast(gap) is some(kind) { seen.add(kind) }
+    }
+  }
+
+  expect_every_recipe(floor, seen)
 }
