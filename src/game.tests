@@ -166,6 +166,11 @@ pub fn staged(floor: Floor, seed: Int) -> Game {
   Game { rooms, floor, place: places[0], hand, steps: 1, water, rng: random.new(seed) }
 }
 
+// The same game once for each of its rooms, with her standing there.
+pub fn in_each_room(game: Game) -> List<Game> {
+  game.rooms.keys().map(place => Game { ..game, place })
+}
+
 test "the stairs need the parcel, and lead to a fresh floor with a full flask" {
   var game = starting_in(:ground, :stairs)
   game.swap_item()

@@ -1,0 +1,94 @@
+// The claims in app.stet are about inputs. These tests check the way from a key to an input.
+import random
+import ./app { App, playing }
+import ./game { in_each_room, staged }
+import ./room { Floor, Item }
+import ./view { frame_after }
+
+// The keys as README.md and the screen give them, by what a terminal sends.
+table meaning(sent: Str) -> Input? {
+  "w" or "W" or "\x1b[A" => :move(:north)
+  "d" or "D" or "\x1b[C" => :move(:east)
+  "s" or "S" or "\x1b[B" => :move(:south)
+  "a" or "A" or "\x1b[D" => :move(:west)
+  "1"                    => :number(1)
+  "2"                    => :number(2)
+  "3"                    => :number(3)
+  "4"                    => :number(4)
+  "5"                    => :number(5)
+  "6"                    => :number(6)
+  "7"                    => :number(7)
+  "f" or "F"             => :forget
+  " "                    => :swap_item
+  "\r"                   => :use_room
+  "y" or "Y"             => :yes
+  "n" or "N"             => :no
+  "\x1b"                 => :cancel
+  "p" or "P"             => :play_on
+  "r" or "R"             => :retry
+  "?"                    => :help
+  "q" or "Q"             => :quit
+  else                   => none
+}
+
+fn expect_key_to_mean_its_input(edit state: App, sent: Str) {
+  var wanted = copy state
+  if meaning(sent) is some(input) { wanted.handle(input) }
+  _ = frame_after(edit state, sent)
+  expect (state.seed, state.mode, state.message) == (wanted.seed, wanted.mode, wanted.message)
+  (game, other) = (state.game, wanted.game)
+  expect (game.floor, game.place, game.rooms) == (other.floor, other.place, other.rooms)
+  expect (game.hand, game.steps, game.water) == (other.hand, other.steps, other.water)
+  expect game.ending == other.ending
+}
+
+test "each key has one meaning, and the rest have none" {
+  // These leave her exploring, picking a room, warned, in the help, asked to quit, and parched.
+  earlier = each("w", "wf", " wf1", "w?", "wq", "w" + "ws".repeat(9))
+  var start = App.new(3)
+  _ = frame_after(edit start, earlier)
+
+  printable = List.filled_by(95, at => "{Char(u8(32 + at))}")
+  special: List<Text> = [
+    "\r", "\x1b", "\x1b[A", "\x1b[B", "\x1b[C", "\x1b[D", "\t", "\x7f", "\x1b[3~", "é",
+  ]
+  ctrl_y_and_w: List<Text> = ["\x19", "\x17"]
+  pasted: List<Text> = ["\x1b[200~y\x1b[201~", "\x1b[200~w\x1b[201~"]
+  for sent in printable + special + ctrl_y_and_w + pasted {
+    var state = copy start
+    expect_key_to_mean_its_input(edit state, sent)
+  }
+}
+
+test "the screen adds nothing to what she presses, and drops nothing" {
+  floor = each(Floor.all)
+  choices = "wasdwasd1234567f  \r\r\ryn\x1b?"
+  var dice = random.new(1)
+  for seed in 0..40 {
+    for game in in_each_room(staged(floor, seed)) {
+      var state = playing(game)
+      for _ in 0..8 {
+        at = dice.below(choices.size)
+        expect_key_to_mean_its_input(edit state, choices[at..at + 1])
+      }
+    }
+  }
+}
+
+test "stepping out of a Mirror changes no room, and nothing in her hand" {
+  floor = each(Floor.all)
+  var items_met = Set<Item>()
+  for seed in 0..100 {
+    for game in in_each_room(staged(floor, seed)).filter(game => game.here().kind is :mirror) {
+      for place, room in game.rooms {
+        var state = playing(game)
+        _ = frame_after(edit state, "\r{room.number}")
+        expect state.game.place == place and state.game.hand == game.hand
+        expect state.game.rooms == game.rooms
+        if room.item is some(item) and game.hand is none { items_met.add(item) }
+      }
+    }
+  }
+
+  expect items_met.size == 3
+}
