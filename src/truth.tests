@@ -1,6 +1,6 @@
 // The screen tells the truth: it shows the game as it is, and what it promises comes about.
 import ./app { App, playing }
-import ./game { Game, staged }
+import ./game { Game, in_each_room, staged }
 import ./room { Door, Floor, Item, Kind, Place, Side }
 import ./rules
 import ./screen { Screen, everywhere, odds_in, press }
@@ -191,4 +191,69 @@ test "the advice names just the rooms that a forced one depends on" {
   }
 
   expect_every_recipe(floor, seen)
+}
+
+// Some staged games, with her in each of their rooms in turn.
+fn games_in_every_room(floor: Floor) -> List<Game> {
+  List.filled_by(100, seed => staged(floor, seed)).flat_map(game => in_each_room(game))
+}
+
+test "wherever she is, the warning is on the screen before the parcel's room can go" {
+  var warnings = 0
+  for game in games_in_every_room(each(Floor.all)) {
+    room = game.rooms.values().first_where(room => room.item == :parcel) else continue
+    if room == game.here() { continue }
+    eighth_doors = Side.all.filter(side => {
+      game.rooms.size == 7
+        and can_open(game, side)
+        and game.place.next(side) is some(next)
+        and not game.rooms.has(next)
+    })
+
+    for key in eighth_doors.map(side => Text(key_for(side))) + ["f"] {
+      var state = playing(game)
+      shown = press(edit state, "{key}{room.number}")
+      expect shown.prompt()[0] == "Your parcel is in that {room.kind.title}! Forget it anyway?"
+      expect shown.line(23).starts_with("y forget it and lose the parcel")
+      expect_to_show(shown, state.game)
+      expect state.game.is_within_reach(:parcel)
+      warnings += 1
+    }
+  }
+
+  expect warnings > 100
+}
+
+fn whereabouts(game: Game, item: Item) -> Text {
+  match game.rooms.values().first_where(room => room.item == item) {
+    some(room) => "You remember it in {room.kind.title} {room.number}."
+    none => "It will turn up in a new {if item is :iron_key { "Closet" } else { "Vault" }}."
+  }
+}
+
+test "a hint is true of the room that she's in" {
+  for game in games_in_every_room(each(Floor.all)) {
+    var state = playing(game)
+    shown = press(edit state, "")
+    expect_to_show(shown, game)
+    (room, hint) = (game.here(), shown.line(22))
+    is_goal = room.kind is :stairs | :throne
+    can_go_on = is_goal and room.gate is none and game.hand == :parcel
+    is_thirsty = game.water < if game.hand == :parcel { 2 } else { 1 }
+    expect hint.contains("too thirsty") == (is_thirsty and not can_go_on)
+    if hint.contains("too thirsty") { continue }
+
+    if room.gate is some(key) and game.hand != key {
+      expect hint == "The gate needs the {key.title}. {whereabouts(game, key)}"
+    } else if can_go_on or room.gate is not none {
+      expect hint.contains("Press Enter")
+    } else if room.item is some(item) {
+      expect hint.starts_with("The {item.title} lies here.")
+    } else if not is_goal and not game.is_within_reach(:parcel) {
+      expect hint == "The parcel is lost. {whereabouts(game, :parcel)}"
+    } else {
+      expect hint.contains("Press Enter") == (room.kind is :mirror)
+      expect not hint.contains("lost") and not hint.contains("lies here")
+    }
+  }
 }

@@ -183,6 +183,14 @@ test "a terminal that's too small says so, and plays no keys" {
   expect render(edit state, "w", (131, 45)).contains("Steps 1")
 }
 
+test "in a terminal too small for the warning, a yes isn't taken, and q quits" {
+  var state = App.new(3), session = ui.Session.new((40, 10))
+  _ = render(edit state, " wf1")
+  session.send_keys("yq")
+  _ = session.render((edit provider) => with ui.View = edit provider { show(edit state) })
+  expect state.mode is :warning(_, _) and state.game.rooms.size == 2 and session.has_quit()
+}
+
 test "she's told when her next step could be her last" {
   var state = App.new(3)
   expect not render(edit state, "w" + "ws".repeat(6) + "w").contains("too thirsty")

@@ -1,0 +1,18 @@
+import ./room { Doors, Room, Rooms }
+
+test "the odds fit beside a locked door, whichever kinds she remembers" {
+  kinds = Kind.all.filter(kind => rules.comes_by_chance(kind))
+  doors = Doors { north: :open, east: :open, south: :open, west: :open }
+  for chosen in 0..(1 << kinds.size) {
+    // These are far from the gap, so that none is banned and the line is at its longest.
+    var rooms = Rooms()
+    for at, kind in kinds {
+      if ((chosen >> at) & 1) == 1 {
+        rooms[Place { x: at % 5, y: at / 5 }] = Room { number: 1, kind, doors }
+      }
+    }
+
+    odds = odds_text(rules.chances(rooms, :top, Place { x: 4, y: 4 }))
+    expect " ↑ Locked {odds}".char_count() <= 80
+  }
+}
