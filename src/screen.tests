@@ -128,6 +128,21 @@ pub fn Screen.rules(self) -> ShownRules {
   rules
 }
 
+// The kinds that the rules show in their own colors, from the top down.
+pub fn Screen.lit_needs(self) -> List<Kind> {
+  var lit = List<Kind>()
+  for row in 1..17 {
+    for column in 47..@rows[row].size {
+      for kind in Kind.all {
+        is_lit = @rows[row][column].style == plan.kind_style(kind)
+        if is_lit and @text_at(column, row, kind.title.size) == kind.title { lit.push(kind) }
+      }
+    }
+  }
+
+  lit
+}
+
 fn kinds_around(rooms: Rooms, gap: Place) -> List<Kind> {
   rooms.filter_map((place, room) => {
     if (place.x - gap.x).abs() + (place.y - gap.y).abs() == 1 { room.kind } else { none }

@@ -1,6 +1,6 @@
 // The screen tells the truth: it shows the game as it is, and what it promises comes about.
 import ./app { App, playing }
-import ./game { Game, in_each_room, staged }
+import ./game { Game, in_each_room, staged, starting_in }
 import ./room { Door, Floor, Item, Kind, Place, Side }
 import ./rules
 import ./screen { Screen, everywhere, odds_in, press }
@@ -255,5 +255,37 @@ test "a hint is true of the room that she's in" {
       expect hint.contains("Press Enter") == (room.kind is :mirror)
       expect not hint.contains("lost") and not hint.contains("lies here")
     }
+  }
+}
+
+test "on every floor, the screen says so when a step was her last" {
+  var last_steps = 0
+  for game in games_in_every_room(each(Floor.all)).filter(game => game.water < 2) {
+    for side in Side.all.filter(side => can_open(game, side)) {
+      var state = playing(game)
+      shown = press(edit state, key_for(side))
+      says_so = shown.prompt().any(line => line.starts_with("Your flask is dry."))
+      expect says_so == (state.game.ending == :parched)
+      if says_so { last_steps += 1 }
+    }
+  }
+
+  expect last_steps > 0
+}
+
+test "the bottom line says what a number will do" {
+  var state = playing(starting_in(each(Floor.all), :mirror))
+  expect press(edit state, "f").line(23).starts_with("1-7 forget that room")
+  expect press(edit state, "\x1b\r").line(23).starts_with("1-7 step into that room")
+  expect not press(edit state, "\x1b").line(23).contains("1-7")
+}
+
+test "a recipe's need is lit when she remembers one" {
+  floor = each(Floor.all)
+  for seed in 0..20 {
+    var state = playing(staged(floor, seed))
+    needs = rules.recipes(floor).flat_map(recipe => recipe.needs)
+    held = needs.filter(kind => state.game.rooms.any((_, room) => room.kind == kind))
+    expect press(edit state, "").lit_needs() == held
   }
 }
