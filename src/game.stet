@@ -72,6 +72,15 @@ pub type Game {
     }
   }
 
+  // **A new room obeys the rules,** whichever method builds it.
+  claim every method {
+    every place, room in @rooms {
+      if @floor == (old self).floor and not (old self).rooms.has(place) {
+        obeys_rules((old self).rooms, @floor, place, room.kind)
+      }
+    }
+  }
+
   // **Nothing is lost for good.** On every floor, what she needs is in the next room of its kind.
   claim every method {
     every place, room in @rooms {
@@ -98,7 +107,7 @@ spec fn is_her_doing(was: Room, now: Room, hand: Item?, is_here: Bool) -> Bool {
 }
 
 // What a new room of this kind has in it.
-pub spec fn item_due(game: Game, kind: Kind) -> Item? {
+spec fn item_due(game: Game, kind: Kind) -> Item? {
   match kind {
     :vault if is_nowhere(game, :parcel) => :parcel
     :vault if game.floor == :top and is_nowhere(game, :gold_key) => :gold_key
