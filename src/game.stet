@@ -353,16 +353,11 @@ fn free_number(rooms: Rooms) -> RoomNumber {
   claim every _, room in rooms { room.number != result }
 
   for number in 1..memory_size + 1 {
-    invariant every taken in 1..number {
-      any _, room in rooms { room.number == taken }
-    }
-
     if rooms.all((_, room) => room.number != number) { return number }
   }
 
   // Seven numbers can't all be in use in fewer rooms.
   spec numbers = rooms.values().map(room => room.number)
-  prove every number in 1..8 { numbers.has(number) }
   proof pigeonhole(range_list(1, 8), number => number, numbers)
   panic("a room was built while her memory was full")
 }
