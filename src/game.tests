@@ -171,6 +171,9 @@ pub fn in_each_room(game: Game) -> List<Game> {
   game.rooms.keys().map(place => Game { ..game, place })
 }
 
+// The same rooms, with other luck to come.
+pub fn with_luck(game: Game, seed: Int) -> Game { Game { ..game, rng: random.new(seed) } }
+
 test "the stairs need the parcel, and lead to a fresh floor with a full flask" {
   var game = starting_in(:ground, :stairs)
   game.swap_item()

@@ -1,6 +1,6 @@
 // The screen tells the truth: it shows the game as it is, and what it promises comes about.
 import ./app { App, playing }
-import ./game { Game, in_each_room, staged, starting_in }
+import ./game { Game, in_each_room, staged, starting_in, with_luck }
 import ./room { Door, Floor, Item, Kind, Place, Side }
 import ./rules
 import ./screen { Screen, everywhere, odds_in, press }
@@ -146,6 +146,36 @@ test "each door's line follows the rules on the screen, and so does the room tha
   }
 
   expect_every_recipe(floor, seen)
+}
+
+test "on every floor, rooms come up as often as their door's line says" {
+  floor = each(Floor.all)
+  var doors_tried = 0
+  for seed in 0..25 {
+    var state = playing(staged(floor, seed))
+    line = press(edit state, "").prompt()[0]
+    if state.game.rooms.size == 7 or not line.starts_with("↑") or not line.contains("%") {
+      continue
+    }
+
+    if state.game.here().doors.north is not :open { continue }
+
+    var counts = Map<Kind, Int>()
+    for luck in 0..2000 {
+      var game = with_luck(state.game, luck)
+      game.walk(:north)
+      counts.increment(game.here().kind)
+    }
+
+    // One percent is 20 rooms. This allows half of one for rounding, and four for chance.
+    for kind, percent in odds_in(line.trim_prefix("↑ ")) {
+      expect (counts[kind] - 20 * percent).abs() <= 90
+    }
+
+    doors_tried += 1
+  }
+
+  expect doors_tried > 0
 }
 
 // She has seven rooms in mind, and has just tried the door to `gap`.
