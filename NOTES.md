@@ -10,17 +10,20 @@ SPEC.md is a brief, so these were decided here. The owner may want them otherwis
 
 ## Rules that must always hold
 1. I never hold more than seven rooms in mind, and on a floor I only forget the ones that I choose.
-2. A room that I remember never changes, except by something that I do.
+2. A room that I remember never changes, except by something that I pressed the key for.
 3. A new room's doors match those of the rooms that I remember around it.
 4. A new room obeys the neighbor rules on the screen, so the right rooms around a gap always give me
    the staircase or the throne room, unless there's one next door already.
 5. Nothing that I can carry is ever duplicated.
 6. I'm warned before I forget the room that has my parcel.
 7. I'm never walled in: every room has an open door.
+8. The screen shows my rooms as they are, and the room that it promises is the one that I get.
+9. A lost parcel is never gone for good: on any floor, it's in the next Vault that's built.
+10. A step that I have no water for ends the game, through a door or a Mirror, unless it reaches a Well.
 
 ## Other rules
 - A floor is five rooms by five. The first begins at a Well, and the others in a Hall with a full flask.
-- The flask holds 30 sips, and Wells never run dry.
+- The flask holds 30 sips, and Wells never run dry. Climbing counts as a step, and needs no water.
 - Forgetting, unlocking, opening a gate and handling an item cost no water and no steps.
 - When an eighth room is entered, the chosen room is forgotten first, so it has no say in the new one.
   The odds on the screen are those before it's forgotten.

@@ -30,24 +30,48 @@ It needs a terminal of at least 80 by 24.
 
 ## What's proved
 For every palace and every order of moves:
-- You remember at most seven rooms. During a game, one only leaves your memory when you name it or
-  climb to the next floor.
-- A remembered room keeps its kind, its number and its walls. It only changes when you trade what's
-  in your hand for what's in it, or open a lock with the right key.
+- You remember at most seven rooms, each with a number of its own. During a game, one only leaves
+  your memory when you name it or climb to the next floor.
+- A remembered room keeps its kind, its number and its walls. What's in it, or in your hand, only
+  changes when you ask to pick up or put down. A gate only opens when you use its room, and a door
+  only unlocks when you walk into it, each with the right key in your hand.
+- You only move through the door that you chose, or from a Mirror to the room that you named. You
+  only climb or win when you ask to, with the parcel in your hand and the gate open.
 - Remembered neighbors always have matching doors, and no door leads out of the palace.
-- The room behind a door obeys the neighbor rules: it's the forced kind if there is one, it's never
-  a banned neighbor, and it's only a starred kind when forced.
+- The room behind a door obeys that floor's neighbor rules: it's the forced kind if there is one,
+  it's never a banned neighbor, and it's only a starred kind when forced.
 - The parcel and each key are in one place at most.
-- During a game, the parcel is only lost when you answer yes to the warning about its room.
-- Every room has an open door. You can go through one unless it leads to an eighth room, and you can
-  forget any room but the one that you're in.
+- During a game, the parcel is only lost when you name its room, are asked, and answer yes.
+- On every floor, a lost parcel is in the next Vault that's built. A missing key is in the next room
+  of its kind, on the floors that need it, unless that Vault has the parcel. Locks and gates are only
+  on the floors where their key is handed out like that.
+- A step through a door or a Mirror costs a sip, or two with the parcel. One that you can't pay for
+  ends the game, unless it reaches a Well. Nothing else costs water, and only a Well or a new floor
+  gives it. Once the game has ended, all that can change it is starting again.
+- Every room has an open door. Walking, unlocking, forgetting, handling an item, using a Mirror,
+  opening a gate, climbing and delivering all work whenever the rules allow them.
+- No move crashes or hangs the game, short of 2^56 steps.
+
+## Where the proofs stop
+They cover `App.handle`, which takes one move, such as "north" or "yes", and gives the next state.
+They don't cover turning a key into a move, or drawing that state. So it's proved that the game waits
+for a yes, and only tested that the warning is on the screen. It isn't proved that every palace can
+be won.
 
 ## What's only tested
-The screen, including that it shows the warning and the same rules that are proved. Also the keys
-that you press, the odds, water, where items and gates turn up, and that the game can be won: a
-simple scripted player wins about half of its games, and test/run.stet plays one through in the built
-program. It isn't proved that every palace can be won. Indexes and arithmetic that the compiler can't
-prove safe are checked at run time.
+- **The screen.** Tests read it back on all three floors, in games that are staged to have locks,
+  gates, items and every recipe. The plan has to show exactly the rooms that you remember. The
+  "forced" labels, the door lines and the advice on what not to forget have to follow from the rules
+  on that same screen, and agree with the room that's then built. The warning, the hints and the
+  endings are tested too. Most colors and most of the plan's corners aren't.
+- **The keys:** each is one move, and the screen makes no move of its own.
+- **The odds:** rooms come up about as often as a door's line says. How often a door is missing or
+  locked isn't checked, beyond the recorded game below.
+- **That the game can be won.** A simple scripted player wins about half of its games, and can finish
+  each floor after losing the parcel there. test/run.stet plays a recorded game in the built program.
+
+In the code that draws the screen, indexes and arithmetic that the compiler can't prove safe are
+checked at run time.
 
 ## The code
 | In src/ | What it has |
@@ -58,3 +82,4 @@ prove safe are checked at run time.
 | app.stet, keys.stet | Inputs, and the questions that the game asks |
 | view.stet, plan.stet, guide.stet, help.stet, styles.stet | The screen |
 | courier.tests | The scripted player |
+| screen.tests, truth.tests | Reading the screen back, and comparing it with the game |
