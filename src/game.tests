@@ -174,6 +174,17 @@ pub fn in_each_room(game: Game) -> List<Game> {
 // The same rooms, with other luck to come.
 pub fn with_luck(game: Game, seed: Int) -> Game { Game { ..game, rng: random.new(seed) } }
 
+// These kinds stand around the middle of the ground floor, clockwise from hers in the north.
+pub fn around_the_middle(kinds: [Kind; 4]) -> Game {
+  var rooms = Rooms()
+  for at, side in Side.all {
+    place = Place { x: 2, y: 2 }.next(side) else panic("the middle has four neighbors")
+    rooms[place] = Room { ..builder.first_room(place, kinds[at]), number: at + 1 }
+  }
+
+  Game { rooms, place: Place { x: 2, y: 1 }, rng: random.new(1) }
+}
+
 test "the stairs need the parcel, and lead to a fresh floor with a full flask" {
   var game = starting_in(:ground, :stairs)
   game.swap_item()

@@ -1,3 +1,4 @@
+import ./game { around_the_middle }
 import ./room { Doors, Room, Rooms }
 
 test "the odds fit beside a locked door, whichever kinds she remembers" {
@@ -15,4 +16,11 @@ test "the odds fit beside a locked door, whichever kinds she remembers" {
     odds = odds_text(rules.chances(rooms, :top, Place { x: 4, y: 4 }))
     expect " ↑ Locked {odds}".char_count() <= 80
   }
+}
+
+test "a room isn't needed if she remembers a spare beside the same gap" {
+  expect forcing_advice(around_the_middle([:library, :kitchen, :library, :hall]), :south)
+    == "That door leads to the Stairs, unless you forget 2."
+  expect forcing_advice(around_the_middle([:library, :kitchen, :library, :kitchen]), :south)
+    == "That door leads to the Stairs."
 }
