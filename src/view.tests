@@ -198,6 +198,23 @@ test "she's told when her next step could be her last" {
   expect render(edit state, "s").contains("You fill your flask.")
 }
 
+test "with a dry flask and the parcel lying at the stairs, she isn't sent to a Well" {
+  var state = App.new(9)
+  screen = render(edit state, " waf2ddwwaf4f3f2dsasf7f2wss ww " + "sw".repeat(13))
+  expect state.game.water == 0 and state.game.here().kind == :stairs
+  expect render(edit state, " \r").contains("Floor 2/3")
+  expect not screen.contains("has to reach a Well")
+}
+
+test "with one sip and the parcel in her hand, she isn't told that only a Well will do" {
+  var state = App.new(3)
+  screen = render(edit state, "w sw " + "ws".repeat(7))
+  expect state.game.water == 1 and state.game.hand == :parcel
+  _ = render(edit state, " w")
+  expect state.game.here().kind == :library and state.game.ending is none
+  expect not screen.contains("has to reach a Well")
+}
+
 test "any keys leave each room its own number, and every line whole" (floor: Floor, seed: Int) {
   var state = playing(starting_in(floor, :well)), dice = random.new(seed)
   choices = "wasdwasdwasd1234567f \ryn"
