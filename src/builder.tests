@@ -30,6 +30,8 @@ pub fn staged_room(rooms: Rooms, floor: Floor, place: Place, kind: Kind, edit di
   Room { number: try dice.choice(unused), kind, doors, gate }
 }
 
+pub fn gate_of(kind: Kind, floor: Floor) -> Item? { gate_key(kind, floor) }
+
 test "the first stairs are open, and the other goals have gates" {
   expect built_between(:ground, [:library, :kitchen], []).gate is none
   expect built_between(:middle, [:chapel, :armory], []).gate == :iron_key

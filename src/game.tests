@@ -171,6 +171,24 @@ pub fn in_each_room(game: Game) -> List<Game> {
   game.rooms.keys().map(place => Game { ..game, place })
 }
 
+// She's in a room of this kind with this much water, once for each way that things can be in her
+// hand and on the floor, and with any gate open and shut.
+pub fn with_anything_at_hand(floor: Floor, kind: Kind, water: Sips) -> List<Game> {
+  things: List<Item?> = [none, :parcel, :iron_key, :gold_key]
+  var games = List<Game>()
+  for hand in things {
+    for item in things.filter(item => item is none or item != hand) {
+      for gate in Set.of([none, builder.gate_of(kind, floor)]) {
+        var game = Game { ..starting_in(floor, kind), hand, water }
+        game.rooms[entrance] = Room { ..game.here(), item, gate }
+        games.push(game)
+      }
+    }
+  }
+
+  games
+}
+
 // The same rooms, with other luck to come.
 pub fn with_luck(game: Game, seed: Int) -> Game { Game { ..game, rng: random.new(seed) } }
 

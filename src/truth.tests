@@ -1,6 +1,6 @@
 // The screen tells the truth: it shows the game as it is, and what it promises comes about.
 import ./app { App, playing }
-import ./game { Game, in_each_room, staged, starting_in, with_luck }
+import ./game { Game, in_each_room, staged, starting_in, with_anything_at_hand, with_luck }
 import ./room { Door, Floor, Item, Kind, Place, Side }
 import ./rules
 import ./screen { Screen, everywhere, odds_in, press }
@@ -284,6 +284,56 @@ test "a hint is true of the room that she's in" {
     } else {
       expect hint.contains("Press Enter") == (room.kind is :mirror)
       expect not hint.contains("lost") and not hint.contains("lies here")
+    }
+  }
+}
+
+fn after_keys(game: Game, keys: Str) -> Game {
+  var state = playing(game)
+  _ = press(edit state, keys)
+  state.game
+}
+
+// Where each of her doors would leave her.
+fn after_each_step(game: Game) -> List<Game> {
+  Side.all.map(side => after_keys(game, key_for(side))).filter(next => next.place != game.place)
+}
+
+fn has_fatal_step(game: Game) -> Bool { after_each_step(game).any(next => next.ending == :parched) }
+
+// All that Space and Enter can bring about, without her leaving by a door.
+fn after_handling(game: Game) -> List<Game> {
+  ["", " ", "\r", " \r", "\r ", "\r \r", " \r ", " \r \r"].map(keys => after_keys(game, keys))
+}
+
+fn has_finished_floor(was: Game, now: Game) -> Bool {
+  now.floor != was.floor or now.ending == :delivered
+}
+
+// This knows nothing of what a step costs or what a gate needs. It finds out by playing on.
+fn expect_true_of_thirst(game: Game, said: Str) {
+  can_finish = after_handling(game).any(next => has_finished_floor(game, next))
+  can_do_without_well = can_finish or after_handling(game).any(ready => {
+    after_each_step(ready).any(next => next.ending is none and next.here().kind is not :well)
+  })
+
+  // She's warned of a step that would be her last, unless one key finishes the floor.
+  is_warned = has_fatal_step(game) and not has_finished_floor(game, after_keys(game, "\r"))
+  expect said.contains("too thirsty") == is_warned
+
+  // The warning gives her best way out.
+  expect said.contains("has to reach a Well") == (is_warned and not can_do_without_well)
+  expect said.contains("in this room") == (is_warned and can_finish)
+  expect said.contains("Put it down")
+    == (is_warned and not can_finish and not has_fatal_step(after_keys(game, " ")))
+}
+
+test "what she's told of her thirst is what she finds by playing on" {
+  (floor, water) = (each(Floor.all), each(0..4))
+  for kind in [Kind.hall, :mirror, rules.goal(floor).makes] {
+    for game in with_anything_at_hand(floor, kind, water) {
+      var state = playing(game)
+      expect_true_of_thirst(game, press(edit state, "").line(22))
     }
   }
 }
