@@ -24,6 +24,8 @@ SPEC.md is a brief, so these were decided here. The owner may want them otherwis
 ## Other rules
 - A floor is five rooms by five. The first begins at a Well, and the others in a Hall with a full flask.
 - The flask holds 30 sips, and Wells never run dry. Climbing counts as a step, and needs no water.
+- When she can't pay for a step, the screen gives her best way out: finishing the floor with what's
+  in the room, or else putting the parcel down, or else a Well.
 - Forgetting, unlocking, opening a gate and handling an item cost no water and no steps.
 - When an eighth room is entered, the chosen room is forgotten first, so it has no say in the new one.
   The odds on the screen are those before it's forgotten.

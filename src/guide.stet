@@ -93,6 +93,31 @@ pub fn forcing_advice(game: Game, side: Side) -> Text? {
   "That door leads to the {kind.title}{exception}."
 }
 
+// If she can't pay for a step, says what her best way out is.
+pub fn thirst_warning(game: Game) -> Str? {
+  if game.water >= game.step_cost() { return none }
+  if can_finish_floor_here(game) {
+    // If Enter is all that it takes, the room's hint says so.
+    if game.hand == :parcel and game.here().gate is none { return none }
+    return "You're too thirsty to wander, but all that you need is in this room."
+  }
+
+  if game.water == 0 {
+    return "You're too thirsty to go on. Your next step has to reach a Well."
+  }
+
+  "You're too thirsty to carry the parcel. Put it down, or step to a Well."
+}
+
+// Handling things and opening a gate cost no water, so what lies here is as good as in her hand.
+fn can_finish_floor_here(game: Game) -> Bool {
+  room = game.here()
+  at_hand = [game.hand, room.item]
+  room.kind is :stairs | :throne
+    and at_hand.has(:parcel)
+    and (room.gate is none or at_hand.has(room.gate))
+}
+
 // Says what there is to do in the room that she's in.
 pub fn room_hint(game: Game) -> Text {
   room = game.here()

@@ -62,15 +62,12 @@ fn game_screen(state: App) {
 }
 
 fn message_line(state: App) {
-  game = state.game
-  can_finish_here =
-    game.here().kind is :stairs | :throne and game.here().gate is none and game.hand == :parcel
   if not state.message.is_empty() {
     ui.label(state.message, style: notice)
-  } else if game.water < game.step_cost() and not can_finish_here {
-    ui.label("You're too thirsty to go on. Your next step has to reach a Well.", style: alarm)
+  } else if guide.thirst_warning(state.game) is some(warning) {
+    ui.label(warning, style: alarm)
   } else if state.mode is :exploring {
-    ui.label(guide.room_hint(game))
+    ui.label(guide.room_hint(state.game))
   }
 }
 
