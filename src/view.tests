@@ -164,6 +164,18 @@ test "the help fits the screen, and the key that closes it does nothing else" {
   expect render(edit state, "w").contains("Steps 0")
 }
 
+test "? shows the help after a game has ended, and closing it doesn't begin another" {
+  var state = App.new(3)
+  expect render(edit state, "w" + "ws".repeat(9)).contains("Your flask is dry.")
+  expect render(edit state, "?").contains("? this page, at any time")
+  expect render(edit state, each("\r", "\x1b", "p", "r")).contains("Your flask is dry.")
+}
+
+test "? shows the help when she's asked whether to quit" {
+  var state = App.new(3)
+  expect render(edit state, "wq?").contains("? this page, at any time")
+}
+
 test "q asks first, unless there's nothing to lose" {
   var state = App.new(3)
   expect render(edit state, "wq").contains("Give up this delivery and quit?")
