@@ -59,22 +59,26 @@ pub fn App.handle(edit self, input: Input) {
   claim if old @game.ending is none { pays_for_steps(old @game, @game) }
   claim if old @game.ending is none { asks_with_reason(old @game, old @mode, input, @mode) }
   claim if old @game.ending is none { obeys_input(old @game, old @mode, input, @game, @mode) }
-  claim if old @mode is not :finished { obeys_menu(old self, input, self) }
+  claim obeys_menu(old self, input, self)
 
-  // **The end is the end.** All that she can do then is begin again, or quit.
+  // **The end is the end.** All that can change the game then is beginning again.
   claim if old @game.ending is not none and input is not :play_on | :retry {
     identical(@game, old @game)
   }
 
   @message.clear()
-  if @game.ending is none {
-    @dispatch(input) catch refusal { @message = refusal.message }
-  } else if input is :play_on {
-    self = App.new(@seed +% 1)
-  } else if input is :retry {
-    self = App.new(@seed)
-  } else if input is :quit {
-    @mode = :finished
+  has_ended = @game.ending is not none
+  match (@mode, input) {
+    (:confirming_quit, :yes) => @mode = :finished
+    (_, :quit) if has_ended or @game.steps == 0 => @mode = :finished
+    (_, :quit) => @mode = :confirming_quit
+    (:reading_help, _) => @mode = :exploring
+    (_, :help) => @mode = :reading_help
+    (_, :play_on) if has_ended => self = App.new(@seed +% 1)
+    (_, :retry) if has_ended => self = App.new(@seed)
+    else => if not has_ended {
+      @dispatch(input) catch refusal { @message = refusal.message }
+    }
   }
 }
 
@@ -88,11 +92,7 @@ fn App.dispatch(edit self, input: Input) {
   claim obeys_input(old @game, old @mode, input, @game, @mode)
 
   match (@mode, input) {
-    (:confirming_quit, :yes) => @mode = :finished
-    (_, :quit) if @game.steps == 0 => @mode = :finished
-    (_, :quit) => @mode = :confirming_quit
-    (_, :cancel) | (:reading_help | :confirming_quit, _) => @mode = :exploring
-    (_, :help) => @mode = :reading_help
+    (_, :cancel) | (:confirming_quit, _) => @mode = :exploring
     (:exploring | :forgetting(_) | :gazing, :move(side)) => @walk(side)
     (:exploring, :forget) => @mode = :forgetting(none)
     (:forgetting(door), :number(number)) => {
@@ -289,7 +289,7 @@ spec fn obeys_menu(was: App, input: Input, now: App) -> Bool {
   is_same_game = now.seed == was.seed and identical(now.game, was.game)
   has_ended = was.game.ending is not none
   match (was.mode, input) {
-    (:confirming_quit, :yes) if not has_ended => now.mode is :finished
+    (:confirming_quit, :yes) => now.mode is :finished
     (_, :quit) if has_ended or was.game.steps == 0 => now.mode is :finished
     (_, :quit) => now.mode is :confirming_quit and is_same_game
     (:reading_help, _) => now.mode is :exploring and is_same_game
