@@ -59,11 +59,36 @@ pub fn App.handle(edit self, input: Input) {
   claim if old @game.ending is none { pays_for_steps(old @game, @game) }
   claim if old @game.ending is none { asks_with_reason(old @game, old @mode, input, @mode) }
   claim if old @game.ending is none { obeys_input(old @game, old @mode, input, @game, @mode) }
-  claim obeys_menu(old self, input, self)
+
+  // **Help at any time.** Neither opening it nor closing it changes the game.
+  claim if input is not :quit {
+    (@mode is :reading_help) == (input is :help and old @mode is not :reading_help)
+  }
+
+  claim if input is :help or old @mode is :reading_help { identical(@game, old @game) }
+
+  // **She can always leave,** and is only asked first if there's a game to lose.
+  claim if input is :quit {
+    @mode == if @game.ending is none and @game.steps > 0 { :confirming_quit } else { :finished }
+  }
+
+  claim if old @mode is :confirming_quit and input is :yes { @mode is :finished }
 
   // **The end is the end.** All that can change the game then is beginning again.
   claim if old @game.ending is not none and input is not :play_on | :retry {
     identical(@game, old @game)
+  }
+
+  // **She can always begin again** after the end, and nothing else changes the palace's number.
+  claim if old @game.ending is not none
+      and old @mode is not :reading_help
+      and input is :play_on | :retry {
+    @game.steps == 0
+      and @game.ending is none
+      and @mode is :exploring
+      and @seed == if input is :play_on { old @seed +% 1 } else { old @seed }
+  } else {
+    @seed == old @seed
   }
 
   @message.clear()
@@ -281,27 +306,6 @@ spec fn obeys_input(was: Game, mode: Mode, input: Input, now: Game, next_mode: M
     (_, :cancel) => next_mode is :exploring
     else => true
   }
-}
-
-// **The keys around the game work,** whatever she's being asked, and after the end too. She can
-// always read the help or quit, and a key that closes the help does nothing else.
-spec fn obeys_menu(was: App, input: Input, now: App) -> Bool {
-  is_same_game = now.seed == was.seed and identical(now.game, was.game)
-  has_ended = was.game.ending is not none
-  match (was.mode, input) {
-    (:confirming_quit, :yes) => now.mode is :finished
-    (_, :quit) if has_ended or was.game.steps == 0 => now.mode is :finished
-    (_, :quit) => now.mode is :confirming_quit and is_same_game
-    (:reading_help, _) => now.mode is :exploring and is_same_game
-    (_, :help) => now.mode is :reading_help and is_same_game
-    (_, :play_on) if has_ended => has_just_begun(now) and now.seed == was.seed +% 1
-    (_, :retry) if has_ended => has_just_begun(now) and now.seed == was.seed
-    else => now.seed == was.seed
-  }
-}
-
-spec fn has_just_begun(app: App) -> Bool {
-  app.mode is :exploring and app.game.steps == 0 and app.game.ending is none
 }
 
 spec fn takes_door(was: Game, side: Side, now: Game, next_mode: Mode) -> Bool {
