@@ -203,6 +203,13 @@ test "in a terminal too small for the warning, a yes isn't taken, and q quits" {
   expect state.mode is :warning(_, _) and state.game.rooms.size == 2 and session.has_quit()
 }
 
+test "in a terminal that's too small, q quits with Caps Lock on too" {
+  var state = App.new(3), session = ui.Session.new((40, 10))
+  session.send_keys("Q")
+  _ = session.render((edit provider) => with ui.View = edit provider { show(edit state) })
+  expect session.has_quit()
+}
+
 test "she's told when her next step could be her last" {
   var state = App.new(3)
   expect not render(edit state, "w" + "ws".repeat(6) + "w").contains("too thirsty")
