@@ -1,7 +1,7 @@
 // Lays out the screen, and passes keys to the app.
 import extra/term_ui as ui
 import extra/tui { Run, Style }
-import ./app { App, Mode }
+import ./app { App, Input, Mode }
 import ./game { Ending, Game, flask_size }
 import ./guide
 import ./help
@@ -28,11 +28,16 @@ pub fn show(edit state: App) {
 }
 
 fn take_keys(edit state: App) {
-  ui.intercept_keys(event => {
-    :key(key, :plain) = event else return false
-    input = keys.input_for(key) else return false
+  on_input(input => {
     state.handle(input)
     if state.mode is :finished { ui.quit() }
+  })
+}
+
+fn on_input(handle: fn(Input)) {
+  ui.intercept_keys(event => {
+    :key(key, :plain) = event else return false
+    handle(keys.input_for(key) else return false)
     true
   })
 }
@@ -40,7 +45,7 @@ fn take_keys(edit state: App) {
 // The game takes no keys here, since a warning might not be seen.
 fn too_small() {
   ui.text("Make the terminal at least {screen_width} by {screen_height}, or press q to quit.")
-  if ui.is_pressed(:char('q')) { ui.quit() }
+  on_input(input => if input is :quit { ui.quit() })
 }
 
 fn game_screen(state: App) {
