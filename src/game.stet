@@ -90,6 +90,13 @@ pub type Game {
     }
   }
 
+  // **A floor begins in a bare Hall.** The claims above only speak of what she does on one floor.
+  claim every method {
+    if @floor != (old self).floor {
+      @rooms.size == 1 and @here().kind == :hall and @here().item is none
+    }
+  }
+
   // **Every step is paid for,** whether it's through a door or a Mirror.
   claim every method { pays_for_steps(old self, self) }
 
@@ -161,6 +168,9 @@ pub table Refusal | message: Str {
 }
 
 pub fn Game.new(seed: Int) -> Game {
+  claim result.floor == :ground and result.rooms.size == 1 and result.here().kind == :well
+  claim result.hand == :parcel and result.water == 30
+
   Game { rooms: only_room(entrance, :well), place: entrance, rng: random.new(seed) }
 }
 
