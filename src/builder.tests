@@ -57,3 +57,28 @@ test "rooms come up as often as their odds say" {
     expect (counts[chance.kind] - 100 * chance.weight).abs() < 100
   }
 }
+
+// Of 4,000 sides that face a gap, how many have a door, and how many a locked one.
+fn doors_and_locks(floor: Floor, kind: Kind) -> (Int, Int) {
+  var sides = List<Door>(), rng = random.new(1)
+  while sides.size < 4000 {
+    room = build(Map(), floor, Place { x: 2, y: 2 }, 1, [], edit rng)
+    if room.kind == kind { sides.extend(Side.all.map(side => room.doors.on(side))) }
+  }
+
+  (sides.count(door => door is not :wall), sides.count(door => door is :locked))
+}
+
+test "a Hall has every door, a Closet is a dead end, and other rooms have about two in three" {
+  floor = each(Floor.all)
+  expect doors_and_locks(floor, :hall).0 == 4000
+  expect doors_and_locks(floor, :closet).0 == 0
+
+  // That's 65%, give or take three for chance.
+  expect 2480 <= doors_and_locks(floor, each(Kind.garden, :kitchen, :well)).0 <= 2720
+}
+
+test "upstairs, about one door in eight is locked" {
+  // That's 12%, give or take two for chance.
+  expect 400 <= doors_and_locks(each(Floor.middle, :top), :hall).1 <= 560
+}
