@@ -32,3 +32,36 @@ test "a gap that's forced says what it will be" {
   expect drawn(rooms, Place { x: 0, y: 0 })[1..3]
     == ["│Library │ Stairs │Kitchen │", "│1  @    │ forced │2       │"]
 }
+
+// The walls that meet in a corner's glyph, as u, r, d and l for up, right, down and left.
+table arms(glyph: Char) -> Str {
+  '·'  => ""
+  '└'  => "ur"
+  '┘'  => "ul"
+  '┌'  => "rd"
+  '┐'  => "dl"
+  '├'  => "urd"
+  '┴'  => "url"
+  '┤'  => "udl"
+  '┬'  => "rdl"
+  '┼'  => "urdl"
+  else => "not a corner"
+}
+
+test "a corner joins just the walls that meet there" {
+  doors = Doors { north: :wall, east: :wall, south: :wall, west: :wall }
+  var rooms = Rooms()
+  for (x, y) in [(0, 0), (1, 0), (0, 1), (1, 1)] {
+    if each(false, true) {
+      rooms[Place { x, y }] = Room { number: 1, kind: :hall, doors }
+    }
+  }
+
+  lines = drawn(rooms, Place { x: 4, y: 4 }).map(line => line.pad_end(width).char_list())
+  var walls = ""
+  for (arm, column, row) in [("u", 9, 2), ("r", 10, 3), ("d", 9, 4), ("l", 8, 3)] {
+    if lines[row][column] != ' ' { walls.add(arm) }
+  }
+
+  expect arms(lines[3][9]) == walls
+}
