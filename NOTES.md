@@ -7,6 +7,14 @@ SPEC.md is a brief, so these were decided here. The owner may want them otherwis
 - **Do memories go upstairs?** No. Stairs lead one way, and each floor starts with an empty mind.
 - **Can she forget the room that she's standing in?** No, not even as she leaves it.
 - **Who is a neighbor?** Any remembered room that shares a wall, with or without a door in it.
+- **Should the odds allow for the room that she's about to forget?** They don't. With seven rooms in
+  mind, forgetting one of the gap's neighbors can give a kind that the door's line didn't list.
+- **Should the advice name the room that she's in?** It does, as in "unless you forget 2 or 4" while
+  she stands in 2, since the forced room depends on it. It could list only those that she can forget.
+- **Is she warned before she forgets a key?** No, only the parcel. A new Closet or Vault has it again.
+- **Should q ask first in a terminal that's too small?** It doesn't, so it ends a game in progress.
+- **Should capitals walk?** They do, for Caps Lock. But if a slow link splits an arrow key's bytes by
+  over 50 ms, its last byte is read as a letter: up then walks west, and left walks east.
 
 ## Rules that must always hold
 1. I never hold more than seven rooms in mind, and on a floor I only forget the ones that I choose.
@@ -35,4 +43,5 @@ SPEC.md is a brief, so these were decided here. The owner may want them otherwis
 - A key that's forgotten with its room turns up again in the next room of its kind, with no warning.
   A Vault gives back a lost parcel before it offers the gold key.
 - After a game, p starts the palace with the next number, and r the same one again. Nothing is saved.
+- Opening the help drops any question that she was being asked.
 - In a terminal smaller than 80 by 24, the game pauses, and only q works.

@@ -30,6 +30,8 @@ It needs a terminal of at least 80 by 24.
 
 ## What's proved
 For every palace and every order of moves:
+- A game begins at a Well, with the parcel in your hand and a full flask. Each later floor begins in
+  a bare Hall, with no other room in mind.
 - You remember at most seven rooms, each with a number of its own. During a game, one only leaves
   your memory when you name it or climb to the next floor.
 - A remembered room keeps its kind, its number and its walls. What's in it, or in your hand, only
@@ -50,6 +52,8 @@ For every palace and every order of moves:
   gives it. Once the game has ended, all that can change it is starting again.
 - Every room has an open door. Walking, unlocking, forgetting, handling an item, using a Mirror,
   opening a gate, climbing and delivering all work whenever the rules allow them.
+- Help and quitting work during any question, and after the end. Opening or closing the help never
+  changes the game. After the end, you can begin again.
 - No move crashes or hangs the game, short of 2^56 steps.
 
 ## Where the proofs stop
@@ -62,11 +66,14 @@ be won.
 - **The screen.** Tests read it back on all three floors, in games that are staged to have locks,
   gates, items and every recipe. The plan has to show exactly the rooms that you remember. The
   "forced" labels, the door lines and the advice on what not to forget have to follow from the rules
-  on that same screen, and agree with the room that's then built. The warning, the hints and the
-  endings are tested too. Most colors and most of the plan's corners aren't.
-- **The keys:** each is one move, and the screen makes no move of its own.
-- **The odds:** rooms come up about as often as a door's line says. How often a door is missing or
-  locked isn't checked, beyond the recorded game below.
+  on that same screen, and agree with the room that's then built. The thirst warning has to
+  match what you can still do by playing on. The parcel's warning, the hints and the endings are
+  tested too. Most colors aren't.
+- **The keys:** each is one move, and the screen makes no move of its own. In a terminal that's too
+  small, no move is made.
+- **The odds:** rooms come up about as often as a door's line says. Toward a gap, a Hall always has a
+  door, a Closet never, and other rooms about two times in three. Upstairs, about one in eight is
+  locked.
 - **That the game can be won.** A simple scripted player wins about half of its games, and can finish
   each floor after losing the parcel there. test/run.stet plays a recorded game in the built program.
 
