@@ -2,16 +2,10 @@
 
 ## Open questions
 SPEC.md is a brief, so these were decided here. The owner may want them otherwise.
-- **What does forgetting the parcel cost?** It's lost, but the game goes on: it turns up in the next
-  Vault that's built. The stairs can't be climbed without it.
-- **Do memories go upstairs?** No. Stairs lead one way, and each floor starts with an empty mind.
-- **Can she forget the room that she's standing in?** No, not even as she leaves it.
-- **Who is a neighbor?** Any remembered room that shares a wall, with or without a door in it.
 - **Should the odds allow for the room that she's about to forget?** They don't. With seven rooms in
   mind, forgetting one of the gap's neighbors can give a kind that the door's line didn't list.
 - **Should the advice name the room that she's in?** It does, as in "unless you forget 2 or 4" while
   she stands in 2, since the forced room depends on it. It could list only those that she can forget.
-- **Is she warned before she forgets a key?** No, only the parcel. A new Closet or Vault has it again.
 - **Should q ask first in a terminal that's too small?** It doesn't, so it ends a game in progress.
 - **Should capitals walk?** They do, for Caps Lock. But if a slow link splits an arrow key's bytes by
   over 50 ms, its last byte is read as a letter: up then walks west, and left walks east.
@@ -31,6 +25,11 @@ SPEC.md is a brief, so these were decided here. The owner may want them otherwis
 
 ## Other rules
 - A floor is five rooms by five. The first begins at a Well, and the others in a Hall with a full flask.
+- Stairs lead one way, and memories don't go up them: each floor starts with an empty mind.
+- She can't forget the room that she's in, not even as she leaves it.
+- Any remembered room that shares a wall is a neighbor, with or without a door in that wall.
+- Forgetting the parcel doesn't end the game: it turns up in the next Vault that's built. The stairs
+  can't be climbed without it.
 - The flask holds 30 sips, and Wells never run dry. Climbing counts as a step, and needs no water.
 - When she can't pay for a step, the screen gives her best way out: finishing the floor with what's
   in the room, or else putting the parcel down, or else a Well.
