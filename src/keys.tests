@@ -1,8 +1,8 @@
 // The claims in app.stet are about inputs. These tests check the way from a key to an input.
 import random
 import ./app { App, playing }
-import ./game { in_each_room, staged }
-import ./room { Floor, Item }
+import ./game { in_each_room, staged, starting_in }
+import ./room { Floor, Item, Side }
 import ./view { frame_after }
 
 // The keys as README.md and the screen give them, by what a terminal sends.
@@ -91,4 +91,45 @@ test "stepping out of a Mirror changes no room, and nothing in her hand" {
   }
 
   expect items_met.size == 3
+}
+
+// Each way that these bytes can arrive, where the program gives up waiting after each piece.
+fn ways_to_split(bytes: Str) -> List<List<Text>> {
+  var ways: List<List<Text>> = [[bytes]]
+  for at in 1..bytes.size {
+    for rest in ways_to_split(bytes[at..]) { ways.push([Text(bytes[..at])] + rest) }
+  }
+
+  ways
+}
+
+// She's exploring, picking a room to forget, asked about an eighth room, and gazing into a Mirror.
+fn states_where_keys_walk() -> List<App> {
+  var states = List<App>()
+  for keys in ["", "f", "d"] {
+    var state = App.new(39)
+    _ = frame_after(edit state, "swdwaswaswdsaaaaasdsad{keys}")
+    states.push(state)
+  }
+
+  var at_mirror = playing(starting_in(:ground, :mirror))
+  _ = frame_after(edit at_mirror, "wsad\r")
+  states.push(at_mirror)
+  expect states.map(state => state.mode)
+    == [:exploring, :forgetting(none), :forgetting(:east), :gazing]
+  states
+}
+
+test "however an arrow arrives, she goes where it points or nowhere, and forgets nothing" {
+  // Terminals have two codes for an arrow, and longer ones with Shift or Ctrl held.
+  (front, side) = (each("\x1b[", "\x1bO", "\x1b[1;2", "\x1b[1;5"), each(Side.all))
+  for start in states_where_keys_walk() {
+    from = start.game.place
+    for pieces in ways_to_split(front + ["A", "C", "B", "D"][Int(side)]) {
+      var state = copy start
+      for piece in pieces { _ = frame_after(edit state, piece) }
+      expect state.game.place == from or state.game.place == from.next(side)
+      expect start.game.rooms.all((place, room) => state.game.rooms.get(place) == room)
+    }
+  }
 }
