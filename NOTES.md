@@ -7,8 +7,9 @@ SPEC.md is a brief, so these were decided here. The owner may want them otherwis
 - **Should the advice name the room that she's in?** It does, as in "unless you forget 2 or 4" while
   she stands in 2, since the forced room depends on it. It could list only those that she can forget.
 - **Should q ask first in a terminal that's too small?** It doesn't, so it ends a game in progress.
-- **Should capitals walk?** They do, for Caps Lock. But if a slow link splits an arrow key's bytes by
-  over 50 ms, its last byte is read as a letter: up then walks west, and left walks east.
+- **What about terminals that end an arrow with a small letter?** rxvt does, with Shift or Ctrl held.
+  If a slow link splits such a key, its a or d can't be told from a typed one, and walks, against
+  rule 11. Only giving up w, a, s and d would cure that.
 
 ## Rules that must always hold
 1. I never hold more than seven rooms in mind, and on a floor I only forget the ones that I choose.
@@ -22,6 +23,7 @@ SPEC.md is a brief, so these were decided here. The owner may want them otherwis
 8. The screen shows my rooms as they are, and the room that it promises is the one that I get.
 9. A lost parcel is never gone for good: on any floor, it's in the next Vault that's built.
 10. A step that I have no water for ends the game, through a door or a Mirror, unless it reaches a Well.
+11. An arrow key never takes me another way than it points.
 
 ## Other rules
 - A floor is five rooms by five. The first begins at a Well, and the others in a Hall with a full flask.
@@ -42,5 +44,10 @@ SPEC.md is a brief, so these were decided here. The owner may want them otherwis
 - A key that's forgotten with its room turns up again in the next room of its kind, with no warning.
   A Vault gives back a lost parcel before it offers the gold key.
 - After a game, p starts the palace with the next number, and r the same one again. Nothing is saved.
+- Capital W, A, S and D leave the game and any question about a room as they were. Where the small
+  letter would try a door, the message is "Capitals don't walk. Is Caps Lock on?" Like the small
+  letter, they close the help or the question about quitting. Other capitals work as small letters.
+- A key that's cut short after Esc and [ counts as Esc, and so does Alt-[, which is the same bytes.
+  Otherwise the digits in a split arrow with Shift or Ctrl could name a room.
 - Opening the help drops any question that she was being asked.
 - In a terminal smaller than 80 by 24, the game pauses, and only q works.

@@ -27,6 +27,8 @@ It needs a terminal of at least 80 by 24.
 - On floor 2 the stairs' gate needs the iron key, from a Closet. On floor 3 the throne's needs the
   gold key, from a Vault.
 - A Mirror takes you to any room that you remember, in one step.
+- Capital W, A, S and D don't walk, since over a slow link an arrow key can look like one. An arrow
+  that arrives in pieces is lost, and may count as Esc.
 
 ## What's proved
 For every palace and every order of moves:
@@ -69,8 +71,8 @@ be won.
   on that same screen, and agree with the room that's then built. The thirst warning has to
   match what you can still do by playing on. The parcel's warning, the hints and the endings are
   tested too. Most colors aren't.
-- **The keys:** each is one move, and the screen makes no move of its own. In a terminal that's too
-  small, no move is made.
+- **The keys:** each is one move, and the screen makes no move of its own. However an arrow's bytes
+  are split, it takes you where it points or nowhere. In a terminal that's too small, no move is made.
 - **The odds:** rooms come up about as often as a door's line says. Toward a gap, a Hall always has a
   door, a Closet never, and other rooms about two times in three. Upstairs, about one in eight is
   locked.
@@ -89,4 +91,5 @@ checked at run time.
 | app.stet, keys.stet | Inputs, and the questions that the game asks |
 | view.stet, plan.stet, guide.stet, help.stet, styles.stet | The screen |
 | courier.tests | The scripted player |
+| link.tests | The whole program, over a simulated slow link |
 | screen.tests, truth.tests | Reading the screen back, and comparing it with the game |

@@ -4,6 +4,8 @@ import ./room { Place, Side }
 
 pub type Input =
   | move(Side)
+  // W, A, S or D, which never walks.
+  | capital_move
   | number(Int)
   | forget
   | swap_item
@@ -67,6 +69,12 @@ pub fn App.handle(edit self, input: Input) {
 
   claim if input is :help or old @mode is :reading_help { identical(@game, old @game) }
 
+  // **Capitals don't walk,** and leave a question about a room as it was.
+  claim if input is :capital_move {
+    identical(@game, old @game)
+      and (@mode == old @mode or old @mode is :reading_help | :confirming_quit)
+  }
+
   // **She can always leave,** and is only asked first if there's a game to lose.
   claim if input is :quit {
     @mode == if @game.ending is none and @game.steps > 0 { :confirming_quit } else { :finished }
@@ -119,6 +127,8 @@ fn App.dispatch(edit self, input: Input) {
   match (@mode, input) {
     (_, :cancel) | (:confirming_quit, _) => @mode = :exploring
     (:exploring | :forgetting(_) | :gazing, :move(side)) => @walk(side)
+    (:exploring | :forgetting(_) | :gazing, :capital_move) =>
+      @message = "Capitals don't walk. Is Caps Lock on?"
     (:exploring, :forget) => @mode = :forgetting(none)
     (:forgetting(door), :number(number)) => {
       place = @game.place_of(number) else fail Refusal.not_remembered

@@ -7,28 +7,29 @@ import ./view { frame_after }
 
 // The keys as README.md and the screen give them, by what a terminal sends.
 table meaning(sent: Str) -> Input? {
-  "w" or "W" or "\x1b[A" => :move(:north)
-  "d" or "D" or "\x1b[C" => :move(:east)
-  "s" or "S" or "\x1b[B" => :move(:south)
-  "a" or "A" or "\x1b[D" => :move(:west)
-  "1"                    => :number(1)
-  "2"                    => :number(2)
-  "3"                    => :number(3)
-  "4"                    => :number(4)
-  "5"                    => :number(5)
-  "6"                    => :number(6)
-  "7"                    => :number(7)
-  "f" or "F"             => :forget
-  " "                    => :swap_item
-  "\r"                   => :use_room
-  "y" or "Y"             => :yes
-  "n" or "N"             => :no
-  "\x1b"                 => :cancel
-  "p" or "P"             => :play_on
-  "r" or "R"             => :retry
-  "?"                    => :help
-  "q" or "Q"             => :quit
-  else                   => none
+  "w" or "\x1b[A"                => :move(:north)
+  "d" or "\x1b[C"                => :move(:east)
+  "s" or "\x1b[B"                => :move(:south)
+  "a" or "\x1b[D"                => :move(:west)
+  "W" or "A" or "S" or "D"       => :capital_move
+  "1"                            => :number(1)
+  "2"                            => :number(2)
+  "3"                            => :number(3)
+  "4"                            => :number(4)
+  "5"                            => :number(5)
+  "6"                            => :number(6)
+  "7"                            => :number(7)
+  "f" or "F"                     => :forget
+  " "                            => :swap_item
+  "\r"                           => :use_room
+  "y" or "Y"                     => :yes
+  "n" or "N"                     => :no
+  "\x1b" or "\x1b[" or "\x1b[1;" => :cancel
+  "p" or "P"                     => :play_on
+  "r" or "R"                     => :retry
+  "?"                            => :help
+  "q" or "Q"                     => :quit
+  else                           => none
 }
 
 fn expect_key_to_mean_its_input(edit state: App, sent: Str) {
@@ -54,7 +55,8 @@ test "each key has one meaning, and the rest have none" {
   ]
   ctrl_y_and_w: List<Text> = ["\x19", "\x17"]
   pasted: List<Text> = ["\x1b[200~y\x1b[201~", "\x1b[200~w\x1b[201~"]
-  for sent in printable + special + ctrl_y_and_w + pasted {
+  cut_short_and_whole: List<Text> = ["\x1b[", "\x1b[1;", "\x1b[1;2A", "\x1b[99z"]
+  for sent in printable + special + ctrl_y_and_w + pasted + cut_short_and_whole {
     var state = copy start
     expect_key_to_mean_its_input(edit state, sent)
   }

@@ -34,10 +34,10 @@ fn take_keys(edit state: App) {
   })
 }
 
+// Unlike intercept_keys, on_event also gets the front of a key that was cut short.
 fn on_input(handle: fn(Input)) {
-  ui.intercept_keys(event => {
-    :key(key, :plain) = event else return false
-    handle(keys.input_for(key) else return false)
+  ui.on_event(event => {
+    handle(keys.input_for(event) else return false)
     true
   })
 }

@@ -25,8 +25,36 @@ fn wander_until_full(edit state: App) -> Text {
 
 test "arrows and letters both walk" {
   var state = App.new(1)
-  expect render(edit state, "\x1b[A\x1b[BwS").contains("Steps 4")
+  expect render(edit state, "\x1b[A\x1b[Bws").contains("Steps 4")
   expect render(edit state, "s").contains("There's no door on that side.")
+}
+
+test "a capital changes nothing, and says so wherever its small letter would try a door" {
+  // The first three leave her exploring, picking a room, and asked about an eighth room.
+  (palace, keys, tries_door) = each(
+    (3, "", true),
+    (3, "wf", true),
+    (39, "swdwaswaswdsaaaaasdsadd", true),
+    (3, " wf1", false),
+    (3, "w" + "ws".repeat(9), false),
+  )
+  var state = App.new(palace)
+  before = render(edit state, keys)
+  after = render(edit state, each("W", "A", "S", "D"))
+  expect after.contains("Capitals don't walk. Is Caps Lock on?") == tries_door
+  expect after.lines()[..22] == before.lines()[..22]
+}
+
+test "a capital leaves her gazing into a Mirror" {
+  var state = playing(starting_in(:ground, :mirror))
+  screen = render(edit state, "\rW")
+  expect screen.contains("Which room will you step into?") and screen.contains("Capitals don't")
+}
+
+test "a capital closes the help or the question about quitting, as its small letter does" {
+  var state = App.new(3)
+  before = render(edit state, "w")
+  expect render(edit state, each("?W", "qW")) == before
 }
 
 test "f and a number forget a room on purpose, and a number alone doesn't" {
