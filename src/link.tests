@@ -36,3 +36,59 @@ test "an arrow that arrives in pieces doesn't walk, and nor does a capital" with
     expect send(program, "F").contains("Which room will you forget?")
   })
 }
+
+fn resize(program: HostProcess, columns: Int, rows: Int) -> Text {
+  program.resize(columns, rows)
+  wait(120ms)
+  screen_of(program)
+}
+
+test "in a small terminal, q asks first, and the question is still there when it grows"
+    with scenarios {
+  scenarios.run(main.main, autostart: false, () => {
+    program = start_in_palace(3)
+    _ = send(program, "w")
+    small = resize(program, 60, 20)
+    expect small.contains("at least 80 by 24")
+
+    asked = send(program, "q")
+    expect program.exit_code() is none
+    expect asked.contains("Give up this delivery and quit?")
+      and asked.contains("y quit   n play on")
+    expect send(program, "n") == small
+    expect send(program, "Q") == asked
+
+    grown = resize(program, 80, 24)
+    expect grown.contains("Steps 1") and grown.contains("Give up this delivery and quit?")
+    program.type_text("y")
+    expect program.wait_for_exit(1s) == 0
+  })
+}
+
+test "in a small terminal, q quits at once if she has taken no step" with scenarios {
+  scenarios.run(main.main, autostart: false, () => {
+    program = start_in_palace(3)
+    _ = resize(program, 60, 20)
+    program.type_text("q")
+    expect program.wait_for_exit(1s) == 0
+  })
+}
+
+test "in a small terminal, a yes never loses the parcel, and q drops its warning" with scenarios {
+  scenarios.run(main.main, autostart: false, () => {
+    program = start_in_palace(3)
+    exploring = send(program, " w")
+    expect exploring.contains("1    [P]")
+    warned = send(program, "f1")
+    expect warned.contains("Your parcel is in that Well!")
+
+    _ = resize(program, 60, 20)
+    _ = send(program, "y")
+    expect resize(program, 80, 24) == warned
+
+    _ = resize(program, 60, 20)
+    for key in ["q", "n", "y"] { _ = send(program, key) }
+    expect program.exit_code() is none
+    expect resize(program, 80, 24) == exploring
+  })
+}
