@@ -238,6 +238,43 @@ test "in a terminal that's too small, q quits with Caps Lock on too" {
   expect session.has_quit()
 }
 
+// Reads past the ends of rows, since a narrow screen may break a question anywhere.
+fn shows(screen: Str, words: Str) -> Bool {
+  screen.words().list().join("").contains(words.replace(" ", ""))
+}
+
+test "whatever the sizes, only her yes to a question on the screen ends a game or loses the parcel" {
+  // These leave her at the start, exploring, warned, in the help, asked to quit, and parched.
+  earlier = each("", "w", " wf1", "w?", "wq", "w" + "ws".repeat(9))
+  (widths, heights) = ([0, 1, 7, 20, 31, 60, 79, 80, 80, 120], [0, 1, 2, 5, 20, 23, 24, 24, 24, 40])
+  choices = "qqQyyyn\x1bwf1?\r"
+  var dice = random.new(1)
+  for _ in 0..40 {
+    var state = App.new(3), session = ui.Session.new((80, 24))
+    _ = render(edit state, earlier)
+    for step in 0..12 {
+      if step % 3 == 0 {
+        session.resize((widths[dice.below(10)], heights[dice.below(10)]))
+      }
+
+      seen =
+        session.render((edit provider) => with ui.View = edit provider { show(edit state) }).text()
+      (was, at) = (state.game, dice.below(choices.size))
+      key = choices[at..at + 1]
+      session.send_keys(key, uses_alt: false)
+      _ = session.render((edit provider) => with ui.View = edit provider { show(edit state) })
+
+      has_nothing_to_lose = was.steps == 0 or was.ending is not none
+      expect session.has_quit()
+        == ((key is "q" | "Q" and has_nothing_to_lose)
+          or (key == "y" and shows(seen, "Give up this delivery and quit?")))
+      expect (was.is_within_reach(:parcel) and not state.game.is_within_reach(:parcel))
+        == (key == "y" and shows(seen, "Forget it anyway?"))
+      if session.has_quit() { break }
+    }
+  }
+}
+
 test "she's told when her next step could be her last" {
   var state = App.new(3)
   expect not render(edit state, "w" + "ws".repeat(6) + "w").contains("too thirsty")
