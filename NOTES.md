@@ -6,7 +6,6 @@ SPEC.md is a brief, so these were decided here. The owner may want them otherwis
   mind, forgetting one of the gap's neighbors can give a kind that the door's line didn't list.
 - **Should the advice name the room that she's in?** It does, as in "unless you forget 2 or 4" while
   she stands in 2, since the forced room depends on it. It could list only those that she can forget.
-- **Should q ask first in a terminal that's too small?** It doesn't, so it ends a game in progress.
 - **What about terminals that end an arrow with a small letter?** rxvt does, with Shift or Ctrl held.
   If a slow link splits such a key, its a or d can't be told from a typed one, and walks, against
   rule 11. Only giving up w, a, s and d would cure that.
@@ -24,6 +23,8 @@ SPEC.md is a brief, so these were decided here. The owner may want them otherwis
 9. A lost parcel is never gone for good: on any floor, it's in the next Vault that's built.
 10. A step that I have no water for ends the game, through a door or a Mirror, unless it reaches a Well.
 11. An arrow key never takes me another way than it points.
+12. At any size, q never ends a game in progress without my yes, and a yes never answers a question
+    that isn't on the screen.
 
 ## Other rules
 - A floor is five rooms by five. The first begins at a Well, and the others in a Hall with a full flask.
@@ -49,5 +50,9 @@ SPEC.md is a brief, so these were decided here. The owner may want them otherwis
   letter, they close the help or the question about quitting. Other capitals work as small letters.
 - A key that's cut short after Esc and [ counts as Esc, and so does Alt-[, which is the same bytes.
   Otherwise the digits in a split arrow with Shift or Ctrl could name a room.
-- Opening the help drops any question that she was being asked.
-- In a terminal smaller than 80 by 24, the game pauses, and only q works.
+- Opening the help, or being asked about quitting, drops any earlier question.
+- At every size, q asks first if she has taken a step and the game hasn't ended, and otherwise quits
+  at once. The question survives resizing.
+- In a terminal smaller than 80 by 24, the game pauses. Only q and Ctrl-C work, and y, n and Esc at
+  the question about quitting. Even Ctrl-Z does nothing.
+- In a terminal too small for the whole question about quitting, y does nothing, by rule 12.

@@ -8,7 +8,7 @@ by luck: you force them, by holding the right rooms around a gap.
     tmp/seven-rooms       # a random palace
     tmp/seven-rooms 9     # palace 9, where the same keys always give the same game
 
-It needs a terminal of at least 80 by 24.
+It needs a terminal of at least 80 by 24. In a smaller one the game pauses, and you can only quit.
 
 ## Playing
 | Key | What it does |
@@ -72,7 +72,9 @@ be won.
   match what you can still do by playing on. The parcel's warning, the hints and the endings are
   tested too. Most colors aren't.
 - **The keys:** each is one move, and the screen makes no move of its own. However an arrow's bytes
-  are split, it takes you where it points or nowhere. In a terminal that's too small, no move is made.
+  are split, it takes you where it points or nowhere. In a terminal that's too small, no move is
+  made but quitting. At any size, q asks before it ends a game in progress, and a yes only answers a
+  question that's on the screen.
 - **The odds:** rooms come up about as often as a door's line says. Toward a gap, a Hall always has a
   door, a Closet never, and other rooms about two times in three. Upstairs, about one in eight is
   locked.
@@ -91,5 +93,5 @@ checked at run time.
 | app.stet, keys.stet | Inputs, and the questions that the game asks |
 | view.stet, plan.stet, guide.stet, help.stet, styles.stet | The screen |
 | courier.tests | The scripted player |
-| link.tests | The whole program, over a simulated slow link |
+| link.tests | The whole program, on a simulated terminal that's slow or resized |
 | screen.tests, truth.tests | Reading the screen back, and comparing it with the game |

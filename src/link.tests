@@ -92,3 +92,14 @@ test "in a small terminal, a yes never loses the parcel, and q drops its warning
     expect resize(program, 80, 24) == exploring
   })
 }
+
+test "in a terminal too small for any question, Ctrl-C still leaves" with scenarios {
+  scenarios.run(main.main, autostart: false, () => {
+    program = start_in_palace(3)
+    _ = send(program, "w")
+    _ = resize(program, 5, 1)
+    _ = send(program, "qy")
+    program.type_text("\x03")
+    expect program.wait_for_exit(1s) == 130
+  })
+}

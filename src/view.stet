@@ -16,10 +16,20 @@ const screen_height = 24
 // The gauge turns red when it's down to this many sips.
 const low_water = 8
 
+const quit_question = "Give up this delivery and quit?"
+
 pub fn show(edit state: App) {
   ui.with_size((columns, rows) => {
-    if columns < screen_width or rows < screen_height { return too_small() }
-    take_keys(edit state)
+    if columns < screen_width or rows < screen_height {
+      return small_screen(edit state, columns, rows)
+    }
+
+    // Unlike intercept_keys, on_event also gets the front of a key that was cut short.
+    ui.on_event(event => {
+      obey(edit state, keys.input_for(event) else return false)
+      true
+    })
+
     margins = ((columns - screen_width) / 2, (rows - screen_height) / 2)
     ui.column(height: :fill, padding: margins, () => {
       if state.mode is :reading_help { help.page() } else { game_screen(state) }
@@ -27,25 +37,36 @@ pub fn show(edit state: App) {
   })
 }
 
-fn take_keys(edit state: App) {
-  on_input(input => {
-    state.handle(input)
-    if state.mode is :finished { ui.quit() }
-  })
+fn obey(edit state: App, input: Input) {
+  state.handle(input)
+  if state.mode is :finished { ui.quit() }
 }
 
-// Unlike intercept_keys, on_event also gets the front of a key that was cut short.
-fn on_input(handle: fn(Input)) {
+// The game is paused here, since a warning might not be seen. All that she can do is quit.
+fn small_screen(edit state: App, columns: Size, rows: Size) {
+  is_asking = state.mode is :confirming_quit
+  asking = Run { text: quit_question, style: bold }
+  is_question_whole = columns > 0 and tui.wrap([asking], columns).size <= rows
+  if is_asking {
+    hints = Run { text: "  {key_hints(:confirming_quit)}", style: faint }
+    ui.canvas((edit frame) => {
+      for row, runs in tui.wrap([asking, hints], columns) { frame.put_row(0, row, runs) }
+    })
+  } else {
+    ui.text("Make the terminal at least {screen_width} by {screen_height}, or press q to quit.")
+  }
+
   ui.on_event(event => {
-    handle(keys.input_for(event) else return false)
-    true
-  })
-}
+    match keys.input_for(event) {
+      some(:quit) => obey(edit state, :quit)
+      some(:yes) if is_asking and is_question_whole => obey(edit state, :yes)
+      some(:no | :cancel) if is_asking => obey(edit state, :cancel)
+      else => {}
+    }
 
-// The game takes no keys here, since a warning might not be seen.
-fn too_small() {
-  ui.text("Make the terminal at least {screen_width} by {screen_height}, or press q to quit.")
-  on_input(input => if input is :quit { ui.quit() })
+    // Any other key stops here. Ctrl-C goes on to the event loop, which ends the program.
+    event is not :key(:char('c'), :ctrl)
+  })
 }
 
 fn game_screen(state: App) {
@@ -137,7 +158,7 @@ fn question(state: App) {
       ui.label("Your mind is full. Which room will you forget, to go {side.name}?", style: bold)
       if guide.forcing_advice(state.game, side) is some(advice) { ui.label(advice, style: notice) }
     }
-    :confirming_quit => ui.label("Give up this delivery and quit?", style: bold)
+    :confirming_quit => ui.label(quit_question, style: bold)
     :reading_help | :finished => {}
     :gazing => ui.label("Which room will you step into?", style: bold)
     :warning(place, _) => {

@@ -223,12 +223,42 @@ test "a terminal that's too small says so, and plays no keys" {
   expect render(edit state, "w", (131, 45)).contains("Steps 1")
 }
 
-test "in a terminal too small for the warning, a yes isn't taken, and q quits" {
-  var state = App.new(3), session = ui.Session.new((40, 10))
-  _ = render(edit state, " wf1")
-  session.send_keys("yq")
-  _ = session.render((edit provider) => with ui.View = edit provider { show(edit state) })
-  expect state.mode is :warning(_, _) and state.game.rooms.size == 2 and session.has_quit()
+test "in a small terminal, no key but q does anything, unless it answers the question about quitting" {
+  // These leave her exploring, picking a room, warned, in the help, asked to quit, and parched.
+  earlier = each("w", "wf", " wf1", "w?", "wq", "w" + "ws".repeat(9))
+  var start = App.new(3)
+  (large, small) = (render(edit start, earlier), render(edit start, "", (60, 20)))
+  expect small.contains("at least 80 by 24") == (earlier != "wq")
+
+  keys = List.filled_by(95, at => "{Char(u8(32 + at))}") + ["\r", "\x1b", "\x1b[A"]
+  for key in keys.filter(key => key is not "q" | "Q") {
+    if earlier == "wq" and key is "y" | "Y" | "n" | "N" | "\x1b" { continue }
+    var state = copy start
+    expect render(edit state, key, (60, 20)) == small and render(edit state, "") == large
+  }
+}
+
+test "the question about quitting survives shrinking, and n or Esc takes it away" {
+  var state = App.new(3)
+  exploring = render(edit state, "w")
+  _ = render(edit state, "q")
+  expect render(edit state, "", (60, 20)).contains("Give up this delivery and quit?")
+  expect render(edit state, each("n", "N", "\x1b"), (60, 20)).contains("at least 80 by 24")
+  expect render(edit state, "") == exploring
+}
+
+test "at every small size, y quits just if the whole question is on the screen" {
+  var asked = App.new(3)
+  _ = render(edit asked, "wq")
+  for columns in 0..80 {
+    for rows in 0..24 {
+      var state = copy asked
+      is_shown = shows(render(edit state, "", (columns, rows)), "Give up this delivery and quit?")
+      _ = render(edit state, "y", (columns, rows))
+      expect (state.mode is :finished) == is_shown
+      expect is_shown or columns * rows < 50
+    }
+  }
 }
 
 test "in a terminal that's too small, q quits with Caps Lock on too" {
