@@ -33,6 +33,22 @@ pub fn Screen.prompt(self) -> List<Text> {
   List.filled_by(4, at => @line(18 + at)).filter(line => not line.is_empty())
 }
 
+// One line under "Your mind is full": forgetting any of these rooms gives one of these kinds.
+pub data Listed { numbers: List<Int>, kinds: Set<Kind>, is_forced: Bool = false }
+
+// Reads lines such as "1 3 → Stairs, forced" and "2 → Hall, Closet or Well".
+pub fn Screen.choices(self) -> List<Listed> {
+  List.filled_by(4, at => @line(19 + at)).filter_map(line => {
+    (numbers, some(outcome)) = line.cut_text(" → ") else return none
+    titles = outcome.trim_suffix(", forced").replace(" or ", ", ")
+    Listed {
+      numbers: numbers.words().map(word => word.to_int() else panic("not a number: {line}")),
+      kinds: Set.of(titles.split(',').map(title => kind_named(title))),
+      is_forced: outcome.ends_with(", forced"),
+    }
+  })
+}
+
 pub fn kind_named(title: Str) -> Kind {
   Kind.from_name(title.trim().lower_ascii()) else panic("no kind is called {title}")
 }

@@ -3,7 +3,7 @@ import ./app { App, playing }
 import ./game { Game, in_each_room, staged, starting_in, with_anything_at_hand, with_luck }
 import ./room { Door, Floor, Item, Kind, Place, Side }
 import ./rules
-import ./screen { Screen, everywhere, odds_in, press }
+import ./screen { Listed, Screen, everywhere, odds_in, press }
 
 const games_per_floor = 500
 
@@ -176,6 +176,57 @@ test "on every floor, rooms come up as often as their door's line says" {
   }
 
   expect doors_tried > 0
+}
+
+fn by_chance(numbers: [Int], kinds: [Kind]) -> Listed { Listed { numbers, kinds: Set.of(kinds) } }
+
+fn forcing(numbers: [Int], kind: Kind) -> Listed {
+  Listed { numbers, kinds: Set.of([kind]), is_forced: true }
+}
+
+test "with a full mind, she's shown the Garden that forgetting its neighbor allows" {
+  var state = App.new(39)
+  expect press(edit state, "swdwaswaswdsaaaaasdsadd").choices() == [
+    by_chance([2, 4, 5, 6, 7], [:hall, :closet, :library, :kitchen, :mirror]),
+    by_chance([3], [:hall, :closet, :library, :kitchen, :mirror, :garden, :armory]),
+  ]
+  _ = press(edit state, "3")
+  expect state.game.here().kind == :garden
+}
+
+test "the room that she's in isn't among her choices, even if the forced one depends on it" {
+  var state = App.new(413)
+  expect press(edit state, " aawwddas").choices() == [
+    forcing([1, 3, 4, 5, 7], :stairs),
+    by_chance([2], [:hall, :closet, :garden, :armory, :well]),
+  ]
+  expect state.game.here().number == 6
+}
+
+test "she's shown that each choice forces another room" {
+  var state = App.new(539)
+  expect press(edit state, " wasdddwa").choices()
+    == [forcing([1, 3, 4, 6], :vault), forcing([2], :mirror), forcing([5], :well)]
+  _ = press(edit state, "5")
+  expect state.game.here().kind == :well and state.game.water == 30
+}
+
+test "four groups of choices fit along with the thirst warning, or with a message" {
+  var state = App.new(199)
+  shown = press(edit state, " dwdadaawas5" + "ws".repeat(10) + "d")
+  expect shown.choices() == [
+    by_chance([1], [:hall, :closet, :garden, :armory, :well]),
+    by_chance([2, 4, 7], [:hall, :closet, :garden, :armory]),
+    by_chance([3], [:hall, :closet, :garden, :library, :armory, :kitchen]),
+    by_chance([6], [:hall, :closet, :garden, :armory, :mirror]),
+  ]
+  expect state.game.water == 0
+  expect shown.line(23) == "You're too thirsty to go on. Your next step has to reach a Well."
+  expect_to_show(shown, state.game)
+
+  refused = press(edit state, "5")
+  expect refused.choices() == shown.choices()
+  expect refused.line(23) == "You can't forget the room that you're standing in."
 }
 
 // She has seven rooms in mind, and has just tried the door to `gap`.
