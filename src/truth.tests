@@ -1,6 +1,7 @@
 // The screen tells the truth: it shows the game as it is, and what it promises comes about.
 import ./app { App, playing }
 import ./game { Game, in_each_room, staged, starting_in, with_anything_at_hand, with_luck }
+import ./guide
 import ./room { Door, Floor, Item, Kind, Place, Side }
 import ./rules
 import ./screen { Listed, Screen, everywhere, odds_in, press }
@@ -272,6 +273,57 @@ test "the advice names just the rooms that a forced one depends on" {
   }
 
   expect_every_recipe(floor, seen)
+}
+
+// She has seven rooms in mind, and has just tried the door to `gap`.
+fn expect_true_choices(state: App, shown: Screen, gap: Place) {
+  (game, choices, shown_rules) = (state.game, shown.choices(), shown.rules())
+  expect choices.flat_map(choice => choice.numbers).sorted()
+    == [1, 2, 3, 4, 5, 6, 7].filter(number => number != game.here().number)
+  expect choices.all(choice => choice.numbers.is_sorted())
+  expect choices.map(choice => choice.numbers[0]).is_sorted()
+  for choice in choices {
+    expect choices.count(other => other.kinds == choice.kinds) == 1
+    for number in choice.numbers {
+      expect choice.kinds.has(kind_reached(state, ["{number}"], gap))
+
+      var others = copy game.rooms
+      others.retain((_, room) => room.number != number)
+      expect choice.kinds == Set.of(shown_rules.possible(others, gap))
+      expect choice.is_forced == (shown_rules.forced(others, gap) is not none)
+    }
+  }
+}
+
+test "each choice is listed once, with just what it could give, and she gets one of those" {
+  floor = each(Floor.all)
+  var seen = Set<Kind>(), group_counts = Set<Int>(), has_longest_line = false
+  for seed in 0..games_per_floor {
+    game = staged(floor, seed)
+    for side in Side.all {
+      gap = game.place.next(side) else continue
+      if game.rooms.size < 7 or game.rooms.has(gap) or not can_open(game, side) { continue }
+      var state = playing(game)
+      shown = press(edit state, key_for(side))
+      expect_true_choices(state, shown, gap)
+
+      // The rest of the screen is whole too.
+      expect shown.line(18)
+        .starts_with("Your mind is full. Which room will you forget, to go {side.name}?")
+      expect shown.line(18).ends_with("1-7, or esc to stay")
+      expect shown.line(23) == (guide.thirst_warning(game) else "")
+      expect_to_show(shown, state.game)
+
+      group_counts.add(shown.choices().size)
+      for choice in shown.choices() {
+        if choice.is_forced { seen.add_all(choice.kinds) }
+        if choice.numbers.size == 6 and choice.kinds.size == 8 { has_longest_line = true }
+      }
+    }
+  }
+
+  expect_every_recipe(floor, seen)
+  expect group_counts == Set.of([1, 2, 3, 4]) and has_longest_line
 }
 
 // Some staged games, with her in each of their rooms in turn.
