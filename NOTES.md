@@ -1,11 +1,6 @@
 # Notes
 
 ## Open questions
-SPEC.md is a brief, so these were decided here. The owner may want them otherwise.
-- **Should the odds allow for the room that she's about to forget?** They don't. With seven rooms in
-  mind, forgetting one of the gap's neighbors can give a kind that the door's line didn't list.
-- **Should the advice name the room that she's in?** It does, as in "unless you forget 2 or 4" while
-  she stands in 2, since the forced room depends on it. It could list only those that she can forget.
 - **What about terminals that end an arrow with a small letter?** rxvt does, with Shift or Ctrl held.
   If a slow link splits such a key, its a or d can't be told from a typed one, and walks, against
   rule 11. Only giving up w, a, s and d would cure that.
@@ -25,6 +20,7 @@ SPEC.md is a brief, so these were decided here. The owner may want them otherwis
 11. An arrow key never takes me another way than it points.
 12. At any size, q never ends a game in progress without my yes, and a yes never answers a question
     that isn't on the screen.
+13. The room that I get is one that the screen listed for the choice that I made.
 
 ## Other rules
 - A floor is five rooms by five. The first begins at a Well, and the others in a Hall with a full flask.
@@ -38,7 +34,11 @@ SPEC.md is a brief, so these were decided here. The owner may want them otherwis
   in the room, or else putting the parcel down, or else a Well.
 - Forgetting, unlocking, opening a gate and handling an item cost no water and no steps.
 - When an eighth room is entered, the chosen room is forgotten first, so it has no say in the new one.
-  The odds on the screen are those before it's forgotten.
+  The plan's "forced" labels, like the door lines, are those before it's forgotten.
+- At "Your mind is full", each room that she can forget is listed once, with the kind that would then
+  be forced, or else just the kinds that could come, and no percentages. Choices with the same outcome
+  share a line, in rising order, and the lines are in the order of their lowest numbers. It all fits
+  in 80 by 24, with the key hints beside the question, and any message on the bottom line.
 - A recipe that would put a room beside its twin is passed over for the next one that fits.
 - Doors are only locked on floors 2 and 3. An unlocked door stays open while either side is remembered.
 - Keys aren't used up, and can't be taken upstairs, since the parcel has to be in her hand.

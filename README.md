@@ -21,6 +21,8 @@ It needs a terminal of at least 80 by 24. In a smaller one the game pauses, and 
 
 - The neighbor rules are beside the plan, and the odds behind each door are below it. Kinds that
   share a figure each have that chance.
+- With seven rooms in mind, a door's line gives the odds before forgetting. When you try that door,
+  the screen lists what you'd get for each room that you could forget.
 - A step costs a sip of water, or two with the parcel. A Well refills the flask. A step that you have
   no water for ends the game, unless it reaches a Well.
 - You carry one thing at a time. Leave the parcel at a Well, and one memory does for both.
@@ -67,7 +69,7 @@ be won.
 ## What's only tested
 - **The screen.** Tests read it back on all three floors, in games that are staged to have locks,
   gates, items and every recipe. The plan has to show exactly the rooms that you remember. The
-  "forced" labels, the door lines and the advice on what not to forget have to follow from the rules
+  "forced" labels, the door lines and a full mind's list of choices have to follow from the rules
   on that same screen, and agree with the room that's then built. The thirst warning has to
   match what you can still do by playing on. The parcel's warning, the hints and the endings are
   tested too. Most colors aren't.

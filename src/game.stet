@@ -4,7 +4,7 @@ import ./builder { doors_match, has_locked_door }
 import ./room {
   Floor, Item, Kind, Place, Room, RoomNumber, Rooms, Side, floor_above, memory_size, opposite,
 }
-import ./rules { obeys_rules, suits_neighbors }
+import ./rules { Outlook, obeys_rules, suits_neighbors }
 
 const entrance = Place { x: 2, y: 4 }
 
@@ -202,6 +202,13 @@ pub fn Game.place_of(self, number: Int) -> Place? {
   }
 
   none
+}
+
+// What a gap could become if she first forgot one of her rooms.
+pub fn Game.outlook(self, gap: Place, forgotten: Place) -> Outlook {
+  var others = copy @rooms
+  _ = others.swap_remove(forgotten)
+  rules.outlook(others, @floor, gap)
 }
 
 // Goes through a door, and builds the room behind it unless she remembers one.

@@ -5,7 +5,7 @@ import ./builder
 import ./game { Game }
 import ./plan
 import ./room { Item, Kind, Place, Side }
-import ./rules { Chance, Recipe }
+import ./rules { Chance, Outlook, Recipe }
 import ./styles { alarm, bold, faint, notice }
 
 pub fn rules_panel(game: Game) {
@@ -77,20 +77,26 @@ fn odds_text(chances: [Chance]) -> Text {
   groups.join("  ")
 }
 
-// If the room behind this door is forced, says which rooms she has to keep for it to stay so.
-pub fn forcing_advice(game: Game, side: Side) -> Text? {
-  gap = try game.place.next(side)
-  kind = try rules.forced_kind(game.rooms, game.floor, gap)
-  var needed = List<Text>()
-  for place, room in game.rooms {
-    var others = copy game.rooms
-    _ = others.swap_remove(place)
-    if rules.forced_kind(others, game.floor, gap) != kind { needed.push("{room.number}") }
+// Says what would be behind this door for each room that she could forget. Only the gap's three
+// other neighbors can make a difference, so this takes four lines at most.
+pub fn choice_lines(game: Game, side: Side) {
+  gap = game.place.next(side) else panic("a door leads out of the palace")
+  choices = game.rooms.keys()
+    .filter(place => place != game.place)
+    .sorted_by(place => game.rooms[place].number)
+  groups = choices.group_by(place => game.outlook(gap, forgotten: place))
+  most = groups.values().map(places => places.size).max() else panic("she has nothing to forget")
+  for outlook, places in groups {
+    numbers = places.map(place => " {game.rooms[place].number}").join("").pad_end(2 * most)
+    ui.styled_text([Run { text: "{numbers} → ", style: bold }, outlook_run(outlook)], wraps: false)
   }
+}
 
-  numbers = needed.sorted().join(" or ")
-  exception = if needed.is_empty() { "" } else { ", unless you forget {numbers}" }
-  "That door leads to the {kind.title}{exception}."
+fn outlook_run(outlook: Outlook) -> Run {
+  titles = outlook.kinds.map(kind => Text(kind.title)).join(", ")
+  if outlook.is_forced { return Run { text: "{titles}, forced", style: notice } }
+  (others, some(last)) = titles.cut_last(',') else return Run { text: titles }
+  Run { text: "{others} or{last}" }
 }
 
 // If she can't pay for a step, says what her best way out is.

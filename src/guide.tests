@@ -18,9 +18,14 @@ test "the odds fit beside a locked door, whichever kinds she remembers" {
   }
 }
 
+// What the middle would be after she forgot each of the rooms around it.
+fn outcomes(kinds: [Kind; 4]) -> List<Text> {
+  game = around_the_middle(kinds)
+  game.rooms.keys().map(place => outlook_run(game.outlook(Place { x: 2, y: 2 }, place)).text)
+}
+
 test "a room isn't needed if she remembers a spare beside the same gap" {
-  expect forcing_advice(around_the_middle([:library, :kitchen, :library, :hall]), :south)
-    == "That door leads to the Stairs, unless you forget 2."
-  expect forcing_advice(around_the_middle([:library, :kitchen, :library, :kitchen]), :south)
-    == "That door leads to the Stairs."
+  expect outcomes([:library, :kitchen, :library, :hall]).map(text => text == "Stairs, forced")
+    == [true, false, true, true]
+  expect outcomes([:library, :kitchen, :library, :kitchen]).all(text => text == "Stairs, forced")
 }

@@ -90,6 +90,16 @@ pub fn chances(rooms: Rooms, floor: Floor, place: Place) -> List<Chance> {
     .filter(chance => chance.weight > 0)
 }
 
+// What a gap could become, without the odds.
+pub data Outlook { kinds: List<Kind>, is_forced: Bool }
+
+pub fn outlook(rooms: Rooms, floor: Floor, place: Place) -> Outlook {
+  Outlook {
+    kinds: chances(rooms, floor, place).map(chance => chance.kind),
+    is_forced: forced_kind(rooms, floor, place) is not none,
+  }
+}
+
 // The rest of this file says the rules again, as a player reads them, for the claims to use.
 
 pub spec fn obeys_rules(rooms: Rooms, floor: Floor, place: Place, kind: Kind) -> Bool {

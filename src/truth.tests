@@ -231,51 +231,6 @@ test "four groups of choices fit along with the thirst warning, or with a messag
 }
 
 // She has seven rooms in mind, and has just tried the door to `gap`.
-fn expect_true_advice(state: App, shown: Screen, gap: Place) {
-  game = state.game
-  shown_rules = shown.rules()
-  promised = shown_rules.forced(game.rooms, gap)
-  var needed = List<Text>()
-  for place, room in game.rooms {
-    var others = copy game.rooms
-    _ = others.swap_remove(place)
-    if shown_rules.forced(others, gap) != promised { needed.push("{room.number}") }
-    if place != game.place {
-      expect shown_rules.possible(others, gap).has(kind_reached(state, ["{room.number}"], gap))
-    }
-  }
-
-  exception = if needed.is_empty() {
-    ""
-  } else {
-    ", unless you forget {needed.sorted().join(" or ")}"
-  }
-
-  advice = promised.map(kind => "That door leads to the {kind.title}{exception}.")
-  expect shown.prompt().get(1) == advice
-}
-
-test "the advice names just the rooms that a forced one depends on" {
-  floor = each(Floor.all)
-  var seen = Set<Kind>()
-  for seed in 0..games_per_floor {
-    game = staged(floor, seed)
-    for side in Side.all {
-      gap = game.place.next(side) else continue
-      if game.rooms.size < 7 or game.rooms.has(gap) or not can_open(game, side) { continue }
-      var state = playing(game)
-      shown = press(edit state, key_for(side))
-      expect shown.prompt()[0]
-        == "Your mind is full. Which room will you forget, to go {side.name}?"
-      expect_true_advice(state, shown, gap)
-      if shown.forecast(gap) is some(kind) { seen.add(kind) }
-    }
-  }
-
-  expect_every_recipe(floor, seen)
-}
-
-// She has seven rooms in mind, and has just tried the door to `gap`.
 fn expect_true_choices(state: App, shown: Screen, gap: Place) {
   (game, choices, shown_rules) = (state.game, shown.choices(), shown.rules())
   expect choices.flat_map(choice => choice.numbers).sorted()
@@ -295,11 +250,24 @@ fn expect_true_choices(state: App, shown: Screen, gap: Place) {
   }
 }
 
+// Games in which she's one of four rooms around a gap, which is when her choices differ most.
+fn hemming_a_gap(floor: Floor) -> List<Game> {
+  List
+    .filled_by(2000, seed => staged(floor, seed))
+    .flat_map(game => in_each_room(game))
+    .filter(game => {
+      Side.all.filter_map(side => game.place.next(side)).any(gap => {
+        not game.rooms.has(gap)
+          and Side.all.all(side => gap.next(side) is some(next) and game.rooms.has(next))
+      })
+    })
+}
+
 test "each choice is listed once, with just what it could give, and she gets one of those" {
+  set_time_limit(120s)
   floor = each(Floor.all)
   var seen = Set<Kind>(), group_counts = Set<Int>(), has_longest_line = false
-  for seed in 0..games_per_floor {
-    game = staged(floor, seed)
+  for game in List.filled_by(games_per_floor, seed => staged(floor, seed)) + hemming_a_gap(floor) {
     for side in Side.all {
       gap = game.place.next(side) else continue
       if game.rooms.size < 7 or game.rooms.has(gap) or not can_open(game, side) { continue }

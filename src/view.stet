@@ -17,6 +17,7 @@ const screen_height = 24
 const low_water = 8
 
 const quit_question = "Give up this delivery and quit?"
+const quit_hints = "y quit   n play on"
 
 pub fn show(edit state: App) {
   ui.with_size((columns, rows) => {
@@ -48,7 +49,7 @@ fn small_screen(edit state: App, columns: Size, rows: Size) {
   asking = Run { text: quit_question, style: bold }
   is_question_whole = columns > 0 and tui.wrap([asking], columns).size <= rows
   if is_asking {
-    hints = Run { text: "  {key_hints(:confirming_quit)}", style: faint }
+    hints = Run { text: "  {quit_hints}", style: faint }
     ui.canvas((edit frame) => {
       for row, runs in tui.wrap([asking, hints], columns) { frame.put_row(0, row, runs) }
     })
@@ -84,7 +85,7 @@ fn game_screen(state: App) {
   question(state)
   ui.spacer()
   message_line(state)
-  ui.label(key_hints(state.mode), style: faint)
+  if key_hints(state.mode) is some(hints) { ui.label(hints, style: faint) }
 }
 
 fn message_line(state: App) {
@@ -155,8 +156,14 @@ fn question(state: App) {
     :exploring => guide.door_lines(state.game)
     :forgetting(none) => ui.label("Which room will you forget?", style: bold)
     :forgetting(some(side)) => {
-      ui.label("Your mind is full. Which room will you forget, to go {side.name}?", style: bold)
-      if guide.forcing_advice(state.game, side) is some(advice) { ui.label(advice, style: notice) }
+      // The choices can take up the row for the key hints, so those are on this one.
+      ui.row(() => {
+        ui.label("Your mind is full. Which room will you forget, to go {side.name}?", style: bold)
+        ui.spacer()
+        ui.label("1-7, or esc to stay", style: faint)
+      })
+
+      guide.choice_lines(state.game, side)
     }
     :confirming_quit => ui.label(quit_question, style: bold)
     :reading_help | :finished => {}
@@ -169,11 +176,12 @@ fn question(state: App) {
   }
 }
 
-table key_hints(mode: Mode) -> Str {
+table key_hints(mode: Mode) -> Str? {
   :exploring                 => "arrows walk   f forget   space pick up, put down   enter use   ? help   q quit"
-  :forgetting(_)             => "1-7 forget that room   esc keep them all"
-  :confirming_quit           => "y quit   n play on"
-  :reading_help or :finished => ""
+  :forgetting(some(_))       => none
+  :forgetting(none)          => "1-7 forget that room   esc keep them all"
+  :confirming_quit           => quit_hints
+  :reading_help or :finished => none
   :gazing                    => "1-7 step into that room   esc look away"
   :warning(_, _)             => "y forget it and lose the parcel   n pick another room   esc keep them all"
 }

@@ -118,11 +118,9 @@ test "each door shows its odds, or the room that she remembers there" {
   expect render(edit state, "w").contains("↓ Well, as you remember it")
 }
 
-test "a forced room is named, with the rooms that it depends on" {
+test "a forced room is named, even where she remembers another" {
   var state = App.new(3)
   expect render(edit state, "wsaddaw").contains("→ Vault, forced by its neighbors")
-  expect guide.forcing_advice(state.game, :east)
-    == "That door leads to the Vault, unless you forget 2 or 4."
   expect render(edit state, "").contains("↓ Well, as you remember it. Forget it to get the Vault.")
 }
 
