@@ -46,6 +46,8 @@ For every palace and every order of moves:
 - Remembered neighbors always have matching doors, and no door leads out of the palace.
 - The room behind a door obeys that floor's neighbor rules: it's the forced kind if there is one,
   it's never a banned neighbor, and it's only a starred kind when forced.
+- When you forget a room to enter an eighth, you get one of the kinds that the game works out for
+  that choice. Putting those on the screen, beside the right number, is only tested.
 - The parcel and each key are in one place at most.
 - During a game, the parcel is only lost when you name its room, are asked, and answer yes.
 - On every floor, a lost parcel is in the next Vault that's built. A missing key is in the next room
@@ -58,6 +60,7 @@ For every palace and every order of moves:
   opening a gate, climbing and delivering all work whenever the rules allow them.
 - Help and quitting work during any question, and after the end. Opening or closing the help never
   changes the game. After the end, you can begin again.
+- The move that a capital W, A, S or D makes changes neither the game nor a question about a room.
 - No move crashes or hangs the game, short of 2^56 steps.
 
 ## Where the proofs stop
@@ -74,9 +77,9 @@ be won.
   match what you can still do by playing on. The parcel's warning, the hints and the endings are
   tested too. Most colors aren't.
 - **The keys:** each is one move, and the screen makes no move of its own. However an arrow's bytes
-  are split, it takes you where it points or nowhere. In a terminal that's too small, no move is
-  made but quitting. At any size, q asks before it ends a game in progress, and a yes only answers a
-  question that's on the screen.
+  are split, it takes you where it points or nowhere (NOTES.md has an exception, for rxvt). In a
+  terminal that's too small, no move is made but quitting. At any size, q asks before it ends a game
+  in progress, and a yes only answers a question that's on the screen.
 - **The odds:** rooms come up about as often as a door's line says. Toward a gap, a Hall always has a
   door, a Closet never, and other rooms about two times in three. Upstairs, about one in eight is
   locked.

@@ -61,6 +61,7 @@ pub fn App.handle(edit self, input: Input) {
   claim if old @game.ending is none { pays_for_steps(old @game, @game) }
   claim if old @game.ending is none { asks_with_reason(old @game, old @mode, input, @mode) }
   claim if old @game.ending is none { obeys_input(old @game, old @mode, input, @game, @mode) }
+  claim if old @game.ending is none { gets_what_was_listed(old @game, @game) }
 
   // **Help at any time.** Neither opening it nor closing it changes the game.
   claim if input is not :quit {
@@ -123,6 +124,7 @@ fn App.dispatch(edit self, input: Input) {
   claim pays_for_steps(old @game, @game)
   claim asks_with_reason(old @game, old @mode, input, @mode)
   claim obeys_input(old @game, old @mode, input, @game, @mode)
+  claim gets_what_was_listed(old @game, @game)
 
   match (@mode, input) {
     (_, :cancel) | (:confirming_quit, _) => @mode = :exploring
@@ -172,6 +174,7 @@ fn App.walk(edit self, side: Side) {
 // The room is forgotten first, so it has no say in the one that's built behind `door`.
 fn App.forget(edit self, place: Place, door: Side?) {
   proved require waits_at(@game, door)
+  claim gets_what_was_listed(old @game, @game)
   claim if (old @game).rooms.has(place) and place != old @game.place {
     lets_go(old @game, place, door, @game, @mode)
   }
@@ -257,6 +260,14 @@ spec fn moves_by_input(was: Game, mode: Mode, input: Input, now: Game) -> Bool {
       or was.ending == :delivered
       or (is_way_on and was.here().kind == :throne))
     and every place, _ in now.rooms { was.rooms.has(place) or place == now.place }
+}
+
+// **She gets what was listed.** If she forgets a room to enter another, the new one is of a kind in
+// the outlook for that choice.
+spec fn gets_what_was_listed(was: Game, now: Game) -> Bool {
+  now.floor != was.floor or now.place == was.place or every place, _ in was.rooms {
+    now.rooms.has(place) or was.outlook(now.place, place).kinds.has(now.here().kind)
+  }
 }
 
 // If there's a door, it's an open one to an eighth room.

@@ -94,6 +94,12 @@ pub fn chances(rooms: Rooms, floor: Floor, place: Place) -> List<Chance> {
 pub data Outlook { kinds: List<Kind>, is_forced: Bool }
 
 pub fn outlook(rooms: Rooms, floor: Floor, place: Place) -> Outlook {
+  claim every kind: Kind {
+    result.kinds.has(kind) == obeys_rules(rooms, floor, place, kind)
+  }
+
+  claim result.is_forced == (required_kind(rooms, floor, place) is not none)
+
   Outlook {
     kinds: chances(rooms, floor, place).map(chance => chance.kind),
     is_forced: forced_kind(rooms, floor, place) is not none,
