@@ -1,9 +1,8 @@
 # Notes
 
 ## Open questions
-- **What about terminals that end an arrow with a small letter?** rxvt does, with Shift or Ctrl held.
-  If a slow link splits such a key, its a or d can't be told from a typed one, and walks, against
-  rule 11. Only giving up w, a, s and d would cure that.
+- **Should q ask at an ending that says "NOT SAVED"?** It quits at once, since the ticket leaves when
+  it asks alone. That loses a best that couldn't be saved, and the delivery's last good save stays.
 
 ## Rules that must always hold
 1. I never hold more than seven rooms in mind, and on a floor I only forget the ones that I choose.
@@ -17,10 +16,17 @@
 8. The screen shows my rooms as they are, and the room that it promises is the one that I get.
 9. A lost parcel is never gone for good: on any floor, it's in the next Vault that's built.
 10. A step that I have no water for ends the game, through a door or a Mirror, unless it reaches a Well.
-11. An arrow key never takes me another way than it points.
+11. An arrow key never takes me another way than it points, but for the limit on rxvt in README.md.
 12. At any size, q never ends a game in progress without my yes, and a yes never answers a question
     that isn't on the screen.
 13. The room that I get is one that the screen listed for the choice that I made.
+14. A resumed game is exactly the one that I left, and the same keys then give the same rooms as if
+    I'd never stopped. Every rule about rooms and items holds in it.
+15. However the program is stopped, I lose no move or best that it showed without "NOT SAVED", and a
+    delivery whose ending it showed that way never comes back.
+16. A saved delivery only goes by its ending or my yes to giving it up, and a best never gets worse.
+17. A damaged save is never played, overwritten or removed, and it affects no other palace.
+18. A palace is open in one terminal at a time.
 
 ## Other rules
 - A floor is five rooms by five. The first begins at a Well, and the others in a Hall with a full flask.
@@ -44,15 +50,38 @@
 - Keys aren't used up, and can't be taken upstairs, since the parcel has to be in her hand.
 - A key that's forgotten with its room turns up again in the next room of its kind, with no warning.
   A Vault gives back a lost parcel before it offers the gold key.
-- After a game, p starts the palace with the next number, and r the same one again. Nothing is saved.
+- After a game, r starts the same palace again. p goes on to the next number that's neither damaged
+  nor open in another terminal, and resumes its delivery if it has one. Neither shows the help.
 - Capital W, A, S and D leave the game and any question about a room as they were. Where the small
   letter would try a door, the message is "Capitals don't walk. Is Caps Lock on?" Like the small
-  letter, they close the help or the question about quitting. Other capitals work as small letters.
+  letter, they close the help, or q's or r's question. Other capitals work as small letters.
 - A key that's cut short after Esc and [ counts as Esc, and so does Alt-[, which is the same bytes.
   Otherwise the digits in a split arrow with Shift or Ctrl could name a room.
-- Opening the help, or being asked about quitting, drops any earlier question.
+- Opening the help, or being asked about quitting or giving up, drops any earlier question.
 - At every size, q asks first if she has taken a step and the game hasn't ended, and otherwise quits
-  at once. The question survives resizing.
+  at once. The question survives resizing. It's "Stop here? Palace 9 is saved.", or while the screen
+  says "NOT SAVED", "Quit, and lose what isn't saved?"
+- Wherever q would ask, except in the help or a small terminal, r asks "Give up this delivery and
+  begin again?" Any key but y acts as it does at q's question. A small terminal hides r's question
+  until it grows, and no key answers it meanwhile.
 - In a terminal smaller than 80 by 24, the game pauses. Only q and Ctrl-C work, and y, n and Esc at
   the question about quitting. Even Ctrl-Z does nothing.
 - In a terminal too small for the whole question about quitting, y does nothing, by rule 12.
+- From her first step, each move that changes the game is saved before the screen shows it. Either
+  ending removes the delivery, and so does giving it up.
+- A resumed game skips the help, has no question open, and says "You're back in palace 9." until the
+  next key. A thirst warning takes that message's place.
+- A palace's best is its fewest steps in a win. The ending adds "That's your best here." for a first
+  win or a strictly better one, and otherwise "Your best here is 158 steps.", if there is one.
+- After a failed save, every game screen and the help say "NOT SAVED" until a later move is saved.
+  Only a move that changes the game tries again. So do r and p after an ending that wasn't saved. If
+  that fails too, r keeps the best for the next save, but p leaves it behind, and the mark stays.
+- A save that's damaged while its palace is open is left alone too, and the game says "NOT SAVED".
+- If the folder can't be used, a palace opens all the same, and can't keep other terminals out until
+  it's saved. If another terminal has it by then, or has changed its delivery, that one wins, and
+  this one says "NOT SAVED".
+- A save under another palace's name counts as altered. Other files in the folder are ignored.
+- A palace that has only a best has something saved, so it's never the random one.
+- Resuming a delivery doesn't make it the most recently saved, but a move in it does. That holds if
+  the clock has been set back, except between terminals that are open at the same time.
+- `--list` prints nothing if there's no folder, and exits with 1 if there's one that it can't read.

@@ -31,6 +31,8 @@ It needs a terminal of at least 80 by 24. In a smaller one the game pauses, and 
 - A Mirror takes you to any room that you remember, in one step.
 - Capital W, A, S and D don't walk, since over a slow link an arrow key can look like one. An arrow
   that arrives in pieces is lost, and may count as Esc.
+- rxvt ends an arrow with a small letter when Shift or Ctrl is held. If a slow link splits such a
+  key, its a or d can't be told from a typed one, and walks. Use plain arrows there.
 
 ## What's proved
 For every palace and every order of moves:
@@ -77,7 +79,7 @@ be won.
   match what you can still do by playing on. The parcel's warning, the hints and the endings are
   tested too. Most colors aren't.
 - **The keys:** each is one move, and the screen makes no move of its own. However an arrow's bytes
-  are split, it takes you where it points or nowhere (NOTES.md has an exception, for rxvt). In a
+  are split, it takes you where it points or nowhere (but for the limit on rxvt, above). In a
   terminal that's too small, no move is made but quitting. At any size, q asks before it ends a game
   in progress, and a yes only answers a question that's on the screen.
 - **The odds:** rooms come up about as often as a door's line says. Toward a gap, a Hall always has a
