@@ -29,6 +29,8 @@ pub type Mode =
   | reading_help
   // The quit key is next to the ones that she walks with, so a game in progress asks first.
   | confirming_quit
+  // She's being asked whether to give up her delivery, and begin the palace again.
+  | confirming_restart
   | finished
 
 pub type App {
@@ -43,6 +45,7 @@ pub type App {
     :warning(place, door) =>
       waits_at(@game, door) and place != @game.place and @game.rooms.get(place)?.item == :parcel
     :gazing => @game.here().kind == :mirror
+    :confirming_restart => @game.is_in_progress()
     :exploring | :reading_help | :confirming_quit | :finished => true
   }
 
@@ -51,17 +54,21 @@ pub fn App.new(seed: Int) -> App { App { seed, game: Game.new(seed) } }
 pub fn App.handle(edit self, input: Input) {
   claim never panics except [game.one_more_step]
   claim terminates
-  claim if old @game.ending is none { forgets_by_choice(old @game, old @mode, input, @game) }
-  claim if old @game.ending is none {
+
+  // A game goes on, by these rules, until it ends or she says yes to giving it up.
+  spec gives_up = old @mode is :confirming_restart and input is :yes
+  spec goes_on = old @game.ending is none and not gives_up
+  claim if goes_on { forgets_by_choice(old @game, old @mode, input, @game) }
+  claim if goes_on {
     keeps_parcel_unless_warned(old @game, old @mode, input, @game)
   }
 
-  claim if old @game.ending is none { changes_by_input(old @game, old @mode, input, @game) }
-  claim if old @game.ending is none { moves_by_input(old @game, old @mode, input, @game) }
-  claim if old @game.ending is none { pays_for_steps(old @game, @game) }
-  claim if old @game.ending is none { asks_with_reason(old @game, old @mode, input, @mode) }
-  claim if old @game.ending is none { obeys_input(old @game, old @mode, input, @game, @mode) }
-  claim if old @game.ending is none { gets_what_was_listed(old @game, @game) }
+  claim if goes_on { changes_by_input(old @game, old @mode, input, @game) }
+  claim if goes_on { moves_by_input(old @game, old @mode, input, @game) }
+  claim if goes_on { pays_for_steps(old @game, @game) }
+  claim if goes_on { asks_with_reason(old @game, old @mode, input, @mode) }
+  claim if goes_on { obeys_input(old @game, old @mode, input, @game, @mode) }
+  claim if goes_on { gets_what_was_listed(old @game, @game) }
 
   // **Help at any time.** Neither opening it nor closing it changes the game.
   claim if input is not :quit {
@@ -73,7 +80,8 @@ pub fn App.handle(edit self, input: Input) {
   // **Capitals don't walk,** and leave a question about a room as it was.
   claim if input is :capital_move {
     identical(@game, old @game)
-      and (@mode == old @mode or old @mode is :reading_help | :confirming_quit)
+      and (@mode == old @mode
+        or old @mode is :reading_help | :confirming_quit | :confirming_restart)
   }
 
   // **She can always leave,** and is only asked first if there's a game to lose.
@@ -82,6 +90,18 @@ pub fn App.handle(edit self, input: Input) {
   }
 
   claim if old @mode is :confirming_quit and input is :yes { @mode is :finished }
+
+  // **She can give up** wherever quitting would ask, except in the help. Only a yes does it.
+  claim (@mode is :confirming_restart)
+    == (input is :retry
+      and old @game.ending is none
+      and old @game.steps > 0
+      and old @mode is not :reading_help)
+  claim if gives_up {
+    identical(@game, Game.new(@seed)) and @mode is :exploring
+  } else if @mode is :confirming_restart or old @mode is :confirming_restart {
+    identical(@game, old @game)
+  }
 
   // **The end is the end.** All that can change the game then is beginning again.
   claim if old @game.ending is not none and input is not :play_on | :retry {
@@ -104,12 +124,14 @@ pub fn App.handle(edit self, input: Input) {
   has_ended = @game.ending is not none
   match (@mode, input) {
     (:confirming_quit, :yes) => @mode = :finished
-    (_, :quit) if has_ended or @game.steps == 0 => @mode = :finished
-    (_, :quit) => @mode = :confirming_quit
+    (:confirming_restart, :yes) => self = App.new(@seed)
+    (_, :quit) if @game.is_in_progress() => @mode = :confirming_quit
+    (_, :quit) => @mode = :finished
     (:reading_help, _) => @mode = :exploring
     (_, :help) => @mode = :reading_help
     (_, :play_on) if has_ended => self = App.new(@seed +% 1)
     (_, :retry) if has_ended => self = App.new(@seed)
+    (_, :retry) if @game.is_in_progress() => @mode = :confirming_restart
     else => if not has_ended {
       @dispatch(input) catch refusal { @message = refusal.message }
     }
@@ -127,7 +149,7 @@ fn App.dispatch(edit self, input: Input) {
   claim gets_what_was_listed(old @game, @game)
 
   match (@mode, input) {
-    (_, :cancel) | (:confirming_quit, _) => @mode = :exploring
+    (_, :cancel) | (:confirming_quit | :confirming_restart, _) => @mode = :exploring
     (:exploring | :forgetting(_) | :gazing, :move(side)) => @walk(side)
     (:exploring | :forgetting(_) | :gazing, :capital_move) =>
       @message = "Capitals don't walk. Is Caps Lock on?"
@@ -295,6 +317,7 @@ spec fn asks_with_reason(was: Game, mode: Mode, input: Input, next_mode: Mode) -
     :gazing => input is :use_room
     :reading_help => input is :help
     :confirming_quit => input is :quit
+    :confirming_restart => input is :retry
     :finished => (mode is :confirming_quit and input is :yes) or (input is :quit and was.steps == 0)
     :exploring => true
   }

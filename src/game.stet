@@ -176,6 +176,8 @@ pub fn Game.new(seed: Int) -> Game {
 
 pub fn Game.here(self) -> Room { @rooms[@place] }
 
+pub fn Game.is_in_progress(self) -> Bool { @steps > 0 and @ending is none }
+
 // An item that isn't within reach was never found, or was forgotten with its room.
 pub fn Game.is_within_reach(self, item: Item) -> Bool {
   claim result == not is_nowhere(self, item)

@@ -44,8 +44,8 @@ fn expect_key_to_mean_its_input(edit state: App, sent: Str) {
 }
 
 test "each key has one meaning, and the rest have none" {
-  // These leave her exploring, picking a room, warned, in the help, asked to quit, and parched.
-  earlier = each("w", "wf", " wf1", "w?", "wq", "w" + "ws".repeat(9))
+  // These leave her exploring, picking a room, warned, in the help, asked by q or r, and parched.
+  earlier = each("w", "wf", " wf1", "w?", "wq", "wr", "w" + "ws".repeat(9))
   var start = App.new(3)
   _ = frame_after(edit start, earlier)
 

@@ -166,6 +166,7 @@ fn question(state: App) {
       guide.choice_lines(state.game, side)
     }
     :confirming_quit => ui.label(quit_question, style: bold)
+    :confirming_restart => ui.label("Give up this delivery and begin again?", style: bold)
     :reading_help | :finished => {}
     :gazing => ui.label("Which room will you step into?", style: bold)
     :warning(place, _) => {
@@ -181,6 +182,7 @@ table key_hints(mode: Mode) -> Str? {
   :forgetting(some(_))       => none
   :forgetting(none)          => "1-7 forget that room   esc keep them all"
   :confirming_quit           => quit_hints
+  :confirming_restart        => "y begin again   n play on"
   :reading_help or :finished => none
   :gazing                    => "1-7 step into that room   esc look away"
   :warning(_, _)             => "y forget it and lose the parcel   n pick another room   esc keep them all"

@@ -126,7 +126,7 @@ test "a forced room is named, even where she remembers another" {
 
 test "thirst ends the game, and then only a new one can begin" {
   var state = App.new(3)
-  expect render(edit state, " wpr").contains("█░ 29") and state.seed == 3
+  expect render(edit state, " rwp").contains("█░ 29") and state.seed == 3
   expect render(edit state, "ws".repeat(20)).contains("Your flask is dry.")
   expect state.game.steps == 31
 
@@ -214,6 +214,44 @@ test "q asks first, unless there's nothing to lose" {
   expect state.mode is :finished
 }
 
+const restart_question = "Give up this delivery and begin again?"
+
+test "r asks before giving up, in place of any other question, and y begins the palace again" {
+  // These leave her exploring, picking a room, warned, asked to quit, and asked this already.
+  earlier = each("w", "wf", " wf1", "wq", "wr")
+  var state = App.new(3)
+  beginning = render(edit state, "")
+  exploring = render(edit state, earlier + "\x1b")
+  state = App.new(3)
+  asked = render(edit state, earlier + each("r", "R"))
+  expect asked.contains(restart_question) and asked.contains("y begin again   n play on")
+
+  var declined = copy state
+  expect render(edit declined, "n") == exploring
+  expect render(edit state, "y") == beginning and state.seed == 3
+}
+
+test "r doesn't ask before her first step, and only closes the help" {
+  var state = App.new(3)
+  before = render(edit state, " ")
+  expect render(edit state, "ry") == before
+  walked = render(edit state, "w")
+  expect render(edit state, "?ry") == walked
+}
+
+test "at r's question, any key but y acts as it does at q's" {
+  keys = List.filled_by(95, at => "{Char(u8(32 + at))}") + ["\r", "\x1b", "\x1b[A"]
+  for key in keys.filter(key => key is not "y" | "Y") {
+    var giving_up = App.new(3), quitting = App.new(3)
+    (after_r, after_q) = (render(edit giving_up, "wr{key}"), render(edit quitting, "wq{key}"))
+    if quitting.mode is :confirming_quit and key is not "q" | "Q" {
+      expect giving_up.mode is :confirming_restart
+    } else {
+      expect after_r == after_q
+    }
+  }
+}
+
 test "a terminal that's too small says so, and plays no keys" {
   var state = App.new(1)
   expect render(edit state, "w", (79, 24)).contains("at least 80 by 24") and state.game.steps == 0
@@ -222,8 +260,8 @@ test "a terminal that's too small says so, and plays no keys" {
 }
 
 test "in a small terminal, no key but q does anything, unless it answers the question about quitting" {
-  // These leave her exploring, picking a room, warned, in the help, asked to quit, and parched.
-  earlier = each("w", "wf", " wf1", "w?", "wq", "w" + "ws".repeat(9))
+  // These leave her exploring, picking a room, warned, in the help, asked by q or r, and parched.
+  earlier = each("w", "wf", " wf1", "w?", "wq", "wr", "w" + "ws".repeat(9))
   var start = App.new(3)
   (large, small) = (render(edit start, earlier), render(edit start, "", (60, 20)))
   expect small.contains("at least 80 by 24") == (earlier != "wq")
@@ -272,10 +310,10 @@ fn shows(screen: Str, words: Str) -> Bool {
 }
 
 test "whatever the sizes, only her yes to a question on the screen ends a game or loses the parcel" {
-  // These leave her at the start, exploring, warned, in the help, asked to quit, and parched.
-  earlier = each("", "w", " wf1", "w?", "wq", "w" + "ws".repeat(9))
+  // These leave her at the start, exploring, warned, in the help, asked by q or r, and parched.
+  earlier = each("", "w", " wf1", "w?", "wq", "wr", "w" + "ws".repeat(9))
   (widths, heights) = ([0, 1, 7, 20, 31, 60, 79, 80, 80, 120], [0, 1, 2, 5, 20, 23, 24, 24, 24, 40])
-  choices = "qqQyyyn\x1bwf1?\r"
+  choices = "qqQrryyyn\x1bwf1?\r"
   var dice = random.new(1)
   for _ in 0..40 {
     var state = App.new(3), session = ui.Session.new((80, 24))
@@ -298,6 +336,8 @@ test "whatever the sizes, only her yes to a question on the screen ends a game o
           or (key == "y" and shows(seen, "Give up this delivery and quit?")))
       expect (was.is_within_reach(:parcel) and not state.game.is_within_reach(:parcel))
         == (key == "y" and shows(seen, "Forget it anyway?"))
+      expect (not has_nothing_to_lose and state.game.steps < was.steps)
+        == (key == "y" and shows(seen, restart_question))
       if session.has_quit() { break }
     }
   }
