@@ -1,4 +1,5 @@
 // The state of one game, and what the courier can do. This module knows nothing about the screen.
+import bytes { Bytes }
 import random { Rng }
 import ./builder { doors_match, has_locked_door }
 import ./room {
@@ -29,6 +30,7 @@ pub type Game {
   claim @rooms.size <= 7 and @rooms.has(@place)
 
   // **A number names one room,** so she can't forget another than the one that she meant.
+  // allow(slow-guard): there are seven rooms at most
   claim every place, room in @rooms {
     every other_place, other in @rooms { room.number != other.number or place == other_place }
   }
@@ -41,6 +43,7 @@ pub type Game {
 
   // **No duplicates.** What's in her hand isn't also in a room, and nothing is in two rooms.
   claim every _, room in @rooms { room.item is none or room.item != @hand }
+  // allow(slow-guard): there are seven rooms at most
   claim every place, room in @rooms {
     every other_place, other in @rooms {
       room.item is none or room.item != other.item or place == other_place
@@ -99,6 +102,9 @@ pub type Game {
 
   // **Every step is paid for,** whether it's through a door or a Mirror.
   claim every method { pays_for_steps(old self, self) }
+
+// A game is only read back if it meets the claims above, so they hold of a resumed one too.
+pub Game is Bytes
 
 // All that can happen to a room is that she trades what's in her hand for what's in it, or opens
 // one of its locks with the right key.
@@ -177,6 +183,9 @@ pub fn Game.new(seed: Int) -> Game {
 pub fn Game.here(self) -> Room { @rooms[@place] }
 
 pub fn Game.is_in_progress(self) -> Bool { @steps > 0 and @ending is none }
+
+// `==` can't compare the luck that's to come, but the bytes that are saved have it.
+pub fn Game.is_same_as(self, other: Game) -> Bool { bytes.encode(self) == bytes.encode(other) }
 
 // An item that isn't within reach was never found, or was forgotten with its room.
 pub fn Game.is_within_reach(self, item: Item) -> Bool {
