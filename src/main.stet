@@ -7,12 +7,14 @@ import screen_io { ScreenIo }
 import terminal
 import extra/term_ui as ui
 import ./app { App }
+import ./folder
 import ./view
 
 // Carry a parcel to the Queen, through a palace where only seven rooms stay fixed.
 data Options {
   seed: Int?,  // a number. The same palace and the same keys give the same game
-}
+  list: Bool,  // print each palace that has something saved
+} where seed is none or not list, "a palace's number and --list exclude one another"
 
 Options is cli.Cli { seed as "PALACE" }
 
@@ -37,8 +39,17 @@ fn run_on_screen(edit app: App) -> ui.Ending {
   ending
 }
 
+fn print_list() -> u8 {
+  io.write_stdout(folder.listing()) catch e {
+    return io.report(1, "seven-rooms: can't list the saves: {e}")
+  }
+
+  0
+}
+
 fn main() -> u8 {
   options = cli.read<Options>("seven-rooms") catch e { return cli.report(e) }
+  if options.list { return print_list() }
   var app = App.new(options.seed else Random.below(random_seeds))
   app.handle(:help)
   ending = run_on_screen(edit app) catch e {

@@ -17,6 +17,13 @@ Save is Bytes { is_saved = true }
 
 pub fn Save.is_empty(self) -> Bool { @delivery is none and @best is none }
 
+pub fn Save.summary(self) -> Text {
+  var parts = List<Text>()
+  if @delivery?.game is some(game) { parts.push("floor {Int(game.floor) + 1}, step {game.steps}") }
+  if @best is some(best) { parts.push("best {best}") }
+  parts.join(", ")
+}
+
 pub fn Save.encode(self) -> List<u8> {
   var file = bytes.encode(self)
   file.put_be32(crc.crc32(0, file))
