@@ -38,6 +38,8 @@ pub type App {
   pub readonly game: Game,
   pub readonly mode: Mode = :exploring,
   pub readonly message: Text = "",
+  // She has come back to a saved game, and hasn't made a move since.
+  pub readonly is_just_back: Bool = false,
 }
   // **A question is true of the game.** The warning is about the room that has the parcel.
   claim match @mode {
@@ -50,6 +52,8 @@ pub type App {
   }
 
 pub fn App.new(seed: Int) -> App { App { seed, game: Game.new(seed) } }
+
+pub fn App.resumed(seed: Int, game: Game) -> App { App { seed, game, is_just_back: true } }
 
 pub fn App.handle(edit self, input: Input) {
   claim never panics except [game.one_more_step]
@@ -121,6 +125,7 @@ pub fn App.handle(edit self, input: Input) {
   }
 
   @message.clear()
+  @is_just_back = false
   has_ended = @game.ending is not none
   match (@mode, input) {
     (:confirming_quit, :yes) => @mode = :finished

@@ -4,7 +4,7 @@ import settings
 import ./save { Save }
 
 // A palace that has no file has an empty Save.
-pub type Found = whole(Save) | damaged
+pub type Found = whole(Save) | damaged(file: Text)
 
 // No save comes near this size, so a file that's larger is damaged, and isn't read.
 const most_bytes = 65_536
@@ -24,18 +24,26 @@ fn palace_named(name: Str) -> Int? {
   if name == file_name(palace) { palace } else { none }
 }
 
-pub fn path_of(palace: Int) -> Path { "{home()}/{file_name(palace)}" }
+fn path_of(palace: Int) -> Path { "{home()}/{file_name(palace)}" }
 
 // Fails if it can't tell whether there's a file.
 pub fn read(palace: Int) -> Found {
   path = path_of(palace)
   if not io.exists(path) { return :whole(Save { palace }) }
-  file = io.read(path, most_bytes) catch _ {
+  kept = save.decode(io.read(path, most_bytes), palace) catch _ {
     // Another terminal may have just removed it.
-    return if io.exists(path) { :damaged } else { :whole(Save { palace }) }
+    if io.exists(path) { none } else { some(Save { palace }) }
   }
 
-  :whole(save.decode(file, palace) else return :damaged)
+  :whole(kept else return :damaged(path.display()))
+}
+
+pub fn make() { io.make_folders(home()) }
+
+// Once this returns, even a power cut won't undo it. If it fails, the file is still whole.
+pub fn write(kept: Save) {
+  path = path_of(kept.palace)
+  if kept.is_empty() { io.remove(path) } else { io.save(path, kept.encode()) }
 }
 
 // The palaces that have a file, in rising order.
@@ -50,7 +58,7 @@ pub fn listing() -> Text {
   for palace in palaces() {
     match read(palace) {
       :whole(kept) => if not kept.is_empty() { lines.add("{palace}: {kept.summary()}\n") }
-      :damaged => lines.add("{palace}: damaged\n")
+      :damaged(_) => lines.add("{palace}: damaged\n")
     }
   }
 

@@ -1,9 +1,9 @@
 // These tests play the real main over a simulated link, on a terminal that can be resized.
 import extra/tui
 import server/scenarios { HostProcess, start_command, wait }
-import ./main
+import ./folder { on_new_machine }
 
-fn screen_of(program: HostProcess) -> Text {
+pub fn screen_of(program: HostProcess) -> Text {
   var pane = tui.Pane.new(80, 24, 0)
   _ = pane.push(program.terminal_output().bytes)
   pane.frame(0).text()
@@ -17,7 +17,7 @@ fn send(program: HostProcess, bytes: Str) -> Text {
 }
 
 // Starts the program, and closes the help.
-fn start_in_palace(number: Int) -> HostProcess {
+pub fn start_in_palace(number: Int) -> HostProcess {
   program = start_command("{number}", has_terminal: true)
   wait(1s)
   expect send(program, "\r").contains("Steps 0")
@@ -25,7 +25,7 @@ fn start_in_palace(number: Int) -> HostProcess {
 }
 
 test "an arrow that arrives in pieces doesn't walk, and nor does a capital" with scenarios {
-  scenarios.run(main.main, autostart: false, () => {
+  on_new_machine(() => {
     program = start_in_palace(3)
     for piece in ["\x1b", "[A", "\x1b[", "D"] { expect send(program, piece).contains("Steps 0") }
 
@@ -37,7 +37,7 @@ test "an arrow that arrives in pieces doesn't walk, and nor does a capital" with
   })
 }
 
-fn resize(program: HostProcess, columns: Int, rows: Int) -> Text {
+pub fn resize(program: HostProcess, columns: Int, rows: Int) -> Text {
   program.resize(columns, rows)
   wait(120ms)
   screen_of(program)
@@ -45,7 +45,7 @@ fn resize(program: HostProcess, columns: Int, rows: Int) -> Text {
 
 test "in a small terminal, q asks first, and the question is still there when it grows"
     with scenarios {
-  scenarios.run(main.main, autostart: false, () => {
+  on_new_machine(() => {
     program = start_in_palace(3)
     _ = send(program, "w")
     small = resize(program, 60, 20)
@@ -66,7 +66,7 @@ test "in a small terminal, q asks first, and the question is still there when it
 }
 
 test "in a small terminal, q quits at once if she has taken no step" with scenarios {
-  scenarios.run(main.main, autostart: false, () => {
+  on_new_machine(() => {
     program = start_in_palace(3)
     _ = resize(program, 60, 20)
     program.type_text("q")
@@ -75,7 +75,7 @@ test "in a small terminal, q quits at once if she has taken no step" with scenar
 }
 
 test "in a small terminal, a yes never loses the parcel, and q drops its warning" with scenarios {
-  scenarios.run(main.main, autostart: false, () => {
+  on_new_machine(() => {
     program = start_in_palace(3)
     exploring = send(program, " w")
     expect exploring.contains("1    [P]")
@@ -94,7 +94,7 @@ test "in a small terminal, a yes never loses the parcel, and q drops its warning
 }
 
 test "in a terminal too small for any question, Ctrl-C still leaves" with scenarios {
-  scenarios.run(main.main, autostart: false, () => {
+  on_new_machine(() => {
     program = start_in_palace(3)
     _ = send(program, "w")
     _ = resize(program, 5, 1)

@@ -8,6 +8,7 @@ import terminal
 import extra/term_ui as ui
 import ./app { App }
 import ./folder
+import ./keeper { Keeper, Unavailable }
 import ./view
 
 // Carry a parcel to the Queen, through a palace where only seven rooms stay fixed.
@@ -25,12 +26,13 @@ const time_to_stop = 5s
 const random_seeds = 1_000_000
 
 // Takes over the terminal, runs the view until it ends, and then puts the terminal back.
-fn run_on_screen(edit app: App) -> ui.Ending {
+fn run_on_screen(edit saver: Keeper, edit app: App) -> ui.Ending {
   // Keys are pressed quickly here, and Esc and a letter mustn't be read as Alt.
   options = ui.Options { uses_mouse: false, uses_alt: false }
   (ending, received) = terminal.full_screen(time_to_stop, screen => with ScreenIo = screen.io() {
-    ui.run(edit app, options, (edit draft, edit provider) => with ui.View = edit provider {
-      view.show(edit draft)
+    // ui.run would undo a move after a panic, but couldn't undo its save.
+    ui.run_without_undo(options, (edit provider) => with ui.View = edit provider {
+      view.show(edit app, (edit current, input) => saver.play(edit current, input))
     })
   })
 
@@ -47,12 +49,22 @@ fn print_list() -> u8 {
   0
 }
 
+fn refuse(palace: Int, reason: Unavailable) -> u8 {
+  io.print_error(match reason {
+    :damaged(file) =>
+      "seven-rooms: palace {palace}'s save is damaged. To begin afresh, delete {file}"
+  })
+
+  1
+}
+
 fn main() -> u8 {
   options = cli.read<Options>("seven-rooms") catch e { return cli.report(e) }
   if options.list { return print_list() }
-  var app = App.new(options.seed else Random.below(random_seeds))
-  app.handle(:help)
-  ending = run_on_screen(edit app) catch e {
+  palace = options.seed else Random.below(random_seeds)
+  var (saver, app) = keeper.open(palace) catch reason { return refuse(palace, reason) }
+  if not app.is_just_back { app.handle(:help) }
+  ending = run_on_screen(edit saver, edit app) catch e {
     return io.report(1, "seven-rooms: can't use the terminal: {e}")
   }
 

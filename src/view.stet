@@ -19,15 +19,16 @@ const low_water = 8
 const quit_question = "Give up this delivery and quit?"
 const quit_hints = "y quit   n play on"
 
-pub fn show(edit state: App) {
+// `play` makes a move, and may save it.
+pub fn show(edit state: App, play: fn(edit App, Input)) {
   ui.with_size((columns, rows) => {
     if columns < screen_width or rows < screen_height {
-      return small_screen(edit state, columns, rows)
+      return small_screen(edit state, columns, rows, play)
     }
 
     // Unlike intercept_keys, on_event also gets the front of a key that was cut short.
     ui.on_event(event => {
-      obey(edit state, keys.input_for(event) else return false)
+      obey(edit state, keys.input_for(event) else return false, play)
       true
     })
 
@@ -38,13 +39,13 @@ pub fn show(edit state: App) {
   })
 }
 
-fn obey(edit state: App, input: Input) {
-  state.handle(input)
+fn obey(edit state: App, input: Input, play: fn(edit App, Input)) {
+  play(edit state, input)
   if state.mode is :finished { ui.quit() }
 }
 
 // The game is paused here, since a warning might not be seen. All that she can do is quit.
-fn small_screen(edit state: App, columns: Size, rows: Size) {
+fn small_screen(edit state: App, columns: Size, rows: Size, play: fn(edit App, Input)) {
   is_asking = state.mode is :confirming_quit
   asking = Run { text: quit_question, style: bold }
   is_question_whole = columns > 0 and tui.wrap([asking], columns).size <= rows
@@ -59,9 +60,9 @@ fn small_screen(edit state: App, columns: Size, rows: Size) {
 
   ui.on_event(event => {
     match keys.input_for(event) {
-      some(:quit) => obey(edit state, :quit)
-      some(:yes) if is_asking and is_question_whole => obey(edit state, :yes)
-      some(:no | :cancel) if is_asking => obey(edit state, :cancel)
+      some(:quit) => obey(edit state, :quit, play)
+      some(:yes) if is_asking and is_question_whole => obey(edit state, :yes, play)
+      some(:no | :cancel) if is_asking => obey(edit state, :cancel, play)
       else => {}
     }
 
@@ -93,6 +94,8 @@ fn message_line(state: App) {
     ui.label(state.message, style: notice)
   } else if guide.thirst_warning(state.game) is some(warning) {
     ui.label(warning, style: alarm)
+  } else if state.is_just_back {
+    ui.label("You're back in palace {state.seed}.", style: notice)
   } else if state.mode is :exploring {
     ui.label(guide.room_hint(state.game))
   }

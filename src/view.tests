@@ -4,10 +4,16 @@ import extra/tui { Frame }
 import ./app { playing }
 import ./game { starting_in }
 
+fn draw(edit session: ui.Session, edit state: App) -> Frame {
+  session.render((edit provider) => with ui.View = edit provider {
+    show(edit state, (edit current, input) => current.handle(input))
+  })
+}
+
 pub fn frame_after(edit state: App, keys: Str, size: (Int, Int) = (80, 24)) -> Frame {
   var session = ui.Session.new(size)
   session.send_keys(keys, uses_alt: false)
-  session.render((edit provider) => with ui.View = edit provider { show(edit state) })
+  draw(edit session, edit state)
 }
 
 fn render(edit state: App, keys: Str, size: (Int, Int) = (80, 24)) -> Text {
@@ -300,7 +306,7 @@ test "at every small size, y quits just if the whole question is on the screen" 
 test "in a terminal that's too small, q quits with Caps Lock on too" {
   var state = App.new(3), session = ui.Session.new((40, 10))
   session.send_keys("Q")
-  _ = session.render((edit provider) => with ui.View = edit provider { show(edit state) })
+  _ = draw(edit session, edit state)
   expect session.has_quit()
 }
 
@@ -323,12 +329,11 @@ test "whatever the sizes, only her yes to a question on the screen ends a game o
         session.resize((widths[dice.below(10)], heights[dice.below(10)]))
       }
 
-      seen =
-        session.render((edit provider) => with ui.View = edit provider { show(edit state) }).text()
+      seen = draw(edit session, edit state).text()
       (was, at) = (state.game, dice.below(choices.size))
       key = choices[at..at + 1]
       session.send_keys(key, uses_alt: false)
-      _ = session.render((edit provider) => with ui.View = edit provider { show(edit state) })
+      _ = draw(edit session, edit state)
 
       has_nothing_to_lose = was.steps == 0 or was.ending is not none
       expect session.has_quit()

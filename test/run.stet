@@ -37,6 +37,7 @@ fn main() {
     output: :terminal,
     rows: 24,
     columns: 80,
+    settings: [exec.EnvVar { name: "SEVEN_ROOMS_HOME", value: "saves" }],
     input_permit: exec.any_input(),
   }
 

@@ -1,0 +1,62 @@
+// Opens a palace, and keeps its save in step with the game.
+import io
+import ./app { App, Input }
+import ./folder
+import ./save { Delivery, Save }
+
+pub type Unavailable = damaged(file: Text)
+
+// One terminal's visit to one palace.
+pub type Keeper { visit: Int }
+
+pub fn open(palace: Int) -> (Keeper, App) fails Unavailable {
+  // If the folder can't be read, she can still play.
+  kept = read_whole(palace) catch io.Error(_) { Save { palace } }
+  app = match kept.delivery {
+    some(delivery) => App.resumed(palace, delivery.game)
+    none => App.new(palace)
+  }
+
+  (Keeper { visit: Random.below(Int.max_value()) }, app)
+}
+
+// Opens the first palace that it can, from this number on.
+fn open_from(first: Int) -> (Keeper, App) {
+  var palace = first
+  loop {
+    return open(palace) catch _ {
+      palace = palace +% 1
+      continue
+    }
+  }
+}
+
+// Makes a move, and returns once it's saved, so that the screen is never ahead of the save.
+pub fn Keeper.play(edit self, edit app: App, input: Input) {
+  was = copy app
+  app.handle(input)
+  if app.seed != was.seed {
+    (self, app) = open_from(app.seed)
+  } else if not app.game.is_same_as(was.game) and (was.game.steps > 0 or app.game.steps > 0) {
+    @store(app) catch _ {}
+  }
+}
+
+fn Keeper.store(self, app: App) {
+  folder.make()
+  kept = read_whole(app.seed)
+  delivery = if app.game.is_in_progress() {
+    some(Delivery { game: app.game, saved_at: Clock.now(), visit: @visit })
+  } else {
+    none
+  }
+
+  folder.write(Save { ..kept, delivery })
+}
+
+fn read_whole(palace: Int) -> Save {
+  match folder.read(palace) {
+    :whole(kept) => kept
+    :damaged(file) => fail Unavailable.damaged(file)
+  }
+}

@@ -1,0 +1,137 @@
+// These tests play the real main on a simulated machine, and stop it and start it again.
+import server/scenarios {
+  HostProcess, read_file_bytes, remove_file, run_command, start_command, wait, write_file,
+}
+import ./folder { file_of, listed, on_new_machine }
+import ./link { screen_of, start_in_palace }
+
+// The keys that win palace 9 in 158 steps, as in test/run.stet.
+const win = " waf2ddwwaf4f3f2dsasf7f2wss ww\r"
+  + " wadsaf3dwwsaawf3f6f5f2sddwa7dss a f5f1df3wf2aaf7wf6df5f7af6df5af6df3asddw5f6saa"
+  + "wf5f3f7f1sddwaf3f5dss6s3 wwa\rdsa dwa\r"
+  + " dsf2wf3dsf3f2waaf2f3df4dasf3wdf4asddf3f4f5asawwd6aa dd f2wa5f7sas5d1s5f7f1wf2f5"
+  + "f4sawww4d2s4f2wsf2wf4f5f7aswf5sf4f2ddwaa5f4f2f7df5adsaf2f5df1assd4w5sf1f5waf4f1d"
+  + "sd5 aw\ra4wdd aasd\r"
+
+const help_title = "SEVEN ROOMS REMEMBERED"
+
+fn start(arguments: Str) -> HostProcess {
+  program = start_command(arguments, has_terminal: true)
+  wait(1s)
+  program
+}
+
+// Gives the simulated disk time to save each key's move, and returns what the screen then shows.
+fn press(program: HostProcess, keys: Str) -> Text {
+  program.type_text(keys)
+  wait(100ms + 50ms * keys.size)
+  screen_of(program)
+}
+
+fn kill(program: HostProcess) {
+  program.signal(:kill)
+  expect program.wait_for_exit(1s) is not none
+}
+
+// Begins a palace, presses these keys, and quits.
+fn play_and_quit(palace: Int, keys: Str) {
+  program = start_in_palace(palace)
+  _ = press(program, "{keys}qy")
+  expect program.wait_for_exit(1s) == 0
+}
+
+// The status line, the plan, the rules and the list of rooms.
+fn game_part(screen: Str) -> List<Text> { screen.lines()[..18].map(line => Text(line)) }
+
+test "after a kill she's back in the same rooms, with the same luck" with scenarios {
+  on_new_machine(() => {
+    first = start_in_palace(39)
+    left = press(first, "swdwaswaswdsaaaaasdsad")
+    kill(first)
+
+    second = start("39")
+    back = screen_of(second)
+    expect back.contains("Steps 16") and back.contains("█ 30")
+    expect back.contains("You're back in palace 39.") and game_part(back) == game_part(left)
+    onward = press(second, "d3")
+    expect onward.contains("Pear trees grow") and onward.contains("░ 28")
+    expect listed() == ["39: floor 1, step 17"]
+  })
+}
+
+test "a resumed game has no question open, and giving it up removes it" with scenarios {
+  on_new_machine(() => {
+    first = start_in_palace(3)
+    expect press(first, " wf1").contains("Your parcel is in that Well!")
+    first.type_text("\x03")
+    expect first.wait_for_exit(1s) == 130
+
+    second = start("3")
+    expect press(second, "y").contains("1    [P]")
+    expect press(second, "rn").contains("Steps 1") and listed() == ["3: floor 1, step 1"]
+    again = press(second, "ry")
+    expect again.contains("Steps 0") and again.contains("Hand  parcel") and listed() == []
+  })
+}
+
+test "nothing is saved before her first step, and then moves that aren't steps are too"
+    with scenarios {
+  on_new_machine(() => {
+    first = start_in_palace(3)
+    _ = press(first, " ")
+    expect listed() == []
+    left = press(first, " ws f2")
+    kill(first)
+    expect game_part(screen_of(start("3"))) == game_part(left)
+  })
+}
+
+test "a thirst warning takes the greeting's place, and a game that ended doesn't come back"
+    with scenarios {
+  on_new_machine(() => {
+    play_and_quit(199, " dwdadaawas5" + "ws".repeat(10))
+    second = start("199")
+    back = screen_of(second)
+    expect back.contains("Steps 30") and back.contains("░ 0 ") and not back.contains("You're back")
+    expect back.contains("You're too thirsty to go on. Your next step has to reach a Well.")
+    ended = press(second, "w")
+    expect ended.contains("you took 31 steps") and not ended.contains("best")
+    kill(second)
+
+    third = start("199")
+    expect screen_of(third).contains(help_title) and press(third, "\r").contains("Steps 0")
+  })
+}
+
+test "p passes over a damaged palace, and resumes the next one's delivery" with scenarios {
+  on_new_machine(() => {
+    play_and_quit(11, "w")
+    write_file(file_of(10), "")
+    program = start_in_palace(9)
+    expect press(program, win + "p").contains("You're back in palace 11.")
+    _ = press(program, "s")
+    expect listed().last_items(2) == ["10: damaged", "11: floor 1, step 2"]
+  })
+}
+
+test "a damaged save is refused and left as it is, until she deletes it" with scenarios {
+  on_new_machine(() => {
+    play_and_quit(3, "w")
+    play_and_quit(10, "w")
+    whole = read_file_bytes(file_of(10)) else panic("it wasn't saved")
+    var altered = copy whole
+    altered[whole.size / 2] ^= 1
+    for damaged in [copy whole[..whole.size / 2], [], altered] {
+      write_file(file_of(10), damaged)
+      refused = run_command("10")
+      expect refused.exit_code == 1 and refused.stderr.contains("palace 10's save is damaged")
+      expect refused.stderr.ends_with("delete {file_of(10)}\n")
+      expect read_file_bytes(file_of(10)) == damaged
+      expect listed() == ["3: floor 1, step 1", "10: damaged"]
+    }
+
+    expect screen_of(start("3")).contains("You're back in palace 3.")
+    remove_file(file_of(10))
+    _ = start_in_palace(10)
+  })
+}
