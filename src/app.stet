@@ -40,6 +40,8 @@ pub type App {
   pub readonly message: Text = "",
   // She has come back to a saved game, and hasn't made a move since.
   pub readonly is_just_back: Bool = false,
+  // False from a save that fails until one that works.
+  pub is_saved: Bool = true,
 }
   // **A question is true of the game.** The warning is about the room that has the parcel.
   claim match @mode {

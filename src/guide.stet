@@ -8,8 +8,17 @@ import ./room { Item, Kind, Place, Side }
 import ./rules { Chance, Outlook, Recipe }
 import ./styles { alarm, bold, faint, notice }
 
-pub fn rules_panel(game: Game) {
-  ui.label("NEIGHBOR RULES", style: bold)
+// No other row is sure to have room for the warning that a save has failed.
+pub fn heading(title: Str, style: Style, is_saved: Bool) {
+  ui.row(() => {
+    ui.label(title, style: style)
+    ui.spacer()
+    if not is_saved { ui.label("NOT SAVED", style: alarm) }
+  })
+}
+
+pub fn rules_panel(game: Game, is_saved: Bool) {
+  heading("NEIGHBOR RULES", bold, is_saved)
   ui.label("Never side by side:")
   ui.label(" two of a kind, except Halls")
   for (one, other) in rules.feuds { ui.label(" {one.title} and {other.title}") }

@@ -1,6 +1,7 @@
 // The page that opens the game, and that ? brings back.
 import extra/term_ui as ui
 import extra/tui { Run }
+import ./guide
 import ./styles { bold, faint, notice }
 
 const story = """
@@ -31,8 +32,8 @@ const controls: [(Str, Str); 4] = [
   ("enter", "climb, open a gate #, use a Mirror, deliver the parcel"),
 ]
 
-pub fn page() {
-  ui.label("SEVEN ROOMS REMEMBERED", style: notice)
+pub fn page(is_saved: Bool) {
+  guide.heading("SEVEN ROOMS REMEMBERED", notice, is_saved)
   for line in story.lines() { ui.label(line) }
   ui.label("")
   for line in advice.lines() { ui.label(line) }

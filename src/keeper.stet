@@ -36,10 +36,26 @@ pub fn Keeper.play(edit self, edit app: App, input: Input) {
   was = copy app
   app.handle(input)
   if app.seed != was.seed {
+    // This is the last chance for an ending that wasn't saved.
+    is_saved = was.is_saved or @try_to_store(was)
     (self, app) = open_from(app.seed)
-  } else if not app.game.is_same_as(was.game) and (was.game.steps > 0 or app.game.steps > 0) {
-    @store(app) catch _ {}
+    app.is_saved = is_saved
+  } else {
+    app.is_saved = if needs_saving(was, app) { @try_to_store(app) } else { was.is_saved }
   }
+}
+
+fn needs_saving(was: App, now: App) -> Bool {
+  if now.game.is_same_as(was.game) { return false }
+
+  // Beginning again after an ending changes nothing in the save, unless that ending isn't in it.
+  if was.game.ending is not none { return not was.is_saved }
+  was.game.steps > 0 or now.game.steps > 0
+}
+
+fn Keeper.try_to_store(self, app: App) -> Bool {
+  @store(app) catch _ { return false }
+  true
 }
 
 fn Keeper.store(self, app: App) {

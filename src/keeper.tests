@@ -1,9 +1,10 @@
 // These tests play the real main on a simulated machine, and stop it and start it again.
 import server/scenarios {
-  HostProcess, read_file_bytes, remove_file, run_command, start_command, wait, write_file,
+  HostProcess, main_host, read_file_bytes, remove_file, run_command, set_disk_fault, start_command,
+  wait, write_file,
 }
 import ./folder { file_of, listed, on_new_machine }
-import ./link { screen_of, start_in_palace }
+import ./link { resize, screen_of, start_in_palace }
 
 // The keys that win palace 9 in 158 steps, as in test/run.stet.
 const win = " waf2ddwwaf4f3f2dsasf7f2wss ww\r"
@@ -68,7 +69,10 @@ test "a resumed game has no question open, and giving it up removes it" with sce
 
     second = start("3")
     expect press(second, "y").contains("1    [P]")
-    expect press(second, "rn").contains("Steps 1") and listed() == ["3: floor 1, step 1"]
+    expect press(second, "q").contains("Stop here? Palace 3 is saved.")
+    expect resize(second, 60, 20).contains("Stop here? Palace 3 is saved.")
+    _ = resize(second, 80, 24)
+    expect press(second, "nrn").contains("Steps 1") and listed() == ["3: floor 1, step 1"]
     again = press(second, "ry")
     expect again.contains("Steps 0") and again.contains("Hand  parcel") and listed() == []
   })
@@ -133,5 +137,65 @@ test "a damaged save is refused and left as it is, until she deletes it" with sc
     expect screen_of(start("3")).contains("You're back in palace 3.")
     remove_file(file_of(10))
     _ = start_in_palace(10)
+  })
+}
+
+test "if the folder can't be made, play goes on, and says NOT SAVED until a move is"
+    with scenarios {
+  on_new_machine(() => {
+    write_file("saves", "a plain file")
+    program = start_in_palace(3)
+    walked = press(program, "w")
+    expect walked.contains("Steps 1") and walked.contains("NOT SAVED") and listed() == []
+    expect press(program, "q").contains("Quit, and lose what isn't saved?")
+    _ = press(program, "n")
+    remove_file("saves")
+    expect press(program, "?\rf\x1b").contains("NOT SAVED")
+    expect not press(program, "s").contains("NOT SAVED") and listed() == ["3: floor 1, step 2"]
+  })
+}
+
+test "on a full disk, the last good save stays whole" with scenarios {
+  on_new_machine(() => {
+    program = start_in_palace(3)
+    _ = press(program, "w")
+    set_disk_fault(:full)
+    expect press(program, "sw").contains("NOT SAVED") and listed() == ["3: floor 1, step 1"]
+    set_disk_fault(:ok)
+    expect not press(program, "s").contains("NOT SAVED") and listed() == ["3: floor 1, step 4"]
+  })
+}
+
+test "a save that's damaged during play isn't overwritten or removed" with scenarios {
+  on_new_machine(() => {
+    program = start_in_palace(3)
+    _ = press(program, "w")
+    write_file(file_of(3), "scribble")
+    expect press(program, each("s", "ry", "ws".repeat(9))).contains("NOT SAVED")
+    expect read_file_bytes(file_of(3)) == "scribble".bytes
+  })
+}
+
+// Takes the folder away from the program, or gives it back.
+fn deny_folder(is_denied: Bool) {
+  main_host().edit_disk(disk => {
+    disk.denied = if is_denied { ["saves"] } else { [] }
+  })
+}
+
+test "r and p try again to save an ending, and the mark stays if they can't" with scenarios {
+  (key, is_mended) = (each("r", "p"), each(true, false))
+  on_new_machine(() => {
+    program = start_in_palace(3)
+    _ = press(program, "w")
+    deny_folder(true)
+    ended = press(program, "ws".repeat(9))
+    expect ended.contains("Your flask is dry.") and ended.contains("NOT SAVED")
+    deny_folder(not is_mended)
+    begun = press(program, key)
+    expect begun.contains("Steps 0") and begun.contains("NOT SAVED") != is_mended
+    deny_folder(false)
+    expect listed() == if is_mended { [] } else { ["3: floor 1, step 1"] }
+    expect not press(program, "w").contains("NOT SAVED")
   })
 }

@@ -53,13 +53,12 @@ test "in a small terminal, q asks first, and the question is still there when it
 
     asked = send(program, "q")
     expect program.exit_code() is none
-    expect asked.contains("Give up this delivery and quit?")
-      and asked.contains("y quit   n play on")
+    expect asked.contains("Stop here? Palace 3 is saved.") and asked.contains("y quit   n play on")
     expect send(program, "n") == small
     expect send(program, "Q") == asked
 
     grown = resize(program, 80, 24)
-    expect grown.contains("Steps 1") and grown.contains("Give up this delivery and quit?")
+    expect grown.contains("Steps 1") and grown.contains("Stop here? Palace 3 is saved.")
     program.type_text("y")
     expect program.wait_for_exit(1s) == 0
   })

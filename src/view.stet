@@ -16,8 +16,12 @@ const screen_height = 24
 // The gauge turns red when it's down to this many sips.
 const low_water = 8
 
-const quit_question = "Give up this delivery and quit?"
 const quit_hints = "y quit   n play on"
+
+fn quit_question(state: App) -> Text {
+  if not state.is_saved { return "Quit, and lose what isn't saved?" }
+  "Stop here? Palace {state.seed} is saved."
+}
 
 // `play` makes a move, and may save it.
 pub fn show(edit state: App, play: fn(edit App, Input)) {
@@ -34,7 +38,7 @@ pub fn show(edit state: App, play: fn(edit App, Input)) {
 
     margins = ((columns - screen_width) / 2, (rows - screen_height) / 2)
     ui.column(height: :fill, padding: margins, () => {
-      if state.mode is :reading_help { help.page() } else { game_screen(state) }
+      if state.mode is :reading_help { help.page(state.is_saved) } else { game_screen(state) }
     })
   })
 }
@@ -47,7 +51,8 @@ fn obey(edit state: App, input: Input, play: fn(edit App, Input)) {
 // The game is paused here, since a warning might not be seen. All that she can do is quit.
 fn small_screen(edit state: App, columns: Size, rows: Size, play: fn(edit App, Input)) {
   is_asking = state.mode is :confirming_quit
-  asking = Run { text: quit_question, style: bold }
+  question_text = quit_question(state)
+  asking = Run { text: question_text, style: bold }
   is_question_whole = columns > 0 and tui.wrap([asking], columns).size <= rows
   if is_asking {
     hints = Run { text: "  {quit_hints}", style: faint }
@@ -78,7 +83,7 @@ fn game_screen(state: App) {
       plan.draw(edit frame, state.game.rooms, state.game.floor, state.game.place)
     })
 
-    ui.column(width: :fill, () => guide.rules_panel(state.game))
+    ui.column(width: :fill, () => guide.rules_panel(state.game, state.is_saved))
   })
 
   memory_line(state.game)
@@ -168,7 +173,7 @@ fn question(state: App) {
 
       guide.choice_lines(state.game, side)
     }
-    :confirming_quit => ui.label(quit_question, style: bold)
+    :confirming_quit => ui.label(quit_question(state), style: bold)
     :confirming_restart => ui.label("Give up this delivery and begin again?", style: bold)
     :reading_help | :finished => {}
     :gazing => ui.label("Which room will you step into?", style: bold)

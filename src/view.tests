@@ -210,7 +210,7 @@ test "? shows the help when she's asked whether to quit" {
 
 test "q asks first, unless there's nothing to lose" {
   var state = App.new(3)
-  expect render(edit state, "wq").contains("Give up this delivery and quit?")
+  expect render(edit state, "wq").contains("Stop here? Palace 3 is saved.")
   expect render(edit state, "n").contains("Steps 1") and state.mode is :exploring
   _ = render(edit state, "qy")
   expect state.mode is :finished
@@ -284,18 +284,21 @@ test "the question about quitting survives shrinking, and n or Esc takes it away
   var state = App.new(3)
   exploring = render(edit state, "w")
   _ = render(edit state, "q")
-  expect render(edit state, "", (60, 20)).contains("Give up this delivery and quit?")
+  expect render(edit state, "", (60, 20)).contains("Stop here? Palace 3 is saved.")
   expect render(edit state, each("n", "N", "\x1b"), (60, 20)).contains("at least 80 by 24")
   expect render(edit state, "") == exploring
 }
 
 test "at every small size, y quits just if the whole question is on the screen" {
+  (is_saved, words) =
+    each((true, "Stop here? Palace 3 is saved."), (false, "Quit, and lose what isn't saved?"))
   var asked = App.new(3)
+  asked.is_saved = is_saved
   _ = render(edit asked, "wq")
   for columns in 0..80 {
     for rows in 0..24 {
       var state = copy asked
-      is_shown = shows(render(edit state, "", (columns, rows)), "Give up this delivery and quit?")
+      is_shown = shows(render(edit state, "", (columns, rows)), words)
       _ = render(edit state, "y", (columns, rows))
       expect (state.mode is :finished) == is_shown
       expect is_shown or columns * rows < 50
@@ -338,7 +341,7 @@ test "whatever the sizes, only her yes to a question on the screen ends a game o
       has_nothing_to_lose = was.steps == 0 or was.ending is not none
       expect session.has_quit()
         == ((key is "q" | "Q" and has_nothing_to_lose)
-          or (key == "y" and shows(seen, "Give up this delivery and quit?")))
+          or (key == "y" and shows(seen, "Stop here? Palace 3 is saved.")))
       expect (was.is_within_reach(:parcel) and not state.game.is_within_reach(:parcel))
         == (key == "y" and shows(seen, "Forget it anyway?"))
       expect (not has_nothing_to_lose and state.game.steps < was.steps)
@@ -382,4 +385,26 @@ test "any keys leave each room its own number, and every line whole" (floor: Flo
     expect not screen.contains("…")
     expect Set.of(state.game.rooms.values().map(room => room.number)).size == state.game.rooms.size
   }
+}
+
+test "NOT SAVED is on every game screen and the help, and hides nothing" {
+  // These leave her exploring, picking a room, with a full mind, warned, gazing, in the help, asked
+  // to give up, and parched.
+  (palace, keys) = each(
+    (3, "w"),
+    (3, "wf"),
+    (199, " dwdadaawas5" + "ws".repeat(10) + "d"),
+    (3, " wf1"),
+    (10, "w\r"),
+    (3, "w?"),
+    (3, "wr"),
+    (3, "w" + "ws".repeat(9)),
+  )
+  var state = App.new(palace)
+  saved = render(edit state, keys)
+  state.is_saved = false
+  marked = render(edit state, "")
+  expect marked.count("NOT SAVED") == 1 and not saved.contains("NOT SAVED")
+  expect marked.lines().map(line => Text(line.trim_suffix("NOT SAVED").trim_end()))
+    == saved.lines().map(line => Text(line))
 }
