@@ -38,6 +38,8 @@ pub type App {
   pub readonly game: Game,
   pub readonly mode: Mode = :exploring,
   pub readonly message: Text = "",
+  // Her fewest steps in a win of this palace, before this game.
+  pub readonly earlier_best: Size? = none,
   // She has come back to a saved game, and hasn't made a move since.
   pub readonly is_just_back: Bool = false,
   // False from a save that fails until one that works.
@@ -56,6 +58,39 @@ pub type App {
 pub fn App.new(seed: Int) -> App { App { seed, game: Game.new(seed) } }
 
 pub fn App.resumed(seed: Int, game: Game) -> App { App { seed, game, is_just_back: true } }
+
+// Her best in this palace, counting this game if she has won it.
+pub fn App.best(self) -> Size? {
+  claim is_no_worse(result, @earlier_best)
+  claim if @game.ending == :delivered { is_no_worse(result, @game.steps) }
+  claim result == @earlier_best or (@game.ending == :delivered and result == @game.steps)
+
+  if @has_new_best() { @game.steps } else { @earlier_best }
+}
+
+pub fn App.has_new_best(self) -> Bool {
+  claim result == (@game.ending == :delivered and not is_no_worse(@earlier_best, @game.steps))
+
+  @game.ending == :delivered and beats(@game.steps, @earlier_best)
+}
+
+// Takes account of the best in the palace's save.
+pub fn App.recall_best(edit self, saved: Size?) {
+  claim is_no_worse(@earlier_best, saved) and is_no_worse(@earlier_best, old @earlier_best)
+  claim @earlier_best == saved or @earlier_best == old @earlier_best
+  claim identical(self, App { ..old self, earlier_best: @earlier_best })
+
+  if saved is some(steps) and beats(steps, @earlier_best) { @earlier_best = steps }
+}
+
+fn beats(steps: Size, best: Size?) -> Bool { steps < (best else return true) }
+
+pub spec fn is_no_worse(best: Size?, than: Size?) -> Bool {
+  other = than else return true
+  best is some(steps) and steps <= other
+}
+
+fn App.begun_again(self) -> App { App { ..App.new(@seed), earlier_best: @best() } }
 
 pub fn App.handle(edit self, input: Input) {
   claim never panics except [game.one_more_step]
@@ -126,18 +161,24 @@ pub fn App.handle(edit self, input: Input) {
     @seed == old @seed
   }
 
+  // **Her best is kept** for as long as she stays in the palace, and only a win changes it.
+  claim if @seed == old @seed {
+    is_no_worse(@best(), (old self).best())
+      and (@best() == (old self).best() or @game.ending == :delivered)
+  }
+
   @message.clear()
   @is_just_back = false
   has_ended = @game.ending is not none
   match (@mode, input) {
     (:confirming_quit, :yes) => @mode = :finished
-    (:confirming_restart, :yes) => self = App.new(@seed)
+    (:confirming_restart, :yes) => self = @begun_again()
     (_, :quit) if @game.is_in_progress() => @mode = :confirming_quit
     (_, :quit) => @mode = :finished
     (:reading_help, _) => @mode = :exploring
     (_, :help) => @mode = :reading_help
     (_, :play_on) if has_ended => self = App.new(@seed +% 1)
-    (_, :retry) if has_ended => self = App.new(@seed)
+    (_, :retry) if has_ended => self = @begun_again()
     (_, :retry) if @game.is_in_progress() => @mode = :confirming_restart
     else => if not has_ended {
       @dispatch(input) catch refusal { @message = refusal.message }

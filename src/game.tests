@@ -189,6 +189,8 @@ pub fn with_anything_at_hand(floor: Floor, kind: Kind, water: Sips) -> List<Game
   games
 }
 
+pub fn having_lost_parcel(game: Game) -> Game { Game { ..game, has_ever_lost_parcel: true } }
+
 // The same rooms, with other luck to come.
 pub fn with_luck(game: Game, seed: Int) -> Game { Game { ..game, rng: random.new(seed) } }
 

@@ -12,11 +12,12 @@ pub type Keeper { visit: Int }
 pub fn open(palace: Int) -> (Keeper, App) fails Unavailable {
   // If the folder can't be read, she can still play.
   kept = read_whole(palace) catch io.Error(_) { Save { palace } }
-  app = match kept.delivery {
+  var app = match kept.delivery {
     some(delivery) => App.resumed(palace, delivery.game)
     none => App.new(palace)
   }
 
+  app.recall_best(kept.best)
   (Keeper { visit: Random.below(Int.max_value()) }, app)
 }
 
@@ -33,15 +34,15 @@ fn open_from(first: Int) -> (Keeper, App) {
 
 // Makes a move, and returns once it's saved, so that the screen is never ahead of the save.
 pub fn Keeper.play(edit self, edit app: App, input: Input) {
-  was = copy app
+  var was = copy app
   app.handle(input)
   if app.seed != was.seed {
     // This is the last chance for an ending that wasn't saved.
-    is_saved = was.is_saved or @try_to_store(was)
+    is_saved = was.is_saved or @try_to_store(edit was)
     (self, app) = open_from(app.seed)
     app.is_saved = is_saved
   } else {
-    app.is_saved = if needs_saving(was, app) { @try_to_store(app) } else { was.is_saved }
+    app.is_saved = if needs_saving(was, app) { @try_to_store(edit app) } else { was.is_saved }
   }
 }
 
@@ -53,12 +54,12 @@ fn needs_saving(was: App, now: App) -> Bool {
   was.game.steps > 0 or now.game.steps > 0
 }
 
-fn Keeper.try_to_store(self, app: App) -> Bool {
-  @store(app) catch _ { return false }
+fn Keeper.try_to_store(self, edit app: App) -> Bool {
+  @store(edit app) catch _ { return false }
   true
 }
 
-fn Keeper.store(self, app: App) {
+fn Keeper.store(self, edit app: App) {
   folder.make()
   kept = read_whole(app.seed)
   delivery = if app.game.is_in_progress() {
@@ -67,7 +68,9 @@ fn Keeper.store(self, app: App) {
     none
   }
 
-  folder.write(Save { ..kept, delivery })
+  // The save may have a best that couldn't be read when the palace was opened.
+  app.recall_best(kept.best)
+  folder.write(Save { palace: app.seed, delivery, best: app.best() })
 }
 
 fn read_whole(palace: Int) -> Save {

@@ -14,6 +14,9 @@ const win = " waf2ddwwaf4f3f2dsasf7f2wss ww\r"
   + "f4sawww4d2s4f2wsf2wf4f5f7aswf5sf4f2ddwaa5f4f2f7df5adsaf2f5df1assd4w5sf1f5waf4f1d"
   + "sd5 aw\ra4wdd aasd\r"
 
+// The same win, in 160 steps.
+const slow_win = " ws" + win[1..]
+
 const help_title = "SEVEN ROOMS REMEMBERED"
 
 fn start(arguments: Str) -> HostProcess {
@@ -197,5 +200,53 @@ test "r and p try again to save an ending, and the mark stays if they can't" wit
     deny_folder(false)
     expect listed() == if is_mended { [] } else { ["3: floor 1, step 1"] }
     expect not press(program, "w").contains("NOT SAVED")
+  })
+}
+
+test "a best is her fewest steps in a win, and outlasts a loss and giving up" with scenarios {
+  on_new_machine(() => {
+    program = start_in_palace(9)
+    for (keys, line, best) in [
+      (slow_win, "That's your best here.", 160),
+      (win, "That's your best here.", 158),
+      (win, "Your best here is 158 steps.", 158),
+      (slow_win, "Your best here is 158 steps.", 158),
+      ("wa" + "da".repeat(8), "Your best here is 158 steps.", 158),
+    ] {
+      ended = press(program, keys)
+      expect ended.contains(line) and ended.count("best here") == 1
+      expect listed() == ["9: best {best}"]
+      _ = press(program, "r")
+    }
+
+    _ = press(program, "wry")
+    expect listed() == ["9: best 158"]
+    _ = press(program, win[..win.find_or_end('\r') + 1] + "qy")
+    expect program.wait_for_exit(1s) == 0 and listed() == ["9: floor 2, step 17, best 158"]
+  })
+}
+
+test "a best that couldn't be saved goes in with a later move" with scenarios {
+  on_new_machine(() => {
+    program = start_in_palace(9)
+    deny_folder(true)
+    won = press(program, win)
+    expect won.contains("That's your best here.") and won.contains("NOT SAVED")
+    _ = press(program, "r")
+    deny_folder(false)
+    expect not press(program, "w").contains("NOT SAVED")
+    expect listed() == ["9: floor 1, step 1, best 158"]
+  })
+}
+
+test "a best that couldn't be read at first isn't made worse" with scenarios {
+  on_new_machine(() => {
+    write_file(file_of(9), Save { palace: 9, best: 159 }.encode())
+    deny_folder(true)
+    program = start_in_palace(9)
+    _ = press(program, slow_win[..slow_win.size - 1])
+    deny_folder(false)
+    expect press(program, "\r").contains("Your best here is 159 steps.")
+    expect listed() == ["9: best 159"]
   })
 }

@@ -138,6 +138,12 @@ fn ending_lines(state: App, ending: Ending) {
   }
 
   ui.label("That was palace {state.seed}, and you took {state.game.steps} steps.")
+  if state.has_new_best() {
+    ui.label("That's your best here.", style: notice)
+  } else if state.earlier_best is some(best) {
+    ui.label("Your best here is {best} steps.")
+  }
+
   ui.spacer()
   ui.label("p play the next palace   r this one again   q quit", style: faint)
 }

@@ -408,3 +408,11 @@ test "NOT SAVED is on every game screen and the help, and hides nothing" {
   expect marked.lines().map(line => Text(line.trim_suffix("NOT SAVED").trim_end()))
     == saved.lines().map(line => Text(line))
 }
+
+test "the longest ending fits, with its line about her best" {
+  var state = playing(game.having_lost_parcel(starting_in(:top, :throne)))
+  screen = render(edit state, "\r")
+  for line in ["The Queen unwraps", "smells of the Vault", "That's your best here.", "q quit"] {
+    expect screen.contains(line)
+  }
+}
