@@ -38,7 +38,27 @@ pub fn read(palace: Int) -> Found {
   :whole(kept else return :damaged(path.display()))
 }
 
-pub fn make() { io.make_folders(home()) }
+// Keeps other terminals out of a palace, until it's dropped or the program ends.
+pub type Lock { file: io.File }
+
+// A lock has a file of its own, since each save is a new file. It's never removed, because another
+// terminal could have it open and be about to lock it.
+fn lock_path(palace: Int) -> Path { "{home()}/palace-{palace}.lock" }
+
+// Makes the folder if it's missing. Returns none if another terminal has the palace.
+pub fn lock(palace: Int) -> Lock? {
+  io.make_folders(home())
+  file = io.open_to_write(lock_path(palace), durable: false)
+  file.lock(0s) catch io.Error { reason: :busy, .. } { return none }
+  Lock { file }
+}
+
+// A lock keeps nobody out once its file has been deleted, as it is with the folder.
+pub fn Lock.guards(self, palace: Int) -> Bool {
+  io.stat(lock_path(palace)) is some(named) and named.is_same_file(@file.stat())
+}
+
+pub fn has_been_opened(palace: Int) -> Bool { io.exists(lock_path(palace)) }
 
 // Once this returns, even a power cut won't undo it. If it fails, the file is still whole.
 pub fn write(kept: Save) {

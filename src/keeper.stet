@@ -4,13 +4,22 @@ import ./app { App, Input }
 import ./folder
 import ./save { Delivery, Save }
 
-pub type Unavailable = damaged(file: Text)
+pub type Unavailable = open_elsewhere | damaged(file: Text)
 
 // One terminal's visit to one palace.
-pub type Keeper { visit: Int }
+pub type Keeper {
+  visit: Int,
+  lock: folder.Lock?,
+  // The delivery that this terminal resumed, or last saved.
+  last: Delivery?,
+}
+
+// The palace's saved delivery isn't the one that she's playing.
+type Overtaken {}
 
 pub fn open(palace: Int) -> (Keeper, App) fails Unavailable {
-  // If the folder can't be read, she can still play.
+  // If the folder can't be used, she can still play.
+  lock = some(take_lock(palace)) catch io.Error(_) { none }
   kept = read_whole(palace) catch io.Error(_) { Save { palace } }
   var app = match kept.delivery {
     some(delivery) => App.resumed(palace, delivery.game)
@@ -18,7 +27,7 @@ pub fn open(palace: Int) -> (Keeper, App) fails Unavailable {
   }
 
   app.recall_best(kept.best)
-  (Keeper { visit: Random.below(Int.max_value()) }, app)
+  (Keeper { visit: Random.below(Int.max_value()), lock, last: kept.delivery }, app)
 }
 
 // Opens the first palace that it can, from this number on.
@@ -54,14 +63,15 @@ fn needs_saving(was: App, now: App) -> Bool {
   was.game.steps > 0 or now.game.steps > 0
 }
 
-fn Keeper.try_to_store(self, edit app: App) -> Bool {
+fn Keeper.try_to_store(edit self, edit app: App) -> Bool {
   @store(edit app) catch _ { return false }
   true
 }
 
-fn Keeper.store(self, edit app: App) {
-  folder.make()
+fn Keeper.store(edit self, edit app: App) {
+  if @lock?.guards(app.seed) != true { @lock_late(app.seed) }
   kept = read_whole(app.seed)
+  if kept.delivery is some(found) and not @owns(found) { fail Overtaken {} }
   delivery = if app.game.is_in_progress() {
     some(Delivery { game: app.game, saved_at: Clock.now(), visit: @visit })
   } else {
@@ -71,6 +81,27 @@ fn Keeper.store(self, edit app: App) {
   // The save may have a best that couldn't be read when the palace was opened.
   app.recall_best(kept.best)
   folder.write(Save { palace: app.seed, delivery, best: app.best() })
+  @last = delivery
+}
+
+// Takes a lock that couldn't be taken at first, or whose file has gone.
+fn Keeper.lock_late(edit self, palace: Int) {
+  may_have_had_visitor = folder.has_been_opened(palace)
+  lock = take_lock(palace)
+
+  // Her delivery may have ended in another terminal, and then it mustn't come back.
+  is_gone = @last is not none and read_whole(palace).delivery is none
+  if is_gone and may_have_had_visitor { fail Overtaken {} }
+  @lock = lock
+}
+
+// A save that failed may still have reached the disk, so any of this visit's counts.
+fn Keeper.owns(self, found: Delivery) -> Bool {
+  found.visit == @visit or (found.visit == @last?.visit and found.saved_at == @last?.saved_at)
+}
+
+fn take_lock(palace: Int) -> folder.Lock {
+  folder.lock(palace) else fail Unavailable.open_elsewhere
 }
 
 fn read_whole(palace: Int) -> Save {

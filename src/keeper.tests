@@ -3,6 +3,7 @@ import server/scenarios {
   HostProcess, main_host, read_file_bytes, remove_file, run_command, set_disk_fault, start_command,
   wait, write_file,
 }
+import unix { SignalKind }
 import ./folder { file_of, listed, on_new_machine }
 import ./link { resize, screen_of, start_in_palace }
 
@@ -248,5 +249,105 @@ test "a best that couldn't be read at first isn't made worse" with scenarios {
     deny_folder(false)
     expect press(program, "\r").contains("Your best here is 159 steps.")
     expect listed() == ["9: best 159"]
+  })
+}
+
+fn is_open_elsewhere(palace: Int) -> Bool {
+  outcome = run_command("{palace}")
+  expect outcome.exit_code == 1  // If it's free, then it has no terminal.
+  outcome.stderr.contains("palace {palace} is open in another terminal")
+}
+
+test "a palace is open in one terminal, and p passes over it" with scenarios {
+  on_new_machine(() => {
+    play_and_quit(10, "w")
+    first = start_in_palace(9)
+    back = press(first, win + "p")
+    expect back.contains("You're back in palace 10.") and back.contains("Steps 1 ")
+    expect back.contains("2 Mirror") and is_open_elsewhere(10)
+
+    second = start_in_palace(9)
+    expect press(second, win + "p").contains("Steps 0")
+    expect press(second, "wq").contains("Palace 11 is saved.")
+    expect is_open_elsewhere(11) and not is_open_elsewhere(9)
+  })
+}
+
+test "a palace stays hers until the program ends, however it ends" with scenarios {
+  (keys, signal) = (each("", "w", "wry", "w" + "ws".repeat(9)), each(SignalKind.kill, :term, :hup))
+  on_new_machine(() => {
+    program = start_in_palace(3)
+    _ = press(program, keys)
+    expect is_open_elsewhere(3)
+    program.signal(signal)
+    expect program.wait_for_exit(1s) is not none and not is_open_elsewhere(3)
+  })
+}
+
+test "of several terminals that start at once, one gets each palace, and both are saved"
+    with scenarios {
+  on_new_machine(() => {
+    simulate(only: [], () => {
+      programs = ["3", "10", "3", "10"].map(palace => start_command(palace, has_terminal: true))
+      wait(1m)
+      playing = programs.filter(program => program.exit_code() is none)
+      expect playing.size == 2 and programs.count(program => program.exit_code() == 1) == 2
+      for program in playing { program.type_text("\rwsw") }
+      wait(5m)
+    })
+
+    expect listed() == ["3: floor 1, step 3", "10: floor 1, step 3"]
+  })
+}
+
+test "a terminal that opened with no lock never saves over another's delivery" with scenarios {
+  on_new_machine(() => {
+    write_file("saves", "a plain file")
+    first = start_in_palace(3)
+    remove_file("saves")
+    second = start_in_palace(3)
+    expect press(first, "w").contains("NOT SAVED") and listed() == []
+    _ = press(second, "wswqy")
+    expect press(first, each("s", "ry", "ws".repeat(9))).contains("NOT SAVED")
+    expect listed() == ["3: floor 1, step 3"]
+  })
+}
+
+test "a delivery that couldn't be seen at first isn't saved over" with scenarios {
+  on_new_machine(() => {
+    play_and_quit(3, "wsw")
+    whole = read_file_bytes(file_of(3)) else panic("it wasn't saved")
+    remove_file(file_of(3))
+    program = start_in_palace(3)
+    write_file(file_of(3), whole)
+    expect press(program, "w").contains("NOT SAVED") and listed() == ["3: floor 1, step 3"]
+  })
+}
+
+test "a terminal that resumed with no lock saves later, unless another has played on"
+    with scenarios {
+  (keys, outcome) = each(("", "step 4"), ("s", "step 2"), ("ws".repeat(9), ""))
+  on_new_machine(() => {
+    play_and_quit(3, "w")
+    main_host().edit_disk(disk => { disk.denied = ["saves/palace-3.lock"] })
+    first = start("3")
+    expect press(first, "sw").contains("NOT SAVED")
+    deny_folder(false)
+    second = start("3")
+    _ = press(second, keys)
+    kill(second)
+    expect press(first, "s").contains("NOT SAVED") == (keys != "")
+    expect listed() == if outcome == "" { [] } else { ["3: floor 1, {outcome}"] }
+  })
+}
+
+test "if her files are deleted during play, the next move saves and locks again" with scenarios {
+  on_new_machine(() => {
+    program = start_in_palace(3)
+    _ = press(program, "w")
+    remove_file("saves/palace-3.lock")
+    if each(true, false) { remove_file(file_of(3)) }
+    expect not press(program, "s").contains("NOT SAVED")
+    expect listed() == ["3: floor 1, step 2"] and is_open_elsewhere(3)
   })
 }

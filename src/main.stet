@@ -51,6 +51,7 @@ fn print_list() -> u8 {
 
 fn refuse(palace: Int, reason: Unavailable) -> u8 {
   io.print_error(match reason {
+    :open_elsewhere => "seven-rooms: palace {palace} is open in another terminal"
     :damaged(file) =>
       "seven-rooms: palace {palace}'s save is damaged. To begin afresh, delete {file}"
   })
