@@ -67,9 +67,24 @@ pub fn write(kept: Save) {
 }
 
 // The palaces that have a file, in rising order.
-pub fn palaces() -> List<Int> {
+fn palaces() -> List<Int> {
   names = io.list_names(home()) catch io.Error { reason: :missing | :not_folder, .. } { return [] }
   names.filter_map(name => palace_named(name)).sorted()
+}
+
+// The palaces that have a delivery, and when each was saved, with the latest first. Any that can't
+// be read is left out, since it can't be resumed.
+pub fn deliveries() -> List<(Int, Moment)> {
+  var found = List<(Int, Moment)>()
+  numbers = palaces() catch _ { return [] }
+  for palace in numbers {
+    contents = read(palace) catch _ { continue }
+    if contents is :whole(kept) and kept.delivery is some(delivery) {
+      found.push((palace, delivery.saved_at))
+    }
+  }
+
+  found.sorted_by(((_, saved_at)) => saved_at).reversed()
 }
 
 // A line for each palace with something saved.

@@ -65,6 +65,7 @@ test "--list says so if it can't read the folder" with scenarios {
   })
 }
 
-test "a number and --list exclude one another" with scenarios {
-  on_new_machine(() => { expect run_command("9 --list").exit_code == 2 })
+test "a number, --new and --list exclude one another" with scenarios {
+  arguments = each("9 --list", "9 --new", "--new --list", "--list --new 9")
+  on_new_machine(() => { expect run_command(arguments).exit_code == 2 })
 }

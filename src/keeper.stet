@@ -12,6 +12,8 @@ pub type Keeper {
   lock: folder.Lock?,
   // The delivery that this terminal resumed, or last saved.
   last: Delivery?,
+  // No delivery that this terminal knows of is dated later. It's none until the first save.
+  latest: Moment? = none,
 }
 
 // The palace's saved delivery isn't the one that she's playing.
@@ -30,14 +32,30 @@ pub fn open(palace: Int) -> (Keeper, App) fails Unavailable {
   (Keeper { visit: Random.below(Int.max_value()), lock, last: kept.delivery }, app)
 }
 
-// Opens the first palace that it can, from this number on.
-fn open_from(first: Int) -> (Keeper, App) {
+// Resumes the most recently saved delivery that it can.
+pub fn open_latest() -> (Keeper, App)? {
+  for (palace, _) in folder.deliveries() {
+    (keeper, app) = open(palace) catch _ { continue }
+
+    // Another terminal may have ended it meanwhile.
+    if app.is_just_back { return (keeper, app) }
+  }
+
+  none
+}
+
+// Opens the first palace that has nothing saved, from this number on.
+pub fn open_unplayed(first: Int) -> (Keeper, App) {
+  open_from(first, app => not app.is_just_back and app.earlier_best is none)
+}
+
+// Passes over each palace that's damaged, open in another terminal or not wanted.
+fn open_from(first: Int, is_wanted: fn(App) -> Bool) -> (Keeper, App) {
   var palace = first
   loop {
-    return open(palace) catch _ {
-      palace = palace +% 1
-      continue
-    }
+    opened = some(open(palace)) catch _ { none }
+    if take opened is some((keeper, app)) and is_wanted(app) { return (keeper, app) }
+    palace = palace +% 1
   }
 }
 
@@ -48,7 +66,7 @@ pub fn Keeper.play(edit self, edit app: App, input: Input) {
   if app.seed != was.seed {
     // This is the last chance for an ending that wasn't saved.
     is_saved = was.is_saved or @try_to_store(edit was)
-    (self, app) = open_from(app.seed)
+    (self, app) = open_from(app.seed, _ => true)
     app.is_saved = is_saved
   } else {
     app.is_saved = if needs_saving(was, app) { @try_to_store(edit app) } else { was.is_saved }
@@ -73,7 +91,7 @@ fn Keeper.store(edit self, edit app: App) {
   kept = read_whole(app.seed)
   if kept.delivery is some(found) and not @owns(found) { fail Overtaken {} }
   delivery = if app.game.is_in_progress() {
-    some(Delivery { game: app.game, saved_at: Clock.now(), visit: @visit })
+    some(Delivery { game: app.game, saved_at: @next_date(), visit: @visit })
   } else {
     none
   }
@@ -82,6 +100,15 @@ fn Keeper.store(edit self, edit app: App) {
   app.recall_best(kept.best)
   folder.write(Save { palace: app.seed, delivery, best: app.best() })
   @last = delivery
+}
+
+// A save is dated after the others, even if the clock has been set back since they were made.
+fn Keeper.next_date(edit self) -> Moment {
+  now = Clock.now()
+  latest = @latest else folder.deliveries().first()?.1 else now
+  date = max(now, latest + 1us)
+  @latest = date
+  date
 }
 
 // Takes a lock that couldn't be taken at first, or whose file has gone.

@@ -1,8 +1,9 @@
 // These tests play the real main on a simulated machine, and stop it and start it again.
 import server/scenarios {
-  HostProcess, main_host, read_file_bytes, remove_file, run_command, set_disk_fault, start_command,
-  wait, write_file,
+  HostProcess, main_host, move_clock, read_file_bytes, remove_file, run_command, set_disk_fault,
+  start_command, wait, write_file,
 }
+import system { FakeEnv }
 import unix { SignalKind }
 import ./folder { file_of, listed, on_new_machine }
 import ./link { resize, screen_of, start_in_palace }
@@ -54,7 +55,7 @@ test "after a kill she's back in the same rooms, with the same luck" with scenar
     left = press(first, "swdwaswaswdsaaaaasdsad")
     kill(first)
 
-    second = start("39")
+    second = start(each("39", ""))
     back = screen_of(second)
     expect back.contains("Steps 16") and back.contains("█ 30")
     expect back.contains("You're back in palace 39.") and game_part(back) == game_part(left)
@@ -138,7 +139,7 @@ test "a damaged save is refused and left as it is, until she deletes it" with sc
       expect listed() == ["3: floor 1, step 1", "10: damaged"]
     }
 
-    expect screen_of(start("3")).contains("You're back in palace 3.")
+    expect screen_of(start("")).contains("You're back in palace 3.")
     remove_file(file_of(10))
     _ = start_in_palace(10)
   })
@@ -349,5 +350,57 @@ test "if her files are deleted during play, the next move saves and locks again"
     if each(true, false) { remove_file(file_of(3)) }
     expect not press(program, "s").contains("NOT SAVED")
     expect listed() == ["3: floor 1, step 2"] and is_open_elsewhere(3)
+  })
+}
+
+test "with no number, each terminal resumes the latest delivery that's free" with scenarios {
+  clock_change = each(0s, -24h * 365)
+  on_new_machine(() => {
+    play_and_quit(9, win + "r" + win[..win.find_or_end('\r') + 1])
+    move_clock(clock_change)
+    play_and_quit(10, "w")
+    move_clock(clock_change)
+    play_and_quit(3, "w")
+    expect listed()
+      == ["3: floor 1, step 1", "9: floor 2, step 17, best 158", "10: floor 1, step 1"]
+
+    kill(start("9"))  // Only a move makes it the latest.
+    for palace in [3, 10, 9] {
+      expect screen_of(start("")).contains("back in palace {palace}.")
+    }
+
+    expect screen_of(start("")).contains(help_title)
+  })
+}
+
+test "the latest of two open terminals is the one that moved last" with scenarios {
+  on_new_machine(() => {
+    (first, second) = (start_in_palace(3), start_in_palace(10))
+    _ = press(first, "w")
+    _ = press(second, "wswsw")
+    _ = press(first, "s")
+    for program in [first, second] { kill(program) }
+    expect screen_of(start("")).contains("You're back in palace 3.")
+  })
+}
+
+test "--new begins another palace, and leaves her delivery alone" with scenarios {
+  on_new_machine(() => {
+    play_and_quit(3, "w")
+    program = start("--new")
+    expect screen_of(program).contains(help_title) and press(program, "\rw").contains("Steps 1")
+    expect listed().size == 2 and listed()[0] == "3: floor 1, step 1"
+  })
+}
+
+test "a random palace is never one that has something saved, or is open" with scenarios {
+  on_new_machine(() => {
+    play_and_quit(3, "w")
+    write_file(file_of(4), Save { palace: 4, best: 158 }.encode())
+    write_file(file_of(5), "")
+    _ = start_in_palace(6)
+    with Env = FakeEnv { vars: Map.of_pairs([("SEVEN_ROOMS_HOME", "saves")]) } {
+      expect main_host().run_function(() => open_unplayed(3).1.seed) == 7
+    }
   })
 }

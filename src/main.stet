@@ -13,9 +13,12 @@ import ./view
 
 // Carry a parcel to the Queen, through a palace where only seven rooms stay fixed.
 data Options {
-  seed: Int?,  // a number. The same palace and the same keys give the same game
+  seed: Int?,  // a number. With none, the delivery that was saved last is resumed
+  new: Bool,   // begin a random palace that has nothing saved
   list: Bool,  // print each palace that has something saved
-} where seed is none or not list, "a palace's number and --list exclude one another"
+}
+  where [seed is not none, new, list].count(is_given => is_given) <= 1,
+    "a palace's number, --new and --list exclude one another"
 
 Options is cli.Cli { seed as "PALACE" }
 
@@ -49,6 +52,8 @@ fn print_list() -> u8 {
   0
 }
 
+fn open_random() -> (Keeper, App) { keeper.open_unplayed(Random.below(random_seeds)) }
+
 fn refuse(palace: Int, reason: Unavailable) -> u8 {
   io.print_error(match reason {
     :open_elsewhere => "seven-rooms: palace {palace} is open in another terminal"
@@ -62,8 +67,12 @@ fn refuse(palace: Int, reason: Unavailable) -> u8 {
 fn main() -> u8 {
   options = cli.read<Options>("seven-rooms") catch e { return cli.report(e) }
   if options.list { return print_list() }
-  palace = options.seed else Random.below(random_seeds)
-  var (saver, app) = keeper.open(palace) catch reason { return refuse(palace, reason) }
+  var (saver, app) = match options.seed {
+    some(palace) => keeper.open(palace) catch reason { return refuse(palace, reason) }
+    none if options.new => open_random()
+    none => keeper.open_latest() else open_random()
+  }
+
   if not app.is_just_back { app.handle(:help) }
   ending = run_on_screen(edit saver, edit app) catch e {
     return io.report(1, "seven-rooms: can't use the terminal: {e}")
