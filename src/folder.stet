@@ -66,6 +66,9 @@ pub fn write(kept: Save) {
   if kept.is_empty() { io.remove(path) } else { io.save(path, kept.encode()) }
 }
 
+// Finishes any write that was killed, or failed, after its file was in place.
+pub fn sync() { io.sync(home()) }
+
 // The palaces that have a file, in rising order.
 fn palaces() -> List<Int> {
   names = io.list_names(home()) catch io.Error { reason: :missing | :not_folder, .. } { return [] }

@@ -28,6 +28,11 @@ pub fn open(palace: Int) -> (Keeper, App) fails Unavailable {
     none => App.new(palace)
   }
 
+  // She's about to see this game as saved, so a power cut mustn't take it back.
+  if app.is_just_back {
+    folder.sync() catch _ { app.is_saved = false }
+  }
+
   app.recall_best(kept.best)
   (Keeper { visit: Random.below(Int.max_value()), lock, last: kept.delivery }, app)
 }
@@ -67,7 +72,7 @@ pub fn Keeper.play(edit self, edit app: App, input: Input) {
     // This is the last chance for an ending that wasn't saved.
     is_saved = was.is_saved or @try_to_store(edit was)
     (self, app) = open_from(app.seed, _ => true)
-    app.is_saved = is_saved
+    if not is_saved { app.is_saved = false }
   } else {
     app.is_saved = if needs_saving(was, app) { @try_to_store(edit app) } else { was.is_saved }
   }

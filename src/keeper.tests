@@ -1,12 +1,15 @@
 // These tests play the real main on a simulated machine, and stop it and start it again.
 import server/scenarios {
-  HostProcess, main_host, move_clock, read_file_bytes, remove_file, run_command, set_disk_fault,
-  start_command, wait, write_file,
+  HostProcess, becomes_true, main_host, move_clock, power_loss, read_file_bytes, remove_file,
+  run_command, set_disk_fault, start_command, wait, write_file,
 }
 import system { FakeEnv }
 import unix { SignalKind }
 import ./folder { file_of, listed, on_new_machine }
+import ./game { Game }
 import ./link { resize, screen_of, start_in_palace }
+import ./save { holding }
+import ./view
 
 // The keys that win palace 9 in 158 steps, as in test/run.stet.
 const win = " waf2ddwwaf4f3f2dsasf7f2wss ww\r"
@@ -402,5 +405,67 @@ test "a random palace is never one that has something saved, or is open" with sc
     with Env = FakeEnv { vars: Map.of_pairs([("SEVEN_ROOMS_HOME", "saves")]) } {
       expect main_host().run_function(() => open_unplayed(3).1.seed) == 7
     }
+  })
+}
+
+// Presses each key in turn while anything may fail. `saves` has what --list should print before the
+// first key and after each. She may be left with any from the last that she was shown as saved.
+fn expect_no_shown_move_lost(program: HostProcess, keys: Str, saves: [Text]) {
+  var shown = 0, pressed = 0
+  simulate(() => {
+    while pressed < keys.size and program.exit_code() is none {
+      before = screen_of(program)
+      pressed += 1
+      program.type_text(keys[pressed - 1..pressed])
+      expect becomes_true(1m, () => screen_of(program) != before or program.exit_code() is not none)
+      seen = screen_of(program)
+      is_new = seen != before and seen.contains("Steps")
+      if is_new and not seen.contains("NOT SAVED") { shown = pressed }
+    }
+  })
+
+  power_loss()
+  expect saves[shown..pressed + 1].has(listed().join("\n"))
+}
+
+test "whatever fails, she loses no step that was shown as saved" with scenarios {
+  on_new_machine(() => {
+    saves: List<Text> = ["", "3: floor 1, step 1", "3: floor 1, step 2", "3: floor 1, step 3"]
+    expect_no_shown_move_lost(start_in_palace(3), "wsw", saves)
+  })
+}
+
+test "whatever fails, a win takes her delivery and gives her the best together" with scenarios {
+  on_new_machine(() => {
+    write_file(file_of(9), holding(9, game_after(9, win[..win.size - 1]), 160).encode())
+    saves: List<Text> = ["9: floor 3, step 158, best 160", "9: best 158"]
+    expect_no_shown_move_lost(start("9"), "\r", saves)
+  })
+}
+
+test "whatever fails, a loss that was shown as saved doesn't come back" with scenarios {
+  on_new_machine(() => {
+    write_file(file_of(3), holding(3, game_after(3, "w" + "ws".repeat(7))).encode())
+    expect_no_shown_move_lost(start("3"), "w", ["3: floor 1, step 15", ""])
+  })
+}
+
+fn game_after(palace: Int, keys: Str) -> Game {
+  var state = App.new(palace)
+  _ = view.frame_after(edit state, keys)
+  state.game
+}
+
+test "a game that was resumed as saved outlasts a power cut, though its save was cut short"
+    with scenarios {
+  on_new_machine(() => {
+    first = start_in_palace(3)
+    _ = press(first, "w")
+    simulate(except: [:power_loss], () => { _ = press(first, "s") })
+    first.signal(:kill)
+    back = screen_of(start("3"))
+    power_loss()
+    expect not back.contains("NOT SAVED")
+    expect listed() == ["3: floor 1, step {if back.contains("Steps 2") { 2 } else { 1 }}"]
   })
 }
