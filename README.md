@@ -5,8 +5,10 @@ forget is built afresh the next time you open its door. The stairs and the thron
 by luck: you force them, by holding the right rooms around a gap.
 
     stet build -o tmp/seven-rooms
-    tmp/seven-rooms       # a random palace
-    tmp/seven-rooms 9     # palace 9, where the same keys always give the same game
+    tmp/seven-rooms          # the delivery that you saved last, or else a random palace
+    tmp/seven-rooms 9        # palace 9, where the same keys always give the same game
+    tmp/seven-rooms --new    # a random palace that has nothing saved
+    tmp/seven-rooms --list   # each palace's delivery and best
 
 It needs a terminal of at least 80 by 24. In a smaller one the game pauses, and you can only quit.
 
@@ -17,6 +19,7 @@ It needs a terminal of at least 80 by 24. In a smaller one the game pauses, and 
 | f, then 1 to 7 | Forget a room on purpose. An eighth room asks for a number too |
 | Space | Pick up, put down or trade the parcel or a key |
 | Enter | Climb the stairs, open a gate, use a Mirror or deliver the parcel |
+| r, then y | Give up this delivery and begin the palace again |
 | Esc, ?, q | Cancel, help, quit |
 
 - The neighbor rules are beside the plan, and the odds behind each door are below it. Kinds that
@@ -33,6 +36,20 @@ It needs a terminal of at least 80 by 24. In a smaller one the game pauses, and 
   that arrives in pieces is lost, and may count as Esc.
 - rxvt ends an arrow with a small letter when Shift or Ctrl is held. If a slow link splits such a
   key, its a or d can't be told from a typed one, and walks. Use plain arrows there.
+
+## Saving
+Each palace keeps one unfinished delivery and your best, which is your fewest steps in a win. They're
+in the folder that SEVEN_ROOMS_HOME names, or else in `.seven-rooms` in your home folder.
+
+- From your first step, each move is saved before it's shown, so you can stop at any time. Starting
+  that palace resumes it, and so does reaching it with p after an ending.
+- Either ending removes the delivery, and so does giving it up. Your best stays.
+- If a save fails, you can play on, and the screen says "NOT SAVED" until a later move is saved.
+- A palace is open in one terminal at a time. Different palaces can be played at once.
+- A save that's cut short, altered or unreadable is damaged, and is left as it is. Delete its file,
+  such as `palace-9.save`, to begin that palace afresh. The `.lock` files beside the saves are empty.
+- Asking for an open or damaged palace by its number exits with 1. Otherwise it's passed over. Giving
+  more than one of a number, `--new` and `--list` exits with 2.
 
 ## What's proved
 For every palace and every order of moves:

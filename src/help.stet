@@ -14,29 +14,33 @@ const advice = """
   You won't stumble on the stairs. They only appear in a gap that shares walls
   with the right remembered rooms, doors or no doors. If another room is in that
   spot, step out, forget it on purpose and walk back in.
-
       ┌────────┐        ┌────────┐
       │Library │ Stairs │Kitchen │    Around a corner works too.
       └────────┘        └────────┘
-
   A step costs a sip of water, or two with the parcel. Wells refill the flask,
   and a step that you have no water for is your last, unless it reaches one.
   You carry one thing at a time, so put the parcel down while you explore.
   Upstairs, keys lie in Closets and Vaults. Mirrors lead to any room in mind.
   """
 
-const controls: [(Str, Str); 4] = [
+const saving = """
+  Each move is saved, and so is your best. Run seven-rooms again to resume. Add
+  a palace's number to pick one, --new for a fresh one, or --list for your saves.
+  """
+
+const controls: [(Str, Str); 5] = [
   ("arrows, wasd", "walk, or unlock a door with the iron key [i]"),
   ("f, then 1-7", "forget a room"),
   ("space", "pick up or put down the parcel [P] or a key"),
   ("enter", "climb, open a gate #, use a Mirror, deliver the parcel"),
+  ("r", "give up this delivery and begin again"),
 ]
 
 pub fn page(is_saved: Bool) {
   guide.heading("SEVEN ROOMS REMEMBERED", notice, is_saved)
   for line in story.lines() { ui.label(line) }
   ui.label("")
-  for line in advice.lines() { ui.label(line) }
+  for line in advice.lines() + saving.lines() { ui.label(line) }
   ui.label("")
   for (key, action) in controls {
     ui.styled_text([Run { text: key.pad_end(14), style: bold }, Run { text: action }], wraps: false)

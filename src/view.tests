@@ -192,6 +192,9 @@ test "the help fits the screen, and the key that closes it does nothing else" {
   var state = App.new(1)
   screen = render(edit state, "?")
   expect screen.contains("deliver the parcel") and screen.contains("enter play")
+  expect ["is saved", "give up this delivery", "--new", "--list"].all(
+    words => screen.contains(words)
+  )
   expect not screen.contains("…")
   expect render(edit state, "w").contains("Steps 0")
 }
