@@ -1,9 +1,11 @@
-// Plays a whole game in the built program, PROGRAM, on a terminal of its own.
+// Plays a whole game in the built program, PROGRAM, on a terminal of its own. It then plays the
+// same game again, and kills the program after every step but the last.
 import exec
-import net
-import settings
+import system
 import tasks
 import extra/tui
+import /src/app { App }
+import /src/keys
 
 // The keys that win each floor of palace 9, and what the screen then shows. They're the moves of
 // the player in src/courier.tests, so they change if the odds do.
@@ -22,40 +24,90 @@ const floors: [(Text, Text); 3] = [
   ),
 ]
 
-// Plays the program's output on `screen`, which is a terminal emulator, until that shows `text`.
-fn wait_for(terminal: net.Conn, edit screen: tui.Pane, text: Str) {
-  while not screen.frame(0).text().contains(text) {
-    output = tasks.limit_waits(10s, () => terminal.next()) catch _ { none }
-    _ = screen.push(output else panic("it didn't show {text}, but {screen.frame(0).text()}"))
-  }
+const last_line = "p play the next palace   r this one again   q quit"
+
+// `screen` is a terminal emulator.
+type Running { child: exec.Child, screen: tui.Pane }
+
+fn options(folder: system.Setting) -> exec.Start {
+  exec.Start { settings: [exec.EnvVar { name: "SEVEN_ROOMS_HOME", value: folder }] }
 }
 
-fn main() {
-  program = settings.program("PROGRAM") else panic("PROGRAM isn't set")
-  options = exec.Start {
+fn start(folder: system.Setting) -> Running {
+  program = Env.get("PROGRAM") else panic("PROGRAM isn't set")
+  on_terminal = exec.Start {
+    ..options(folder),
     input: :terminal,
     output: :terminal,
     rows: 24,
     columns: 80,
-    settings: [exec.EnvVar { name: "SEVEN_ROOMS_HOME", value: "saves" }],
     input_permit: exec.any_input(),
   }
 
-  :started(child) = exec.start("{program} 9", options) else panic("it didn't start")
-  terminal = Exec.stream(child, :input) else panic("it has no terminal")
-  var screen = tui.Pane.new(80, 24, 0)
-  wait_for(terminal, edit screen, "SEVEN ROOMS REMEMBERED")
-  terminal.add("\r".bytes)
-  wait_for(terminal, edit screen, "Steps 0")
-  for (keys, outcome) in floors {
-    terminal.add(keys.bytes)
-    wait_for(terminal, edit screen, outcome)
-  }
+  :started(child) = exec.start("{program} 9", on_terminal) else panic("it didn't start")
+  Running { child, screen: tui.Pane.new(80, 24, 0) }
+}
 
-  wait_for(terminal, edit screen, "The Queen unwraps her parcel.")
+fn Running.text(self) -> Text { @screen.frame(0).text() }
+
+// Presses these keys, and plays the program's output on the screen until that shows `text`.
+fn Running.press(edit self, presses: Str, text: Str) {
+  terminal = Exec.stream(@child, :input) else panic("it has no terminal")
+  terminal.add(presses.bytes)
+  while not @text().contains(text) {
+    output = tasks.limit_waits(10s, () => terminal.next()) catch _ { none }
+    _ = @screen.push(output else panic("it didn't show {text}, but {@text()}"))
+  }
+}
+
+fn start_afresh(folder: system.Setting) -> Running {
+  var running = start(folder)
+  running.press("", "SEVEN ROOMS REMEMBERED")
+  running.press("\r", "Steps 0")
+  running
+}
+
+// Returns the last screen.
+fn play_through() -> Text {
+  var running = start_afresh("unbroken")
+  for (presses, outcome) in floors { running.press(presses, outcome) }
+  running.press("", "The Queen unwraps her parcel.")
+  running.press("", last_line)
+  terminal = Exec.stream(running.child, :input) else panic("it has no terminal")
   terminal.add("q".bytes)
 
   // Read to the end, since it can't end while the terminal's buffer is full.
   while tasks.limit_waits(10s, () => terminal.next()) is not none {}
-  if not exec.wait_for_end(child) is :exited(0) { panic("it didn't end cleanly") }
+  if not exec.wait_for_end(running.child) is :exited(0) { panic("it didn't end cleanly") }
+  running.text()
+}
+
+// `model` is only there to say which keys are steps. Returns the last screen.
+fn play_with_kills() -> Text {
+  var running = start_afresh("killed"), model = App.new(9), presses = ""
+  for key in floors.map(floor => floor.0).join("").chars {
+    steps = model.game.steps
+    event = tui.Event.key(if key == '\r' { :enter } else { :char(key) }, :plain)
+    model.handle(keys.input_for(event) else panic("{key} means nothing"))
+    presses.push_char(key)
+    if model.game.steps == steps or model.game.steps == 158 { continue }
+
+    status = "Steps {model.game.steps} "
+    running.press(replace(edit presses, ""), status)
+    _ = exec.stop(running.child, :kill, 10s)
+    running = start("killed")
+    running.press("", status)
+  }
+
+  running.press(presses, last_line)
+  running.text()
+}
+
+fn main() {
+  (unbroken, killed) = (play_through(), play_with_kills())
+  if killed != unbroken or not killed.contains("░ 22 ") { panic("it ended at {killed}") }
+
+  program = Env.get("PROGRAM") else panic("PROGRAM isn't set")
+  listed = exec.output("{program} --list", options("killed"), timeout: 10s)
+  if listed != "9: best 158\n" { panic("it listed {listed}") }
 }
