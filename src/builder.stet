@@ -4,13 +4,20 @@ import ./room { Door, Doors, Floor, Item, Kind, Place, Room, RoomNumber, Rooms, 
 import ./rules { Chance, obeys_rules }
 
 // Each door is the same from both sides, and none leads out of the palace.
+// The sides are named one by one so that a saved game can be tested against this as it's read.
 pub spec fn doors_match(rooms: Rooms, place: Place, doors: Doors) -> Bool {
-  every side: Side {
-    match place.next(side) {
-      none => doors.on(side) == :wall
-      some(next) => if rooms.get(next) is some(neighbor) {
-        doors.on(side) == neighbor.doors.on(opposite(side))
-      }
+  door_matches(rooms, place, :north, doors.north)
+    and door_matches(rooms, place, :east, doors.east)
+    and door_matches(rooms, place, :south, doors.south)
+    and door_matches(rooms, place, :west, doors.west)
+}
+
+spec fn door_matches(rooms: Rooms, place: Place, side: Side, door: Door) -> Bool {
+  match place.next(side) {
+    none => door == :wall
+    some(next) => match rooms.get(next) {
+      some(neighbor) => door == neighbor.doors.on(opposite(side))
+      none => true
     }
   }
 }

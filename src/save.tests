@@ -1,7 +1,7 @@
 import random
 import ./app { App, Input, playing }
 import ./game { staged }
-import ./room { Floor, Place, Side }
+import ./room { Floor, Place, Side, opposite }
 
 pub fn holding(palace: Int, game: Game, best: Size? = none) -> Save {
   Save { palace, delivery: Delivery { game, saved_at: Moment.epoch(), visit: 1 }, best }
@@ -57,6 +57,14 @@ test "a game that breaks a rule isn't read, even with the right checksum" {
       game = decode(forged, 3)?.delivery?.game else continue
       expect game.rooms.has(game.place) and game.water <= 30 and game.steps > 0
       expect Set.of(game.rooms.values().map(room => room.number)).size == game.rooms.size
+      expect game.rooms.all((place, room) => {
+        Side.all.all(side => match place.next(side) {
+          some(next) => not game.rooms.has(next)
+            or game.rooms[next].doors.on(opposite(side)) == room.doors.on(side)
+          none => room.doors.on(side) == :wall
+        })
+      })
+
       places.add(game.place)
     }
   }
