@@ -57,7 +57,11 @@ pub type App {
 
 pub fn App.new(seed: Int) -> App { App { seed, game: Game.new(seed) } }
 
-pub fn App.resumed(seed: Int, game: Game) -> App { App { seed, game, is_just_back: true } }
+pub fn App.resumed(seed: Int, game: Game) -> App {
+  claim identical(result.game, game) and result.mode is :exploring
+
+  App { seed, game, is_just_back: true }
+}
 
 // Her best in this palace, counting this game if she has won it.
 pub fn App.best(self) -> Size? {
@@ -143,6 +147,9 @@ pub fn App.handle(edit self, input: Input) {
   } else if @mode is :confirming_restart or old @mode is :confirming_restart {
     identical(@game, old @game)
   }
+
+  // **Her steps are never taken from her** unless the game has ended or she has given it up.
+  claim if goes_on { @game.steps >= old @game.steps }
 
   // **The end is the end.** All that can change the game then is beginning again.
   claim if old @game.ending is not none and input is not :play_on | :retry {

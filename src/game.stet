@@ -184,8 +184,13 @@ pub fn Game.here(self) -> Room { @rooms[@place] }
 
 pub fn Game.is_in_progress(self) -> Bool { @steps > 0 and @ending is none }
 
-// `==` can't compare the luck that's to come, but the bytes that are saved have it.
-pub fn Game.is_same_as(self, other: Game) -> Bool { bytes.encode(self) == bytes.encode(other) }
+// `==` can't compare an Rng, so this goes field by field.
+pub fn Game.is_same_as(self, other: Game) -> Bool {
+  (@rooms == other.rooms and @floor == other.floor and @place == other.place)
+    and (@hand == other.hand and @has_ever_lost_parcel == other.has_ever_lost_parcel)
+    and (@steps == other.steps and @water == other.water and @ending == other.ending)
+    and @rng.stand_in() == other.rng.stand_in()
+}
 
 // An item that isn't within reach was never found, or was forgotten with its room.
 pub fn Game.is_within_reach(self, item: Item) -> Bool {

@@ -1,7 +1,8 @@
 // Opens a palace, and keeps its save in step with the game.
 import io
-import ./app { App, Input }
+import ./app { App, Input, is_no_worse }
 import ./folder
+import ./game { Game }
 import ./save { Delivery, Save }
 
 pub type Unavailable = open_elsewhere | damaged(file: Text)
@@ -66,6 +67,17 @@ fn open_from(first: Int, is_wanted: fn(App) -> Bool) -> (Keeper, App) {
 
 // Makes a move, and returns once it's saved, so that the screen is never ahead of the save.
 pub fn Keeper.play(edit self, edit app: App, input: Input) {
+  // **From her first step, a move that changes the game is written, or else marked as not saved.**
+  claim if old app.game.ending is none
+      and (old app.game.steps > 0 or app.game.steps > 0)
+      and looks_different(old app.game, app.game)
+      and app.is_saved {
+    last folder.write(kept) returned _ and is_save_of(kept, app)
+  }
+
+  // The mark only goes when something is written.
+  claim if app.is_saved and not old app.is_saved { folder.write returned _ }
+
   var was = copy app
   app.handle(input)
   if app.seed != was.seed {
@@ -92,14 +104,18 @@ fn Keeper.try_to_store(edit self, edit app: App) -> Bool {
 }
 
 fn Keeper.store(edit self, edit app: App) {
+  claim identical(app.game, old app.game) and app.seed == old app.seed
+  claim if succeeds { last folder.write(kept) returned _ and is_save_of(kept, app) }
+
   if @lock?.guards(app.seed) != true { @lock_late(app.seed) }
-  kept = read_whole(app.seed)
-  if kept.delivery is some(found) and not @owns(found) { fail Overtaken {} }
   delivery = if app.game.is_in_progress() {
     some(Delivery { game: app.game, saved_at: @next_date(), visit: @visit })
   } else {
     none
   }
+
+  kept = read_whole(app.seed)
+  if kept.delivery is some(found) and not @owns(found) { fail Overtaken {} }
 
   // The save may have a best that couldn't be read when the palace was opened.
   app.recall_best(kept.best)
@@ -141,4 +157,24 @@ fn read_whole(palace: Int) -> Save {
     :whole(kept) => kept
     :damaged(file) => fail Unavailable.damaged(file)
   }
+}
+
+// It has her game if that's under way, and no delivery otherwise. A win counts toward its best.
+spec fn is_save_of(kept: Save, app: App) -> Bool {
+  game = app.game
+  has_her_game = match kept.delivery {
+    some(delivery) => identical(delivery.game, game) and game.steps > 0 and game.ending is none
+    none => game.steps == 0 or game.ending is not none
+  }
+
+  kept.palace == app.seed
+    and has_her_game
+    and is_no_worse(kept.best, app.earlier_best)
+    and (game.ending != :delivered or is_no_worse(kept.best, game.steps))
+}
+
+spec fn looks_different(was: Game, now: Game) -> Bool {
+  (was.floor, was.place, was.hand, was.steps, was.water, was.ending)
+      != (now.floor, now.place, now.hand, now.steps, now.water, now.ending)
+    or was.rooms != now.rooms
 }

@@ -6,10 +6,18 @@ import io
 import screen_io { ScreenIo }
 import terminal
 import extra/term_ui as ui
-import ./app { App }
+import ./app { App, is_no_worse }
 import ./folder
 import ./keeper { Keeper, Unavailable }
 import ./view
+
+// **A damaged save is never written or removed, and a best never gets worse.** Whatever the program
+// writes takes the place of a save that it has just read whole.
+claim before folder.write(now) {
+  last folder.read(now.palace) returned :whole(was) and is_no_worse(now.best, was.best)
+}
+
+claim never uses files except [files.read, folder.write, folder.lock, folder.sync]
 
 // Carry a parcel to the Queen, through a palace where only seven rooms stay fixed.
 data Options {

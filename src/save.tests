@@ -17,11 +17,11 @@ test "a game that's read back is the same, and goes on as if it had never stoppe
     var unbroken = playing(staged(floor, seed))
     save = holding(seed, unbroken.game, 158)
     read_back = decode(save.encode(), seed) else panic("it wasn't read")
-    expect read_back.best == 158
+    expect read_back.best == 158 and read_back.encode() == save.encode()
 
     var resumed = playing(read_back.delivery?.game else panic("it has no delivery"))
     for _ in 0..60 {
-      expect resumed.game.is_same_as(unbroken.game) and resumed.game.rooms == unbroken.game.rooms
+      expect resumed.game.is_same_as(unbroken.game)
       input = inputs[dice.below(inputs.size)]
       unbroken.handle(input)
       resumed.handle(input)
