@@ -52,7 +52,7 @@ in the folder that SEVEN_ROOMS_HOME names, or else in `.seven-rooms` in your hom
   more than one of a number, `--new` and `--list` exits with 2.
 
 ## What's proved
-For every palace and every order of moves:
+For every palace and every order of moves, where giving up counts as ending a game:
 - A game begins at a Well, with the parcel in your hand and a full flask. Each later floor begins in
   a bare Hall, with no other room in mind.
 - You remember at most seven rooms, each with a number of its own. During a game, one only leaves
@@ -80,13 +80,22 @@ For every palace and every order of moves:
 - Help and quitting work during any question, and after the end. Opening or closing the help never
   changes the game. After the end, you can begin again.
 - The move that a capital W, A, S or D makes changes neither the game nor a question about a room.
-- No move crashes or hangs the game, short of 2^56 steps.
+- No move crashes or hangs the game, short of 2^56 steps. That leaves out saving it.
+- The move that r makes asks wherever q would, except in the help. Only a yes gives up, and that
+  begins the same palace again.
+- A resumed game has no question open, and meets the rules above on what rooms, doors and items can
+  be. Those are checked each time a save is read, and one that breaks them is refused.
+- From your first step, a move that changes your rooms, place, hand, steps, water or ending returns
+  with just that game written, or else marked as not saved. An ending or giving up writes no delivery,
+  and a win writes a best of at most its steps. The mark only goes when something is written.
+- A save is only replaced or removed after it was read whole, and never with a worse best. Telling a
+  whole save from a damaged one is only tested.
 
 ## Where the proofs stop
-They cover `App.handle`, which takes one move, such as "north" or "yes", and gives the next state.
-They don't cover turning a key into a move, or drawing that state. So it's proved that the game waits
-for a yes, and only tested that the warning is on the screen. It isn't proved that every palace can
-be won.
+They cover `App.handle`, which takes one move, such as "north" or "yes", and gives the next state,
+and `Keeper.play`, which decides what to save. They don't cover the files, choosing a palace,
+turning a key into a move, or drawing the state. So it's proved that the game waits for a yes, and
+only tested that the warning is on the screen. It isn't proved that every palace can be won.
 
 ## What's only tested
 - **The screen.** Tests read it back on all three floors, in games that are staged to have locks,
@@ -98,15 +107,20 @@ be won.
 - **The keys:** each is one move, and the screen makes no move of its own. However an arrow's bytes
   are split, it takes you where it points or nowhere (but for the limit on rxvt, above). In a
   terminal that's too small, no move is made but quitting. At any size, q asks before it ends a game
-  in progress, and a yes only answers a question that's on the screen.
+  in progress, and a yes only answers a question that's on the screen. That goes for r's too.
+- **The files.** A save reads back as the same game, which goes on to build the same rooms. One that's
+  cut short, or has any byte changed, is refused. On a simulated machine, kills, power cuts and disk
+  faults during a save lose nothing that was shown without "NOT SAVED". The locks, `--list`, which
+  palace opens, and that one terminal never saves over another's delivery are tested there too.
 - **The odds:** rooms come up about as often as a door's line says. Toward a gap, a Hall always has a
   door, a Closet never, and other rooms about two times in three. Upstairs, about one in eight is
   locked.
 - **That the game can be won.** A simple scripted player wins about half of its games, and can finish
-  each floor after losing the parcel there. test/run.stet plays a recorded game in the built program.
+  each floor after losing the parcel there. test/run.stet plays a recorded game in the built program,
+  and again with a kill after each step.
 
 In the code that draws the screen, indexes and arithmetic that the compiler can't prove safe are
-checked at run time.
+checked at run time. If one failed, the program would end, with your last move saved.
 
 ## The code
 | In src/ | What it has |
@@ -115,7 +129,10 @@ checked at run time.
 | rules.stet, builder.stet | The neighbor rules, and building a room by them |
 | game.stet | The courier's state and actions |
 | app.stet, keys.stet | Inputs, and the questions that the game asks |
+| save.stet, folder.stet | A save's bytes, and the files and locks in the folder |
+| keeper.stet | Opening a palace, and saving each move |
 | view.stet, plan.stet, guide.stet, help.stet, styles.stet | The screen |
 | courier.tests | The scripted player |
 | link.tests | The whole program, on a simulated terminal that's slow or resized |
+| keeper.tests | The whole program, stopped and started again, in several terminals or on a bad disk |
 | screen.tests, truth.tests | Reading the screen back, and comparing it with the game |
