@@ -1,8 +1,8 @@
 # Notes
 
 ## Open questions
-- **Should q ask at an ending that says "NOT SAVED"?** It quits at once, since the ticket leaves when
-  it asks alone. That loses a best that couldn't be saved, and the delivery's last good save stays.
+- **Should q also try to save once more away from an ending?** If r can't save an ending either, the
+  new game says "NOT SAVED" at step 0. q then quits without trying, and a best that wasn't saved is lost.
 
 ## Rules that must always hold
 1. I never hold more than seven rooms in mind, and on a floor I only forget the ones that I choose.
@@ -27,6 +27,10 @@
 16. A saved delivery only goes by its ending or my yes to giving it up, and a best never gets worse.
 17. A damaged save is never played, overwritten or removed, and it affects no other palace.
 18. A palace is open in one terminal at a time.
+19. Forgetting a room with f and pressing u at once always leaves my rooms as they were, and play
+    without u then goes on as if I'd never forgotten it.
+20. u never moves me, costs a step or a sip, or changes what's in my hand.
+21. Without u, the same palace and moves build the same rooms as they did before there was a u.
 
 ## Other rules
 - A floor is five rooms by five. The first begins at a Well, and the others in a Hall with a full flask.
@@ -45,6 +49,17 @@
   be forced, or else just the kinds that could come, and no percentages. Choices with the same outcome
   share a line, in rising order, and the lines are in the order of their lowest numbers. It all fits
   in 80 by 24, with the key hints beside the question, and any message on the bottom line.
+- u brings back the room that she last forgot with f, once, in its place and as it was. It has its old
+  number, or else the lowest free one. The message is "You remember the Well again.", with its kind.
+- A room that's forgotten to enter an eighth can't be brought back, and doesn't count as the last one.
+- Climbing or beginning again drops that room, but stopping and resuming doesn't. With none, u says
+  "There's nothing to bring back."
+- u says "That room won't come back to you.", and changes nothing, if another room is in its place,
+  she has seven in mind, its doors don't match a neighbor's, it would stand beside a kind that it
+  never may, or what lay in it has turned up elsewhere.
+- A room that comes back isn't a new one, so the recipes have no say: it can fill a gap that's forced
+  to be something else. A parcel that comes back with it wasn't lost, as far as the Queen can smell.
+- At any question, in the help, after an ending and in a small terminal, u does what Space does there.
 - A recipe that would put a room beside its twin is passed over for the next one that fits.
 - Doors are only locked on floors 2 and 3. An unlocked door stays open while either side is remembered.
 - Keys aren't used up, and can't be taken upstairs, since the parcel has to be in her hand.
@@ -74,8 +89,9 @@
 - A palace's best is its fewest steps in a win. The ending adds "That's your best here." for a first
   win or a strictly better one, and otherwise "Your best here is 158 steps.", if there is one.
 - After a failed save, every game screen and the help say "NOT SAVED" until a later move is saved.
-  Only a move that changes the game tries again. So do r and p after an ending that wasn't saved. If
-  that fails too, r keeps the best for the next save, but p leaves it behind, and the mark stays.
+  Only a move that changes the game tries again. So do r, p and q after an ending that wasn't saved.
+  If that fails too, r keeps the best for the next save, but p leaves it behind, and the mark stays.
+  q doesn't ask there, and quits with exit code 0 either way.
 - A save that's damaged while its palace is open is left alone too, and the game says "NOT SAVED".
 - If the folder can't be used, a palace opens all the same, and can't keep other terminals out until
   it's saved. If another terminal has it by then, or has changed its delivery, that one wins, and
