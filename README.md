@@ -44,7 +44,8 @@ in the folder that SEVEN_ROOMS_HOME names, or else in `.seven-rooms` in your hom
 - From your first step, each move is saved before it's shown, so you can stop at any time. Starting
   that palace resumes it, and so does reaching it with p after an ending.
 - Either ending removes the delivery, and so does giving it up. Your best stays.
-- If a save fails, you can play on, and the screen says "NOT SAVED" until a later move is saved.
+- If a save fails, you can play on, and the screen says "NOT SAVED" until a later move is saved. At an
+  ending that says so, r, p and q each try once more.
 - A palace is open in one terminal at a time. Different palaces can be played at once.
 - A save that's cut short, altered or unreadable is damaged, and is left as it is. Delete its file,
   such as `palace-9.save`, to begin that palace afresh. The `.lock` files beside the saves are empty.

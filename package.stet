@@ -5,3 +5,7 @@ limits src/main.stet
   may edit $SEVEN_ROOMS_HOME, $HOME/.seven-rooms
   may run nothing
   only src/folder may use files
+
+// This script moves a folder of saves aside while the program is running.
+limits test/run.stet
+  only src/folder, test/run may use files

@@ -91,6 +91,8 @@ pub fn Keeper.play(edit self, edit app: App, input: Input) {
 }
 
 fn needs_saving(was: App, now: App) -> Bool {
+  // Quitting is the last chance for an ending that wasn't saved.
+  if now.mode is :finished and now.game.ending is not none { return not was.is_saved }
   if now.game.is_same_as(was.game) { return false }
 
   // Beginning again after an ending changes nothing in the save, unless that ending isn't in it.

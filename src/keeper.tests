@@ -208,6 +208,40 @@ test "r and p try again to save an ending, and the mark stays if they can't" wit
   })
 }
 
+test "q tries again to save an ending, and quits without asking whether or not it can"
+    with scenarios {
+  (is_mended, keys, columns) = (each(true, false), each("q", "?q"), each(80, 60))
+  on_new_machine(() => {
+    program = start_in_palace(3)
+    _ = press(program, "w")
+    deny_folder(true)
+    ended = press(program, "ws".repeat(9))
+    expect ended.contains("Your flask is dry.") and ended.contains("NOT SAVED")
+    deny_folder(not is_mended)
+    _ = resize(program, columns, 24)
+    _ = press(program, keys)
+    expect program.wait_for_exit(1s) == 0
+    deny_folder(false)
+    power_loss()
+    expect listed() == if is_mended { [] } else { ["3: floor 1, step 1"] }
+  })
+}
+
+test "q writes nothing at an ending that was saved, or in a game that hasn't ended" with scenarios {
+  (keys, is_saved) = each(("ws".repeat(9), true), ("s", false))
+  on_new_machine(() => {
+    program = start_in_palace(3)
+    _ = press(program, "w")
+    deny_folder(not is_saved)
+    expect press(program, keys).contains("NOT SAVED") != is_saved
+    deny_folder(false)
+    changes = main_host().edit_disk(disk => disk.changes_tried)
+    _ = press(program, "qy")
+    expect program.wait_for_exit(1s) == 0
+    expect main_host().edit_disk(disk => disk.changes_tried) == changes
+  })
+}
+
 test "a best is her fewest steps in a win, and outlasts a loss and giving up" with scenarios {
   on_new_machine(() => {
     program = start_in_palace(9)

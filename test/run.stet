@@ -1,6 +1,8 @@
 // Plays a whole game in the built program, PROGRAM, on a terminal of its own. It then plays the
-// same game again, and kills the program after every step but the last.
+// same game again, and kills the program after every step but the last. The third time, the folder
+// of saves is away when she wins.
 import exec
+import io
 import system
 import tasks
 import extra/tui
@@ -67,18 +69,28 @@ fn start_afresh(folder: system.Setting) -> Running {
   running
 }
 
+fn Running.quit(self) {
+  terminal = Exec.stream(@child, :input) else panic("it has no terminal")
+  terminal.add("q".bytes)
+
+  // Read to the end, since it can't end while the terminal's buffer is full.
+  while tasks.limit_waits(10s, () => terminal.next()) is not none {}
+  if not exec.wait_for_end(@child) is :exited(0) { panic("it didn't end cleanly") }
+}
+
+fn expect_best_listed(folder: system.Setting) {
+  program = Env.get("PROGRAM") else panic("PROGRAM isn't set")
+  listed = exec.output("{program} --list", options(folder), timeout: 10s)
+  if listed != "9: best 158\n" { panic("it listed {listed}") }
+}
+
 // Returns the last screen.
 fn play_through() -> Text {
   var running = start_afresh("unbroken")
   for (presses, outcome) in floors { running.press(presses, outcome) }
   running.press("", "The Queen unwraps her parcel.")
   running.press("", last_line)
-  terminal = Exec.stream(running.child, :input) else panic("it has no terminal")
-  terminal.add("q".bytes)
-
-  // Read to the end, since it can't end while the terminal's buffer is full.
-  while tasks.limit_waits(10s, () => terminal.next()) is not none {}
-  if not exec.wait_for_end(running.child) is :exited(0) { panic("it didn't end cleanly") }
+  running.quit()
   running.text()
 }
 
@@ -103,11 +115,25 @@ fn play_with_kills() -> Text {
   running.text()
 }
 
+fn win_with_folder_away() {
+  var running = start_afresh("moved")
+  presses = floors.map(floor => floor.0).join("")
+  running.press(presses.trim_suffix("\r"), "Steps 158 ")
+  io.rename("moved", "aside")
+  io.save("moved", "a plain file")
+  running.press("\r", last_line)
+  if not running.text().contains("NOT SAVED") { panic("it ended at {running.text()}") }
+
+  io.remove("moved")
+  io.rename("aside", "moved")
+  running.quit()
+}
+
 fn main() {
   (unbroken, killed) = (play_through(), play_with_kills())
   if killed != unbroken or not killed.contains("░ 22 ") { panic("it ended at {killed}") }
+  expect_best_listed("killed")
 
-  program = Env.get("PROGRAM") else panic("PROGRAM isn't set")
-  listed = exec.output("{program} --list", options("killed"), timeout: 10s)
-  if listed != "9: best 158\n" { panic("it listed {listed}") }
+  win_with_folder_away()
+  expect_best_listed("moved")
 }
