@@ -131,6 +131,13 @@ fn roll_door(kind: Kind, floor: Floor, edit rng: Rng) -> Door {
   if floor is not :ground and rng.below(100) < lock_percent { :locked } else { :open }
 }
 
+// Says whether a room with these doors could stand here, among these neighbors.
+pub fn doors_fit(rooms: Rooms, place: Place, doors: Doors) -> Bool {
+  claim result == doors_match(rooms, place, doors)
+
+  Side.all.all(side => fit_door(rooms, place, side, doors.on(side)) == doors.on(side))
+}
+
 // Chance only gets its wish where there's a gap on the other side.
 fn fit_door(rooms: Rooms, place: Place, side: Side, wish: Door) -> Door {
   next = place.next(side) else return :wall

@@ -15,6 +15,14 @@ type Sips = Int where 0 <= it <= flask_size
 
 pub type Ending = parched | delivered
 
+// A room that she forgot on purpose, as it was then.
+pub data Forgotten {
+  place: Place,
+  room: Room,
+  // What `has_ever_lost_parcel` was just before.
+  had_lost_parcel: Bool,
+}
+
 pub type Game {
   pub readonly rooms: Rooms,
   pub readonly floor: Floor = :ground,
@@ -25,6 +33,8 @@ pub type Game {
   pub readonly water: Sips = flask_size,
   pub readonly ending: Ending? = none,
   rng: Rng,
+  // The one room that she can try to bring back.
+  pub readonly forgotten: Forgotten? = none,
 }
   // **Seven rooms.** She remembers at most seven, and one is the room that she's in.
   claim @rooms.size <= 7 and @rooms.has(@place)
@@ -50,21 +60,9 @@ pub type Game {
     }
   }
 
-  // Every staircase leads somewhere, and the Queen is on the top floor.
-  claim every _, room in @rooms {
-    room.kind != if @floor == :top { :stairs } else { :throne }
-  }
-
-  // **No lock without a key.** Each lock is on a floor where its key turns up.
-  claim every _, room in @rooms { @floor != :ground or not has_locked_door(room.doors) }
-  claim every _, room in @rooms {
-    room.gate is none
-      or (@floor == :middle and room.kind == :stairs and room.gate == :iron_key)
-      or (@floor == :top and room.kind == :throne and room.gate == :gold_key)
-  }
-
-  // **Never walled in.**
-  claim every _, room in @rooms { has_open_door(room) }
+  // Each room is one that this floor can have, and so is the one that may come back.
+  claim every _, room in @rooms { suits_floor(room, @floor) }
+  claim if @forgotten is some(last) { suits_floor(last.room, @floor) }
 
   // **Remembered rooms stay fixed,** whatever she does on a floor.
   claim every method {
@@ -75,8 +73,8 @@ pub type Game {
     }
   }
 
-  // **A new room obeys the rules,** whichever method builds it.
-  claim every method {
+  // **A new room obeys the rules,** whichever method builds it. One that comes back isn't new.
+  claim every method except [bring_back] {
     every place, room in @rooms {
       if @floor == (old self).floor and not (old self).rooms.has(place) {
         obeys_rules((old self).rooms, @floor, place, room.kind)
@@ -85,7 +83,7 @@ pub type Game {
   }
 
   // **Nothing is lost for good.** On every floor, what she needs is in the next room of its kind.
-  claim every method {
+  claim every method except [bring_back] {
     every place, room in @rooms {
       if @floor == (old self).floor and not (old self).rooms.has(place) {
         room.item == item_due(old self, room.kind)
@@ -105,6 +103,20 @@ pub type Game {
 
 // A game is only read back if it meets the claims above, so they hold of a resumed one too.
 pub Game is Bytes
+
+spec fn suits_floor(room: Room, floor: Floor) -> Bool {
+  // Every staircase leads somewhere, and the Queen is on the top floor.
+  is_right_kind = room.kind != if floor == :top { :stairs } else { :throne }
+
+  // **No lock without a key.** Each lock is on a floor where its key turns up.
+  has_right_locks = floor != :ground or not has_locked_door(room.doors)
+  has_right_gate = room.gate is none
+    or (floor == :middle and room.kind == :stairs and room.gate == :iron_key)
+    or (floor == :top and room.kind == :throne and room.gate == :gold_key)
+
+  // **Never walled in.**
+  is_right_kind and has_right_locks and has_right_gate and has_open_door(room)
+}
 
 // All that can happen to a room is that she trades what's in her hand for what's in it, or opens
 // one of its locks with the right key.
@@ -171,6 +183,8 @@ pub table Refusal | message: Str {
   nothing_to_take | "There's nothing here to pick up."
   needs_parcel    | "You need to have the parcel in your hand."
   nothing_to_use  | "There's nothing here to use."
+  none_forgotten  | "There's nothing to bring back."
+  gone_for_good   | "That room won't come back to you."
 }
 
 pub fn Game.new(seed: Int) -> Game {
@@ -189,7 +203,7 @@ pub fn Game.is_same_as(self, other: Game) -> Bool {
   (@rooms == other.rooms and @floor == other.floor and @place == other.place)
     and (@hand == other.hand and @has_ever_lost_parcel == other.has_ever_lost_parcel)
     and (@steps == other.steps and @water == other.water and @ending == other.ending)
-    and @rng.stand_in() == other.rng.stand_in()
+    and (@rng.stand_in() == other.rng.stand_in() and @forgotten == other.forgotten)
 }
 
 // An item that isn't within reach was never found, or was forgotten with its room.
@@ -321,7 +335,8 @@ fn Game.step_to(edit self, place: Place) {
   }
 }
 
-pub fn Game.forget(edit self, place: Place) {
+// If `may_come_back`, this room takes the place of any other that she could have brought back.
+pub fn Game.forget(edit self, place: Place, may_come_back: Bool = false) {
   claim succeeds == ((old @rooms).has(place) and place != old @place)
   claim if succeeds { not @rooms.has(place) } else { identical(self, old self) }
   claim every other: Place {
@@ -330,7 +345,33 @@ pub fn Game.forget(edit self, place: Place) {
 
   if place == @place { fail Refusal.standing_there }
   room = @rooms.swap_remove(place) else fail Refusal.not_remembered
+  if may_come_back {
+    @forgotten = Forgotten { place, room, had_lost_parcel: @has_ever_lost_parcel }
+  }
+
   if room.item == :parcel { @has_ever_lost_parcel = true }
+}
+
+// Takes back her last forgetting, and returns the room's kind.
+pub fn Game.bring_back(edit self) -> Kind {
+  claim if fails { identical(self, old self) }
+
+  Forgotten { place, room, had_lost_parcel } = @forgotten else fail Refusal.none_forgotten
+  if not @has_space_for(place, room) { fail Refusal.gone_for_good }
+  number = if @place_of(room.number) is none { room.number } else { free_number(@rooms) }
+  @rooms[place] = Room { ..room, number }
+  if room.item == :parcel { @has_ever_lost_parcel = had_lost_parcel }
+  @forgotten = none
+  room.kind
+}
+
+// A room only comes back as it was, and no other is changed to suit it.
+fn Game.has_space_for(self, place: Place, room: Room) -> Bool {
+  @rooms.size < memory_size
+    and not @rooms.has(place)
+    and builder.doors_fit(@rooms, place, room.doors)
+    and not rules.is_banned(@rooms, place, room.kind)
+    and not (room.item is some(item) and @is_within_reach(item))
 }
 
 // She has one free hand, so picking a thing up, putting it down and trading it are all one action.
@@ -367,6 +408,7 @@ pub fn Game.use_room(edit self) {
 fn Game.climb(edit self) {
   @floor = floor_above(@floor) else panic("the top floor has no stairs")
   @rooms = only_room(@place, :hall)
+  @forgotten = none
   @water = flask_size
   @steps = one_more_step(@steps)
 }

@@ -274,6 +274,35 @@ test "a gate opens only to its own key, and the parcel is needed after that" {
   expect game.use_room() fails :needs_parcel
 }
 
+test "any room that's brought back at once is as it was, and so is the rest of the game" {
+  (floor, has_lost_parcel) = (each(Floor.all), each(true, false))
+  for seed in 0..200 {
+    was = Game { ..staged(floor, seed), has_ever_lost_parcel: has_lost_parcel }
+    for place in was.rooms.keys().filter(place => place != was.place) {
+      var game = copy was
+      game.forget(place, may_come_back: true)
+      expect game.bring_back() == was.rooms[place].kind and game.is_same_as(was)
+      expect game.bring_back() fails :none_forgotten
+    }
+  }
+}
+
+test "a room doesn't come back if what lay in it has turned up elsewhere" {
+  var game = Game.new(3)
+  game.walk_to_vault_door()
+  game.walk(:south)
+  game.swap_item()
+  game.walk(:north)
+  game.forget(entrance, may_come_back: true)
+  game.walk(:east)
+  expect game.here().item == :parcel
+  if each(true, false) { game.swap_item() }
+
+  was = game
+  expect game.bring_back() fails :gone_for_good
+  expect game.is_same_as(was) and game.has_ever_lost_parcel
+}
+
 test "a step through a Mirror needs water too, unless it reaches a Well" {
   var game = starting_in(:ground, :well)
   game.walk(:east)

@@ -47,7 +47,7 @@ fn is_beside(rooms: Rooms, place: Place, kind: Kind) -> Bool {
   Side.all.any(side => place.next(side) is some(next) and rooms.get(next)?.kind == kind)
 }
 
-fn is_banned(rooms: Rooms, place: Place, kind: Kind) -> Bool {
+pub fn is_banned(rooms: Rooms, place: Place, kind: Kind) -> Bool {
   claim result == not suits_neighbors(rooms, place, kind)
 
   if kind is not :hall and is_beside(rooms, place, kind) { return true }

@@ -1,3 +1,4 @@
+import codec
 import random
 import ./app { App, Input, playing }
 import ./game { staged }
@@ -27,6 +28,36 @@ test "a game that's read back is the same, and goes on as if it had never stoppe
       resumed.handle(input)
     }
   }
+}
+
+test "the room that she can bring back is saved" {
+  var game = staged(each(Floor.all), 1)
+  was = game
+  game.forget(game.rooms.keys()[1], may_come_back: true)
+  var resumed = decode(holding(1, game).encode(), 1)?.delivery?.game else panic("it wasn't read")
+  _ = resumed.bring_back()
+  expect resumed.is_same_as(was)
+}
+
+// Palace 3 after `wwf1`, as the program saved it before a room could be brought back.
+const older_save =
+  "833814974690c3e003834c0a31144e951fc231ecccac91fc781e4af54bb4a2640689a20dc5419d51"
+    + "019dfab4d6d3bee89aeb2afa641fdc78e54ed9230d041f277c58216b70f9041fcf112280a8b77080"
+    + "1faa8590db45a9f887e00002c0df5b181a64828badf8b2020285503b766b616ddeac72fdc0266b03"
+    + "845d23eb496f7247a3c09717c09717c0338ac09717e0e0828badf8b2020385503b766b616ddeac72"
+    + "fdc0ec5402845d23eb496f7247a3c09717c09717c09717c09717e0e0c0b1b8828badf8b2020201b1"
+    + "105c"
+
+test "an older save is read, and has nothing to bring back" {
+  var wanted = Game.new(3)
+  well = wanted.place
+  for _ in 0..2 { wanted.walk(:north) }
+  wanted.forget(well)
+
+  file = codec.from_hex(older_save) else panic("it isn't hex")
+  var game = decode(file, 3)?.delivery?.game else panic("it wasn't read")
+  expect game.is_same_as(wanted)
+  expect game.bring_back() fails :none_forgotten
 }
 
 test "a file that's cut short or added to, or has any byte changed, isn't read" {
