@@ -8,6 +8,7 @@ pub type Input =
   | capital_move
   | number(Int)
   | forget
+  | bring_back
   | swap_item
   | use_room
   | yes
@@ -219,6 +220,10 @@ fn App.dispatch(edit self, input: Input) {
     }
     (:warning(place, door), :yes) => @forget(place, door)
     (:warning(_, door), :no) => @mode = :forgetting(door)
+    (:exploring, :bring_back) => {
+      kind = @game.bring_back()
+      @message = "You remember the {kind.title} again."
+    }
     (:exploring, :swap_item) => @game.swap_item()
     (:exploring, :use_room) if @game.here().kind is :mirror => @mode = :gazing
     (:exploring, :use_room) => @game.use_room()
@@ -262,7 +267,7 @@ fn App.forget(edit self, place: Place, door: Side?) {
       == if other == place and place != old @game.place { none } else { some(room) }
   }
 
-  @game.forget(place)
+  @game.forget(place, may_come_back: door is none)
   @mode = :exploring
   if door is some(side) { @walk(side) }
 }

@@ -12,7 +12,7 @@ import ./save { holding }
 import ./view
 
 // The keys that win palace 9 in 158 steps, as in test/run.stet.
-const win = " waf2ddwwaf4f3f2dsasf7f2wss ww\r"
+pub const win = " waf2ddwwaf4f3f2dsasf7f2wss ww\r"
   + " wadsaf3dwwsaawf3f6f5f2sddwa7dss a f5f1df3wf2aaf7wf6df5f7af6df5af6df3asddw5f6saa"
   + "wf5f3f7f1sddwaf3f5dss6s3 wwa\rdsa dwa\r"
   + " dsf2wf3dsf3f2waaf2f3df4dasf3wdf4asddf3f4f5asawwd6aa dd f2wa5f7sas5d1s5f7f1wf2f5"
@@ -65,6 +65,23 @@ test "after a kill she's back in the same rooms, with the same luck" with scenar
     onward = press(second, "d3")
     expect onward.contains("Pear trees grow") and onward.contains("░ 28")
     expect listed() == ["39: floor 1, step 17"]
+  })
+}
+
+test "u still works after a kill, and what it brings back is saved" with scenarios {
+  on_new_machine(() => {
+    first = start_in_palace(3)
+    before = press(first, "ww")
+    _ = press(first, "f1")
+    kill(first)
+
+    second = start("3")
+    expect press(second, "u").contains("You remember the Well again.")
+    kill(second)
+
+    again = press(start("3"), "u")
+    expect again.contains("There's nothing to bring back.")
+      and game_part(again) == game_part(before)
   })
 }
 

@@ -41,6 +41,7 @@ fn input_for_char(char: Char) -> Input? {
     's' => :move(:south)
     'a' => :move(:west)
     'f' => :forget
+    'u' => :bring_back
     ' ' => :swap_item
     'y' => :yes
     'n' => :no

@@ -20,6 +20,7 @@ table meaning(sent: Str) -> Input? {
   "6"                            => :number(6)
   "7"                            => :number(7)
   "f" or "F"                     => :forget
+  "u" or "U"                     => :bring_back
   " "                            => :swap_item
   "\r"                           => :use_room
   "y" or "Y"                     => :yes
@@ -64,7 +65,7 @@ test "each key has one meaning, and the rest have none" {
 
 test "the screen adds nothing to what she presses, and drops nothing" {
   floor = each(Floor.all)
-  choices = "wasdwasd1234567f  \r\r\ryn\x1b?"
+  choices = "wasdwasd1234567fu  \r\r\ryn\x1b?"
   var dice = random.new(1)
   for seed in 0..40 {
     for game in in_each_room(staged(floor, seed)) {

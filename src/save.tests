@@ -12,7 +12,7 @@ test "a game that's read back is the same, and goes on as if it had never stoppe
   floor = each(Floor.all)
   inputs = Side.all.map(side => Input.move(side))
     + List.filled_by(7, at => Input.number(at + 1))
-    + [Input.use_room, :swap_item, :yes]
+    + [Input.use_room, :swap_item, :yes, :forget, :bring_back]
   var dice = random.new(1)
   for seed in 0..40 {
     var unbroken = playing(staged(floor, seed))

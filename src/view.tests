@@ -380,7 +380,7 @@ test "with one sip and the parcel in her hand, she isn't told that only a Well w
 
 test "any keys leave each room its own number, and every line whole" (floor: Floor, seed: Int) {
   var state = playing(starting_in(floor, :well)), dice = random.new(seed)
-  choices = "wasdwasdwasd1234567f \ryn"
+  choices = "wasdwasdwasd1234567fu \ryn"
   for _ in 0..20 {
     var presses = ""
     for _ in 0..12 { presses.push(choices[dice.below(choices.size)]) }
