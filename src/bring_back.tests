@@ -1,8 +1,10 @@
 // Taking back a forgetting with u, from the keys to the screen.
-import ./app { App }
+import random { Rng }
+import ./app { App, Input, playing }
+import ./game { Game, staged }
 import ./keeper { win }
-import ./room { Place }
-import ./screen { Screen, press }
+import ./room { Floor, Place, Room, Side, opposite }
+import ./screen { Screen, ShownRules, kinds_around, press }
 import ./view { frame_after }
 
 const nothing = "There's nothing to bring back."
@@ -119,4 +121,111 @@ test "a win is the same if each forgetting is taken back and done again, and cli
   expect press(edit state, "u").message() == nothing
   expect press(edit state, keys[first_climb..]).has_status(158, 22)
   expect state.game.ending == :delivered
+}
+
+// Presses f and the room's number, with a yes for any warning.
+fn forget(edit state: App, room: Room) {
+  for input in [Input.forget, :number(room.number), :yes] { state.handle(input) }
+}
+
+// Any move within a game, apart from u.
+fn any_move(edit dice: Rng) -> Input {
+  match dice.below(12) {
+    0 | 1 => :number(1 + dice.below(7))
+    2 => [Input.forget, :cancel, :yes][dice.below(3)]
+    3 => [Input.swap_item, :use_room][dice.below(2)]
+    else => :move(Side.all[dice.below(4)])
+  }
+}
+
+test "after f and u, play goes on as if she had never forgotten" {
+  floor = each(Floor.all)
+  var dice = random.new(1)
+  for seed in 0..60 {
+    start = playing(staged(floor, seed))
+    for room in start.game.rooms.values().filter(room => room != start.game.here()) {
+      var plain = copy start, undone = copy start
+      forget(edit undone, room)
+      undone.handle(:bring_back)
+      for _ in 0..60 {
+        expect undone.game.is_same_as(plain.game) and undone.mode == plain.mode
+        input = any_move(edit dice)
+        plain.handle(input)
+        undone.handle(input)
+      }
+
+      expect press(edit undone, "") == press(edit plain, "")
+    }
+  }
+}
+
+type Obstacle = full_mind | place_taken | other_door | bad_neighbor | twin_item
+
+// Each rule that would be broken if this room were simply put back.
+fn obstacles(game: Game, place: Place, room: Room, rules: ShownRules) -> List<Obstacle> {
+  things = game.rooms.values().map(other => other.item) + [game.hand]
+  Obstacle.all.filter(obstacle => match obstacle {
+    :full_mind => game.rooms.size == 7
+    :place_taken => game.rooms.has(place)
+    :other_door => Side.all.any(side => {
+      place.next(side) is some(next)
+        and game.rooms.get(next) is some(neighbor)
+        and neighbor.doors.on(opposite(side)) != room.doors.on(side)
+    })
+    :bad_neighbor => not rules.permits(kinds_around(game.rooms, place), room.kind)
+    :twin_item => room.item is not none and things.has(room.item)
+  })
+}
+
+// Presses u, and returns what stood in the room's way.
+fn expect_true_outcome(was: Game, place: Place, room: Room, rules: ShownRules) -> List<Obstacle> {
+  var state = playing(was)
+  state.handle(:bring_back)
+  now = state.game
+  expect (now.floor, now.place, now.hand) == (was.floor, was.place, was.hand)
+  expect (now.steps, now.water) == (was.steps, was.water)
+
+  in_the_way = obstacles(was, place, room, rules)
+  if in_the_way.is_empty() {
+    free = [1, 2, 3, 4, 5, 6, 7].filter(n => was.rooms.all((_, other) => other.number != n))
+    var wanted = copy was.rooms
+    wanted[place] = if free.has(room.number) { room } else { Room { ..room, number: free[0] } }
+    expect now.rooms == wanted and state.message == "You remember the {room.kind.title} again."
+  } else {
+    expect now.is_same_as(was) and state.message == refused
+  }
+
+  in_the_way
+}
+
+test "wherever she has walked since, the room comes back unless that would break a rule" {
+  var dice = random.new(1), outcomes = Set<List<Obstacle>>()
+  for floor in Floor.all {
+    for seed in 0..400 {
+      var start = playing(staged(floor, seed))
+      rules = press(edit start, "").rules()
+      for place, room in start.game.rooms {
+        if place == start.game.place { continue }
+        var state = copy start
+        forget(edit state, room)
+        for _ in 0..12 {
+          // If her mind is full, the number names a room, which u never brings back.
+          for input in [Input.move(Side.all[dice.below(4)]), :number(1 + dice.below(7)), :cancel] {
+            state.handle(input)
+          }
+
+          if state.game.ending is not none { break }
+          outcomes.add(expect_true_outcome(state.game, place, room, rules))
+        }
+      }
+    }
+  }
+
+  // Each obstacle was met by itself.
+  expect outcomes.has([]) and Obstacle.all.all(obstacle => outcomes.has([obstacle]))
+}
+
+test "a room that's forgotten to enter an eighth doesn't come back" {
+  var state = App.new(39)
+  expect press(edit state, "swdwaswaswdsaaaaasdsadd3u").message() == nothing
 }

@@ -159,13 +159,13 @@ pub fn Screen.lit_needs(self) -> List<Kind> {
   lit
 }
 
-fn kinds_around(rooms: Rooms, gap: Place) -> List<Kind> {
+pub fn kinds_around(rooms: Rooms, gap: Place) -> List<Kind> {
   rooms.filter_map((place, room) => {
     if (place.x - gap.x).abs() + (place.y - gap.y).abs() == 1 { room.kind } else { none }
   })
 }
 
-fn ShownRules.permits(self, around: [Kind], kind: Kind) -> Bool {
+pub fn ShownRules.permits(self, around: [Kind], kind: Kind) -> Bool {
   around.all(other => {
     (other != kind or kind is :hall)
       and not @feuds.has((kind, other))
