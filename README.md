@@ -17,6 +17,7 @@ It needs a terminal of at least 80 by 24. In a smaller one the game pauses, and 
 |-|-|
 | arrows, or w a s d | Walk. With the iron key in hand, this also unlocks a door |
 | f, then 1 to 7 | Forget a room on purpose. An eighth room asks for a number too |
+| u | Bring back the room that you last forgot with f |
 | Space | Pick up, put down or trade the parcel or a key |
 | Enter | Climb the stairs, open a gate, use a Mirror or deliver the parcel |
 | r, then y | Give up this delivery and begin the palace again |
@@ -26,6 +27,12 @@ It needs a terminal of at least 80 by 24. In a smaller one the game pauses, and 
   share a figure each have that chance.
 - With seven rooms in mind, a door's line gives the odds before forgetting. When you try that door,
   the screen lists what you'd get for each room that you could forget.
+- u puts the room back as it was, with its doors, its gate and whatever lay in it. It's free, and
+  still works after you've walked on or resumed. If the room's number is taken, it gets the lowest
+  free one. Only the last room counts, and only once, and climbing or beginning again drops it.
+- A room won't come back if you have seven in mind, another stands in its place, it clashes with a
+  new neighbor's door or kind, or what lay in it has turned up elsewhere. Nor will one that you
+  forgot to enter an eighth.
 - A step costs a sip of water, or two with the parcel. A Well refills the flask. A step that you have
   no water for ends the game, unless it reaches a Well.
 - You carry one thing at a time. Leave the parcel at a Well, and one memory does for both.
@@ -134,6 +141,7 @@ checked at run time. If one failed, the program would end, with your last move s
 | keeper.stet | Opening a palace, and saving each move |
 | view.stet, plan.stet, guide.stet, help.stet, styles.stet | The screen |
 | courier.tests | The scripted player |
+| bring_back.tests | Taking back a forgetting with u |
 | link.tests | The whole program, on a simulated terminal that's slow or resized |
 | keeper.tests | The whole program, stopped and started again, in several terminals or on a bad disk |
 | screen.tests, truth.tests | Reading the screen back, and comparing it with the game |

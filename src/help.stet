@@ -28,9 +28,10 @@ const saving = """
   a palace's number to pick one, --new for a fresh one, or --list for your saves.
   """
 
-const controls: [(Str, Str); 5] = [
+const controls: [(Str, Str); 6] = [
   ("arrows, wasd", "walk, or unlock a door with the iron key [i]"),
   ("f, then 1-7", "forget a room"),
+  ("u", "bring back the last room that you forgot with f, if it still fits"),
   ("space", "pick up or put down the parcel [P] or a key"),
   ("enter", "climb, open a gate #, use a Mirror, deliver the parcel"),
   ("r", "give up this delivery and begin again"),
@@ -38,9 +39,7 @@ const controls: [(Str, Str); 5] = [
 
 pub fn page(is_saved: Bool) {
   guide.heading("SEVEN ROOMS REMEMBERED", notice, is_saved)
-  for line in story.lines() { ui.label(line) }
-  ui.label("")
-  for line in advice.lines() + saving.lines() { ui.label(line) }
+  for line in story.lines() + advice.lines() + saving.lines() { ui.label(line) }
   ui.label("")
   for (key, action) in controls {
     ui.styled_text([Run { text: key.pad_end(14), style: bold }, Run { text: action }], wraps: false)

@@ -195,6 +195,9 @@ test "the help fits the screen, and the key that closes it does nothing else" {
   expect ["is saved", "give up this delivery", "--new", "--list"].all(
     words => screen.contains(words)
   )
+  expect screen.contains(
+    "\nu             bring back the last room that you forgot with f, if it still fits\n"
+  )
   expect not screen.contains("…")
   expect render(edit state, "w").contains("Steps 0")
 }
