@@ -1,5 +1,8 @@
 // Turns the player's inputs into the courier's actions, and asks the questions that come between.
-import ./game { Game, Refusal, is_same_door, pays_for_steps }
+import ./game {
+  Game, Refusal, brings_back, can_bring_back, has_just_forgotten, is_as_before, is_same_door,
+  pays_for_steps,
+}
 import ./room { Place, Side }
 
 pub type Input =
@@ -115,6 +118,10 @@ pub fn App.handle(edit self, input: Input) {
   claim if goes_on { asks_with_reason(old @game, old @mode, input, @mode) }
   claim if goes_on { obeys_input(old @game, old @mode, input, @game, @mode) }
   claim if goes_on { gets_what_was_listed(old @game, @game) }
+  claim if goes_on { keeps_last_forgotten(old @game, old @mode, input, @game) }
+
+  // **Bringing back is free.** It never moves her, or changes her hand or a room that she has.
+  claim if input is :bring_back { leaves_her_be(old @game, @game) }
 
   // **Help at any time.** Neither opening it nor closing it changes the game.
   claim if input is not :quit {
@@ -163,6 +170,7 @@ pub fn App.handle(edit self, input: Input) {
       and input is :play_on | :retry {
     @game.steps == 0
       and @game.ending is none
+      and @game.forgotten is none
       and @mode is :exploring
       and @seed == if input is :play_on { old @seed +% 1 } else { old @seed }
   } else {
@@ -203,6 +211,7 @@ fn App.dispatch(edit self, input: Input) {
   claim asks_with_reason(old @game, old @mode, input, @mode)
   claim obeys_input(old @game, old @mode, input, @game, @mode)
   claim gets_what_was_listed(old @game, @game)
+  claim keeps_last_forgotten(old @game, old @mode, input, @game)
 
   match (@mode, input) {
     (_, :cancel) | (:confirming_quit | :confirming_restart, _) => @mode = :exploring
@@ -272,6 +281,61 @@ fn App.forget(edit self, place: Place, door: Side?) {
   if door is some(side) { @walk(side) }
 }
 
+// **A slip can always be taken back,** and leaves no trace on the game. Only the prover uses this.
+pub fn forgetting_is_undone(take state: App, place: Place) -> ProofOnly<Bool> {
+  proved require state.mode is :exploring and state.game.ending is none
+  proved require state.game.rooms.has(place) and place != state.game.place
+  claim result
+
+  spec was = state.game
+  number = state.game.rooms[place].number
+  state.handle(:forget)
+  state.handle(:number(number))
+  if state.mode is :warning(_, _) { state.handle(:yes) }
+  spec was_gone = not state.game.rooms.has(place)
+  prove state.mode is :exploring and state.game.ending is none
+  prove has_just_forgotten(was, place, state.game)
+  prove can_bring_back(state.game)
+  state.handle(:bring_back)
+  prove state.game.rooms.get(place) == was.rooms.get(place)
+  prove state.game.rooms == was.rooms
+  prove state.mode is :exploring
+  prove state.game.has_ever_lost_parcel == was.has_ever_lost_parcel
+  prove is_as_before(was, state.game)
+  proof_only(was_gone and is_as_before(was, state.game) and state.mode is :exploring)
+}
+
+// **At a question, in the help and after an ending, u is like Space.** Only the prover uses this.
+pub fn is_like_space(state: App) -> ProofOnly<Bool> {
+  proved require state.mode is not :exploring or state.game.ending is not none
+  claim result
+
+  var by_u = copy state, by_space = copy state
+  by_u.handle(:bring_back)
+  by_space.handle(:swap_item)
+  proof_only(identical(by_u, by_space) and identical(by_u.game, state.game))
+}
+
+spec fn leaves_her_be(was: Game, now: Game) -> Bool {
+  (was.floor, was.place, was.hand, was.steps, was.water, was.ending)
+      == (now.floor, now.place, now.hand, now.steps, now.water, now.ending)
+    and every place, room in was.rooms { now.rooms.get(place) == some(room) }
+}
+
+// **The room that can come back is the last that she forgot with f,** on this floor.
+spec fn keeps_last_forgotten(was: Game, mode: Mode, input: Input, now: Game) -> Bool {
+  if now.floor != was.floor { return now.forgotten is none }
+  if mode is :exploring and input is :bring_back { return brings_back(was, now) }
+  is_on_purpose = mode is :forgetting(none) | :warning(_, none)
+  if is_on_purpose and any place, _ in was.rooms { not now.rooms.has(place) } {
+    now.forgotten is some(last)
+      and not now.rooms.has(last.place)
+      and was.rooms.get(last.place) == some(last.room)
+  } else {
+    now.forgotten == was.forgotten
+  }
+}
+
 // **Only what she chooses.** A room leaves her memory when she names it, confirms that she did, or
 // climbs away from it.
 spec fn forgets_by_choice(was: Game, mode: Mode, input: Input, now: Game) -> Bool {
@@ -325,6 +389,7 @@ spec fn changes_by_input(was: Game, mode: Mode, input: Input, now: Game) -> Bool
 }
 
 // **She only goes where she's sent,** and the only room that's built is the one that she enters.
+// The only other that can appear is the one that she asks to bring back.
 spec fn moves_by_input(was: Game, mode: Mode, input: Input, now: Game) -> Bool {
   is_sent = match (mode, input) {
     (:exploring | :forgetting(_) | :gazing, :move(side)) => was.place.next(side) == some(now.place)
@@ -341,7 +406,11 @@ spec fn moves_by_input(was: Game, mode: Mode, input: Input, now: Game) -> Bool {
     and (now.ending != :delivered
       or was.ending == :delivered
       or (is_way_on and was.here().kind == :throne))
-    and every place, _ in now.rooms { was.rooms.has(place) or place == now.place }
+    and every place, _ in now.rooms {
+      was.rooms.has(place)
+        or place == now.place
+        or (mode is :exploring and input is :bring_back and was.forgotten?.place == place)
+    }
 }
 
 // **She gets what was listed.** If she forgets a room to enter another, the new one is of a kind in

@@ -161,6 +161,64 @@ pub spec fn pays_for_steps(was: Game, now: Game) -> Bool {
     and if left < 0 { now.ending == :parched } else { now.ending == was.ending }
 }
 
+// **It comes back as it was,** with its old number or else the lowest free one, and only once.
+// If it can't, nothing changes.
+pub spec fn brings_back(was: Game, now: Game) -> Bool {
+  if not can_bring_back(was) { return identical(now, was) }
+  was.forgotten is some(last)
+    and now.rooms.get(last.place) is some(room)
+    and room == Room { ..last.room, number: room.number }
+    and (room.number == last.room.number
+      or (is_taken(was.rooms, last.room.number)
+        and every lower in 1..room.number { is_taken(was.rooms, lower) }))
+    and now.has_ever_lost_parcel
+      == if room.item == :parcel { last.had_lost_parcel } else { was.has_ever_lost_parcel }
+    and identical(now, Game {
+      ..was,
+      rooms: now.rooms,
+      has_ever_lost_parcel: now.has_ever_lost_parcel,
+      forgotten: none,
+    })
+    and every place: Place {
+      place == last.place or now.rooms.get(place) == was.rooms.get(place)
+    }
+}
+
+pub spec fn can_bring_back(game: Game) -> Bool {
+  game.forgotten is some(last) and still_fits(game, last.place, last.room)
+}
+
+spec fn still_fits(game: Game, place: Place, room: Room) -> Bool {
+  game.rooms.size < 7
+    and not game.rooms.has(place)
+    and doors_match(game.rooms, place, room.doors)
+    and suits_neighbors(game.rooms, place, room.kind)
+    and if room.item is some(item) { is_nowhere(game, item) }
+}
+
+spec fn is_taken(rooms: Rooms, number: Int) -> Bool {
+  any _, room in rooms { room.number == number }
+}
+
+// She has forgotten that room on purpose, and done nothing else.
+pub spec fn has_just_forgotten(was: Game, place: Place, now: Game) -> Bool {
+  room = was.rooms.get(place) else return false
+  forgotten = Forgotten { place, room, had_lost_parcel: was.has_ever_lost_parcel }
+  has_ever_lost_parcel = was.has_ever_lost_parcel or room.item == :parcel
+  identical(now, Game { ..was, rooms: now.rooms, forgotten, has_ever_lost_parcel })
+    and now.rooms.size == was.rooms.size - 1
+    and not now.rooms.has(place)
+    and every other: Place {
+      other == place or now.rooms.get(other) == was.rooms.get(other)
+    }
+}
+
+// The same rooms and the same luck, whatever she could bring back.
+pub spec fn is_as_before(was: Game, now: Game) -> Bool {
+  now.rooms == was.rooms
+    and identical(was, Game { ..now, rooms: was.rooms, forgotten: was.forgotten })
+}
+
 // A door has a name in each of the rooms that it joins.
 pub spec fn is_same_door(place: Place, side: Side, other_place: Place, other_side: Side) -> Bool {
   (other_place == place and other_side == side)
@@ -354,6 +412,7 @@ pub fn Game.forget(edit self, place: Place, may_come_back: Bool = false) {
 
 // Takes back her last forgetting, and returns the room's kind.
 pub fn Game.bring_back(edit self) -> Kind {
+  claim brings_back(old self, self) and succeeds == can_bring_back(old self)
   claim if fails { identical(self, old self) }
 
   Forgotten { place, room, had_lost_parcel } = @forgotten else fail Refusal.none_forgotten
@@ -367,6 +426,8 @@ pub fn Game.bring_back(edit self) -> Kind {
 
 // A room only comes back as it was, and no other is changed to suit it.
 fn Game.has_space_for(self, place: Place, room: Room) -> Bool {
+  claim result == still_fits(self, place, room)
+
   @rooms.size < memory_size
     and not @rooms.has(place)
     and builder.doors_fit(@rooms, place, room.doors)
@@ -426,6 +487,7 @@ fn free_number(rooms: Rooms) -> RoomNumber {
   proved require rooms.size < memory_size
   claim never panics
   claim every _, room in rooms { room.number != result }
+  claim every lower in 1..result { is_taken(rooms, lower) }
 
   for number in 1..memory_size + 1 {
     if rooms.all((_, room) => room.number != number) { return number }

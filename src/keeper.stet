@@ -75,6 +75,12 @@ pub fn Keeper.play(edit self, edit app: App, input: Input) {
     last folder.write(kept) returned _ and is_save_of(kept, app)
   }
 
+  // **Quitting at an ending tries once more to save it.**
+  claim if input is :quit and old app.game.ending is not none and not old app.is_saved {
+    Keeper.store called
+      and if app.is_saved { last folder.write(kept) returned _ and is_save_of(kept, app) }
+  }
+
   // The mark only goes when something is written.
   claim if app.is_saved and not old app.is_saved { folder.write returned _ }
 
