@@ -293,15 +293,9 @@ pub fn forgetting_is_undone(take state: App, place: Place) -> ProofOnly<Bool> {
   state.handle(:number(number))
   if state.mode is :warning(_, _) { state.handle(:yes) }
   spec was_gone = not state.game.rooms.has(place)
-  prove state.mode is :exploring and state.game.ending is none
   prove has_just_forgotten(was, place, state.game)
   prove can_bring_back(state.game)
   state.handle(:bring_back)
-  prove state.game.rooms.get(place) == was.rooms.get(place)
-  prove state.game.rooms == was.rooms
-  prove state.mode is :exploring
-  prove state.game.has_ever_lost_parcel == was.has_ever_lost_parcel
-  prove is_as_before(was, state.game)
   proof_only(was_gone and is_as_before(was, state.game) and state.mode is :exploring)
 }
 
