@@ -247,7 +247,7 @@ pub table Refusal | message: Str {
 
 pub fn Game.new(seed: Int) -> Game {
   claim result.floor == :ground and result.rooms.size == 1 and result.here().kind == :well
-  claim result.hand == :parcel and result.water == 30
+  claim result.hand == :parcel and result.water == 30 and result.forgotten is none
 
   Game { rooms: only_room(entrance, :well), place: entrance, rng: random.new(seed) }
 }

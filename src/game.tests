@@ -191,6 +191,11 @@ pub fn with_anything_at_hand(floor: Floor, kind: Kind, water: Sips) -> List<Game
 
 pub fn having_lost_parcel(game: Game) -> Game { Game { ..game, has_ever_lost_parcel: true } }
 
+// The same game, with any room to bring back, even one that play couldn't give.
+pub fn with_forgotten(game: Game, room: Room) -> Game {
+  Game { ..game, forgotten: Forgotten { place: entrance, room, had_lost_parcel: false } }
+}
+
 // The same rooms, with other luck to come.
 pub fn with_luck(game: Game, seed: Int) -> Game { Game { ..game, rng: random.new(seed) } }
 

@@ -1,8 +1,8 @@
 import codec
 import random
 import ./app { App, Input, playing }
-import ./game { staged }
-import ./room { Floor, Place, Side, opposite }
+import ./game { staged, with_forgotten }
+import ./room { Doors, Floor, Place, Room, Side, opposite }
 
 pub fn holding(palace: Int, game: Game, best: Size? = none) -> Save {
   Save { palace, delivery: Delivery { game, saved_at: Moment.epoch(), visit: 1 }, best }
@@ -101,4 +101,19 @@ test "a game that breaks a rule isn't read, even with the right checksum" {
   }
 
   expect places == Set.of(state.game.rooms.keys())  // A forgery that keeps the rules is read.
+}
+
+test "a game isn't read if the room to bring back is one that its floor can't have" {
+  walls = Doors { north: :wall, east: :wall, south: :wall, west: :wall }
+  hall = Room { number: 1, kind: :hall, doors: Doors { ..walls, north: :open } }
+  for room in [
+    hall,
+    Room { ..hall, kind: :throne },
+    Room { ..hall, gate: :iron_key },
+    Room { ..hall, doors: walls },
+    Room { ..hall, doors: Doors { ..hall.doors, east: :locked } },
+  ] {
+    file = holding(1, with_forgotten(staged(:ground, 1), room)).encode()
+    expect (decode(file, 1) is not none) == (room == hall)
+  }
 }
