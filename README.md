@@ -85,6 +85,14 @@ For every palace and every order of moves, where giving up counts as ending a ga
   gives it. Once the game has ended, all that can change it is starting again.
 - Every room has an open door. Walking, unlocking, forgetting, handling an item, using a Mirror,
   opening a gate, climbing and delivering all work whenever the rules allow them.
+- Forgetting a room with f and pressing u at once always works. It leaves your rooms, your luck and
+  the rest of the game as they were, except that there's then nothing to bring back.
+- u only brings back the last room that you forgot with f, once, and on the same floor of the same
+  game. It's as it was, with its old number or else the lowest free one. It comes back unless that
+  would break a rule here on memory, doors, banned neighbors or items, or its place is taken, and
+  then the game doesn't change.
+- u never moves you, costs a step or a sip, or changes your hand or a room that you remember. At a
+  question, in the help and after an ending, it does what Space does.
 - Help and quitting work during any question, and after the end. Opening or closing the help never
   changes the game. After the end, you can begin again.
 - The move that a capital W, A, S or D makes changes neither the game nor a question about a room.
@@ -96,6 +104,7 @@ For every palace and every order of moves, where giving up counts as ending a ga
 - From your first step, a move that changes your rooms, place, hand, steps, water or ending returns
   with just that game written, or else marked as not saved. An ending or giving up writes no delivery,
   and a win writes a best of at most its steps. The mark only goes when something is written.
+- Quitting at an ending that's marked as not saved tries again to write it.
 - A save is only replaced or removed after it was read whole, and never with a worse best. Telling a
   whole save from a damaged one is only tested.
 
@@ -116,16 +125,19 @@ only tested that the warning is on the screen. It isn't proved that every palace
   are split, it takes you where it points or nowhere (but for the limit on rxvt, above). In a
   terminal that's too small, no move is made but quitting. At any size, q asks before it ends a game
   in progress, and a yes only answers a question that's on the screen. That goes for r's too.
-- **The files.** A save reads back as the same game, which goes on to build the same rooms. One that's
-  cut short, or has any byte changed, is refused. On a simulated machine, kills, power cuts and disk
-  faults during a save lose nothing that was shown without "NOT SAVED". The locks, `--list`, which
-  palace opens, and that one terminal never saves over another's delivery are tested there too.
+- **Taking back a forgetting:** u's messages, and that after f and u the same moves go on to give the
+  same rooms and screen as if you'd never forgotten.
+- **The files.** A save reads back as the same game, which goes on to build the same rooms. One from
+  before there was a u still opens. One that's cut short, or has any byte changed, is refused.
+  On a simulated machine, kills, power cuts and disk faults during a save lose nothing that was shown
+  without "NOT SAVED". The locks, `--list`, which palace opens, and that one terminal never saves
+  over another's delivery are tested there too.
 - **The odds:** rooms come up about as often as a door's line says. Toward a gap, a Hall always has a
   door, a Closet never, and other rooms about two times in three. Upstairs, about one in eight is
   locked.
 - **That the game can be won.** A simple scripted player wins about half of its games, and can finish
   each floor after losing the parcel there. test/run.stet plays a recorded game in the built program,
-  and again with a kill after each step.
+  again with a kill after each step, and again with the folder of saves away at the win.
 
 In the code that draws the screen, indexes and arithmetic that the compiler can't prove safe are
 checked at run time. If one failed, the program would end, with your last move saved.
