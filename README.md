@@ -60,7 +60,10 @@ in the folder that SEVEN_ROOMS_HOME names, or else in `.seven-rooms` in your hom
   more than one of a number, `--new` and `--list` exits with 2.
 
 ## What's proved
-For every palace and every order of moves, where giving up counts as ending a game:
+These hold in every palace, for every order of moves. A move is what one key asks for, such as "north"
+or "yes". Giving up counts as ending a game.
+
+**Rooms, items and water**
 - A game begins at a Well, with the parcel in your hand and a full flask. Each later floor begins in
   a bare Hall, with no other room in mind.
 - You remember at most seven rooms, each with a number of its own. During a game, one only leaves
@@ -71,10 +74,10 @@ For every palace and every order of moves, where giving up counts as ending a ga
 - You only move through the door that you chose, or from a Mirror to the room that you named. You
   only climb or win when you ask to, with the parcel in your hand and the gate open.
 - Remembered neighbors always have matching doors, and no door leads out of the palace.
-- The room behind a door obeys that floor's neighbor rules: it's the forced kind if there is one,
-  it's never a banned neighbor, and it's only a starred kind when forced.
-- When you forget a room to enter an eighth, you get one of the kinds that the game works out for
-  that choice. Putting those on the screen, beside the right number, is only tested.
+- No room stands beside a kind that it's banned from. A newly built room is the forced kind if there
+  is one, and is only a starred kind when forced. One that u brings back needn't be the forced kind.
+- When you forget a room to enter an eighth, you get a kind from the game's list for that choice.
+  That the list has only kinds that could come, and is shown by the right number, is only tested.
 - The parcel and each key are in one place at most.
 - During a game, the parcel is only lost when you name its room, are asked, and answer yes.
 - On every floor, a lost parcel is in the next Vault that's built. A missing key is in the next room
@@ -85,34 +88,45 @@ For every palace and every order of moves, where giving up counts as ending a ga
   gives it. Once the game has ended, all that can change it is starting again.
 - Every room has an open door. Walking, unlocking, forgetting, handling an item, using a Mirror,
   opening a gate, climbing and delivering all work whenever the rules allow them.
+
+**Taking back a forgetting**
 - Forgetting a room with f and pressing u at once always works. It leaves your rooms, your luck and
   the rest of the game as they were, except that there's then nothing to bring back.
 - u only brings back the last room that you forgot with f, once, and on the same floor of the same
-  game. It's as it was, with its old number or else the lowest free one. It comes back unless that
-  would break a rule here on memory, doors, banned neighbors or items, or its place is taken, and
-  then the game doesn't change.
+  game. The room is as it was, with its old number or else the lowest free one.
+- u only refuses that room for the reasons under "Playing", and then the game doesn't change.
 - u never moves you, costs a step or a sip, or changes your hand or a room that you remember. At a
   question, in the help and after an ending, it does what Space does.
+
+**Help, quitting and giving up**
 - Help and quitting work during any question, and after the end. Opening or closing the help never
   changes the game. After the end, you can begin again.
-- The move that a capital W, A, S or D makes changes neither the game nor a question about a room.
-- No move crashes or hangs the game, short of 2^56 steps. That leaves out saving it.
-- The move that r makes asks wherever q would, except in the help. Only a yes gives up, and that
-  begins the same palace again.
-- A resumed game has no question open, and meets the rules above on what rooms, doors and items can
-  be. Those are checked each time a save is read, and one that breaks them is refused.
-- From your first step, a move that changes your rooms, place, hand, steps, water or ending returns
-  with just that game written, or else marked as not saved. An ending or giving up writes no delivery,
-  and a win writes a best of at most its steps. The mark only goes when something is written.
-- Quitting at an ending that's marked as not saved tries again to write it.
-- A save is only replaced or removed after it was read whole, and never with a worse best. Telling a
-  whole save from a damaged one is only tested.
+- From your first step until the game ends, r asks whether to give up, except in the help. Only a yes
+  gives up, and that begins the same palace again.
+- A capital W, A, S or D changes neither the game nor a question about a room.
+- No move crashes or hangs the game, short of 2^56 steps. That doesn't cover saving or drawing it.
+
+**Saving**
+- From your first step, each move that changes your rooms, place, hand, steps, water or ending is
+  either saved, or marked "NOT SAVED". The mark only goes when a save is written.
+- That save has the game just as you then have it, or no delivery after an ending or giving up. After
+  a win, the best in it is no more than that win's steps.
+- At an ending that's marked "NOT SAVED", quitting tries once more to save.
+- A save is only replaced or removed after it was read and found whole, and its best never gets worse.
+- A resumed game has no question open. Each time a save is read, its rooms, doors and items are
+  checked against the rules above, and it's refused if it breaks one.
 
 ## Where the proofs stop
-They cover `App.handle`, which takes one move, such as "north" or "yes", and gives the next state,
-and `Keeper.play`, which decides what to save. They don't cover the files, choosing a palace,
-turning a key into a move, or drawing the state. So it's proved that the game waits for a yes, and
-only tested that the warning is on the screen. It isn't proved that every palace can be won.
+They cover `App.handle`, which makes one move, and `Keeper.play`, which decides what to save. These
+are only tested:
+- Turning a key into a move, drawing the screen, and choosing a palace. So it's proved that the game
+  waits for a yes, and only tested that the warning is on the screen.
+- The files: that saving works on a good disk, that you resume the game that was saved, and that a
+  damaged save is told from a whole one.
+- That saving does no more than the rules above say. So it isn't proved that quitting leaves your
+  delivery in its save, or that a saved best comes from a game that you won.
+
+It isn't proved that every palace can be won.
 
 ## What's only tested
 - **The screen.** Tests read it back on all three floors, in games that are staged to have locks,
