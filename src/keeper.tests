@@ -30,10 +30,17 @@ fn start(arguments: Str) -> HostProcess {
   program
 }
 
-// Gives the simulated disk time to save each key's move, and returns what the screen then shows.
-fn press(program: HostProcess, keys: Str) -> Text {
+// Sends these keys in one write, and gives the simulated disk time to save each one's move. Returns
+// what the screen then shows.
+pub fn burst(program: HostProcess, keys: Str) -> Text {
   program.type_text(keys)
   wait(100ms + 50ms * keys.size)
+  screen_of(program)
+}
+
+// Like `burst`, but she looks at the screen before each y.
+pub fn press(program: HostProcess, keys: Str) -> Text {
+  for piece in keys.replace("y", "\ny").split('\n') { _ = burst(program, piece) }
   screen_of(program)
 }
 
