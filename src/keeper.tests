@@ -19,6 +19,9 @@ pub const win = " waf2ddwwaf4f3f2dsasf7f2wss ww\r"
   + "f4sawww4d2s4f2wsf2wf4f5f7aswf5sf4f2ddwaa5f4f2f7df5adsaf2f5df1assd4w5sf1f5waf4f1d"
   + "sd5 aw\ra4wdd aasd\r"
 
+// The keys that take her to floor 2, at step 17.
+pub const first_floor = win[..win.find_or_end('\r') + 1]
+
 // The same win, in 160 steps.
 const slow_win = " ws" + win[1..]
 
@@ -209,7 +212,7 @@ test "a save that's damaged during play isn't overwritten or removed" with scena
 }
 
 // Takes the folder away from the program, or gives it back.
-fn deny_folder(is_denied: Bool) {
+pub fn deny_folder(is_denied: Bool) {
   main_host().edit_disk(disk => {
     disk.denied = if is_denied { ["saves"] } else { [] }
   })
@@ -284,7 +287,7 @@ test "a best is her fewest steps in a win, and outlasts a loss and giving up" wi
 
     _ = press(program, "wry")
     expect listed() == ["9: best 158"]
-    _ = press(program, win[..win.find_or_end('\r') + 1] + "qy")
+    _ = press(program, first_floor + "qy")
     expect program.wait_for_exit(1s) == 0 and listed() == ["9: floor 2, step 17, best 158"]
   })
 }
@@ -417,7 +420,7 @@ test "if her files are deleted during play, the next move saves and locks again"
 test "with no number, each terminal resumes the latest delivery that's free" with scenarios {
   clock_change = each(0s, -24h * 365)
   on_new_machine(() => {
-    play_and_quit(9, win + "r" + win[..win.find_or_end('\r') + 1])
+    play_and_quit(9, win + "r" + first_floor)
     move_clock(clock_change)
     play_and_quit(10, "w")
     move_clock(clock_change)
