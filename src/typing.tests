@@ -1,8 +1,11 @@
 // These tests type ahead of the screen, in the real main on a simulated machine.
+import random
 import server/scenarios
+import ./app { App, Input }
 import ./folder { listed, on_new_machine }
 import ./keeper { burst, deny_folder, first_floor, press }
 import ./link { resize, start_in_palace }
+import ./view { frame_after }
 
 const warning = "Your parcel is in that Well! Forget it anyway?"
 const giving_up = "Give up this delivery and begin again?"
@@ -47,5 +50,56 @@ test "a y in one burst with q only quits if the game is saved, at any size" with
     }
 
     expect program.exit_code() == 0
+  })
+}
+
+table Stroke  | keys: Str | inputs: List<Input> {
+  name_parcel | "f1"      | [:forget, :number(1)]
+  bring_back  | "u"       | [:bring_back]
+  give_up     | "r"       | [:retry]
+  quit        | "q"       | [:quit]
+  yes         | "y"       | [:yes]
+  capital_yes | "Y"       | [:yes]
+  no          | "n"       | [:no]
+  help        | "?"       | [:help]
+  walk        | "w"       | [:move(:north)]
+  stray       | "x"       | []
+}
+
+fn is_costly_to_answer(state: App) -> Bool {
+  state.mode is :warning(_, _) | :confirming_restart
+    or (state.mode is :confirming_quit and not state.is_saved)
+}
+
+// Makes a burst's moves as the rules say: a costly yes only counts at the question that she saw.
+fn play_burst(edit state: App, strokes: [Stroke], is_folder_away: Bool) {
+  var is_as_seen = true
+  for input in strokes.flat_map(stroke => stroke.inputs) {
+    if state.mode is :finished { return }
+    if input is :yes and is_costly_to_answer(state) and not is_as_seen { continue }
+    mode = state.mode
+    state.handle(input)
+    state.is_saved = not is_folder_away
+    if state.mode != mode { is_as_seen = false }
+  }
+}
+
+test "however her keys are bunched, each works, except a costly yes to a question she hasn't seen"
+    with scenarios {
+  (is_folder_away, seed) = (each(false, true), each(0..30))
+  on_new_machine(() => {
+    program = start_in_palace(3)
+    deny_folder(is_folder_away)
+    var model = App.new(3), dice = random.new(seed)
+    _ = press(program, " w")
+    _ = frame_after(edit model, " w")
+    for _ in 0..8 {
+      strokes = List.filled_by(1 + dice.below(5), _ => Stroke.all[dice.below(Stroke.all.size)])
+      play_burst(edit model, strokes, is_folder_away)
+      shown = burst(program, strokes.map(stroke => Text(stroke.keys)).join(""))
+      expect (program.exit_code() is not none) == (model.mode is :finished)
+      if model.mode is :finished { break }
+      expect shown == frame_after(edit model, "").text()
+    }
   })
 }
