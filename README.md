@@ -39,6 +39,9 @@ It needs a terminal of at least 80 by 24. In a smaller one the game pauses, and 
 - On floor 2 the stairs' gate needs the iron key, from a Closet. On floor 3 the throne's needs the
   gold key, from a Vault.
 - A Mirror takes you to any room that you remember, in one step.
+- You can type ahead, but a y that would lose your parcel, your delivery or unsaved moves does nothing
+  if it comes before its question is drawn, as in a paste. The question stays. A y typed blind that
+  arrives later still counts.
 - Capital W, A, S and D don't walk, since over a slow link an arrow key can look like one. An arrow
   that arrives in pieces is lost, and may count as Esc.
 - rxvt ends an arrow with a small letter when Shift or Ctrl is held. If a slow link splits such a
@@ -138,7 +141,8 @@ It isn't proved that every palace can be won.
 - **The keys:** each is one move, and the screen makes no move of its own. However an arrow's bytes
   are split, it takes you where it points or nowhere (but for the limit on rxvt, above). In a
   terminal that's too small, no move is made but quitting. At any size, q asks before it ends a game
-  in progress, and a yes only answers a question that's on the screen. That goes for r's too.
+  in progress, and a yes only answers a question that's on the screen. That goes for r's too. In a
+  burst of keys, each works but a y that would lose something at a question that isn't drawn yet.
 - **Taking back a forgetting:** u's messages, and that after f and u the same moves go on to give the
   same rooms and screen as if you'd never forgotten.
 - **The files.** A save reads back as the same game, which goes on to build the same rooms. One from
@@ -163,6 +167,7 @@ checked at run time. If one failed, the program would end, with your last move s
 | rules.stet, builder.stet | The neighbor rules, and building a room by them |
 | game.stet | The courier's state and actions |
 | app.stet, keys.stet | Inputs, and the questions that the game asks |
+| typing.stet | Telling which keys were typed ahead of a question |
 | save.stet, folder.stet | A save's bytes, and the files and locks in the folder |
 | keeper.stet | Opening a palace, and saving each move |
 | view.stet, plan.stet, guide.stet, help.stet, styles.stet | The screen |

@@ -9,6 +9,7 @@ import extra/term_ui as ui
 import ./app { App, is_no_worse }
 import ./folder
 import ./keeper { Keeper, Unavailable }
+import ./typing { Backlog, Typing }
 import ./view
 
 // **A damaged save is never written or removed, and a best never gets worse.** Whatever the program
@@ -41,10 +42,12 @@ fn run_on_screen(edit saver: Keeper, edit app: App) -> ui.Ending {
   // Keys are pressed quickly here, and Esc and a letter mustn't be read as Alt.
   options = ui.Options { uses_mouse: false, uses_alt: false }
   (ending, received) = terminal.full_screen(time_to_stop, screen => with ScreenIo = screen.io() {
-    // ui.run would undo a move after a panic, but couldn't undo its save.
-    ui.run_without_undo(options, (edit provider) => with ui.View = edit provider {
-      view.show(edit app, (edit current, input) => saver.play(edit current, input))
-    })
+    with Typing = Backlog.new(), ScreenIo = typing.Watch {} {
+      // ui.run would undo a move after a panic, but couldn't undo its save.
+      ui.run_without_undo(options, (edit provider) => with ui.View = edit provider {
+        view.show(edit app, (edit current, input) => saver.play(edit current, input))
+      })
+    }
   })
 
   // If a signal stopped the program, it exits by that signal once main has returned.

@@ -1,10 +1,10 @@
 // These tests type ahead of the screen, in the real main on a simulated machine.
 import random
-import server/scenarios
+import server/scenarios { set_disk_fault, wait }
 import ./app { App, Input }
 import ./folder { listed, on_new_machine }
 import ./keeper { burst, deny_folder, first_floor, press }
-import ./link { resize, start_in_palace }
+import ./link { resize, screen_of, start_in_palace }
 import ./view { frame_after }
 
 const warning = "Your parcel is in that Well! Forget it anyway?"
@@ -50,6 +50,32 @@ test "a y in one burst with q only quits if the game is saved, at any size" with
     }
 
     expect program.exit_code() == 0
+  })
+}
+
+test "a y that comes while a slow save holds up the question does nothing, and later keys work"
+    with scenarios {
+  (later, outcome) = each(("", giving_up), ("ns", "Steps 2"))
+  on_new_machine(() => {
+    program = start_in_palace(3)
+    set_disk_fault(:slow(1s))
+    expect burst(program, "wr").contains("Steps 0")
+    _ = burst(program, "y" + later)
+    wait(1m)
+    expect screen_of(program).contains(outcome) and listed().size == 1
+  })
+}
+
+test "a y that comes as the terminal grows doesn't answer a question that was hidden"
+    with scenarios {
+  on_new_machine(() => {
+    program = start_in_palace(3)
+    deny_folder(true)
+    _ = press(program, "w")
+    _ = resize(program, 5, 1)
+    _ = press(program, "q")
+    program.resize(80, 24)
+    expect burst(program, "y").contains(losing) and program.exit_code() is none
   })
 }
 

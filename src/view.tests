@@ -3,10 +3,13 @@ import random
 import extra/tui { Frame }
 import ./app { playing }
 import ./game { starting_in }
+import ./typing { Backlog }
 
+// She sees the screen after each key. The tests in typing.tests type ahead of it.
 fn draw(edit session: ui.Session, edit state: App) -> Frame {
-  session.render((edit provider) => with ui.View = edit provider {
+  session.render((edit provider) => with ui.View = edit provider, Typing = Backlog.new() {
     show(edit state, (edit current, input) => current.handle(input))
+    Typing.note_waiting([])
   })
 }
 

@@ -1,6 +1,6 @@
 // Plays a whole game in the built program, PROGRAM, on a terminal of its own. It then plays the
 // same game again, and kills the program after every step but the last. The third time, the folder
-// of saves is away when she wins.
+// of saves is away when she wins. Last, she types ahead of a question.
 import exec
 import io
 import system
@@ -129,6 +129,22 @@ fn win_with_folder_away() {
   running.quit()
 }
 
+fn type_ahead() {
+  var running = start_afresh("hurried")
+  for burst in ["ry", "r{"x".repeat(5000)}y"] {
+    running.press("w", "Steps 1")
+    running.press(burst, "Give up this delivery and begin again?")
+    running.press("?", "SEVEN ROOMS REMEMBERED")
+    running.press("\r", "Steps 1")
+
+    // However soon it comes after the question, a y answers it.
+    running.press("r", "Give up this delivery and begin again?")
+    running.press("y", "Steps 0")
+  }
+
+  running.quit()
+}
+
 fn main() {
   (unbroken, killed) = (play_through(), play_with_kills())
   if killed != unbroken or not killed.contains("░ 22 ") { panic("it ended at {killed}") }
@@ -136,4 +152,6 @@ fn main() {
 
   win_with_folder_away()
   expect_best_listed("moved")
+
+  type_ahead()
 }
