@@ -1,4 +1,5 @@
 // These tests play the real main on a simulated machine, and stop it and start it again.
+import io
 import server/scenarios {
   HostProcess, becomes_true, main_host, move_clock, power_loss, read_file_bytes, remove_file,
   run_command, set_disk_fault, start_command, wait, write_file,
@@ -266,6 +267,65 @@ test "q writes nothing at an ending that was saved, or in a game that hasn't end
     _ = press(program, "qy")
     expect program.wait_for_exit(1s) == 0
     expect main_host().edit_disk(disk => disk.changes_tried) == changes
+  })
+}
+
+// Moves the folder aside, and puts a plain file in its place.
+fn put_folder_away() {
+  main_host().run_function(() => {
+    io.rename("saves", "aside")
+    io.save("saves", "a plain file")
+  })
+}
+
+fn put_folder_back() {
+  main_host().run_function(() => {
+    io.remove("saves")
+    io.rename("aside", "saves")
+  })
+}
+
+const saved_question = "Stop here? Palace 9 is saved."
+const unsaved_question = "Quit, and lose what isn't saved?"
+
+test "if the folder is deleted, q saves again before it says that the palace is saved"
+    with scenarios {
+  columns = each(80, 60)
+  on_new_machine(() => {
+    program = start_in_palace(9)
+    _ = press(program, first_floor)
+    main_host().run_function(() => io.remove_tree("saves"))
+    _ = resize(program, columns, 24)
+    expect press(program, "q").contains(saved_question) and listed() == ["9: floor 2, step 17"]
+    _ = press(program, "y")
+    expect program.exit_code() == 0 and listed() == ["9: floor 2, step 17"]
+  })
+}
+
+test "if the save is cut short, q says NOT SAVED and leaves it as it is" with scenarios {
+  on_new_machine(() => {
+    program = start_in_palace(9)
+    _ = press(program, first_floor)
+    whole = read_file_bytes(file_of(9)) else panic("it wasn't saved")
+    write_file(file_of(9), whole[..10])
+    asked = press(program, "q")
+    expect asked.contains("NOT SAVED") and asked.contains(unsaved_question)
+    _ = press(program, "y")
+    expect program.exit_code() == 0
+    expect read_file_bytes(file_of(9)) == whole[..10] and listed() == ["9: damaged"]
+  })
+}
+
+test "if the folder is back before q, the mark goes" with scenarios {
+  on_new_machine(() => {
+    program = start_in_palace(9)
+    _ = press(program, first_floor[..2])
+    put_folder_away()
+    expect press(program, first_floor[2..]).contains("NOT SAVED")
+    put_folder_back()
+    asked = press(program, "q")
+    expect asked.contains(saved_question) and not asked.contains("NOT SAVED")
+    expect listed() == ["9: floor 2, step 17"]
   })
 }
 
