@@ -75,6 +75,11 @@ pub fn Keeper.play(edit self, edit app: App, input: Input) {
     last folder.write(kept) returned _ and is_save_of(kept, app)
   }
 
+  // **When q says that the palace is saved,** her game has just been written or found in its save.
+  claim if input is :quit and app.mode is :confirming_quit and app.is_saved {
+    is_known_to_be_saved(app)
+  }
+
   // **Quitting at an ending tries once more to save it.**
   claim if input is :quit and old app.game.ending is not none and not old app.is_saved {
     Keeper.store called
@@ -167,6 +172,29 @@ fn read_whole(palace: Int) -> Save {
   }
 }
 
+spec fn is_known_to_be_saved(app: App) -> Bool {
+  (last folder.write(written) returned _ and is_save_of(written, app))
+    or (folder.write never called
+      and last folder.read(app.seed) returned :whole(found)
+      and shows_as(found, app))
+}
+
+// Resuming it would show her the game that she has, and it has her best.
+spec fn shows_as(kept: Save, app: App) -> Bool {
+  game = app.game
+  has_her_game = match kept.delivery {
+    some(delivery) => not looks_different(delivery.game, game)
+    none => game.steps == 0 or game.ending is not none
+  }
+
+  has_her_game and has_her_best(kept, app)
+}
+
+spec fn has_her_best(kept: Save, app: App) -> Bool {
+  is_no_worse(kept.best, app.earlier_best)
+    and (app.game.ending != :delivered or is_no_worse(kept.best, app.game.steps))
+}
+
 // It has her game if that's under way, and no delivery otherwise. A win counts toward its best.
 spec fn is_save_of(kept: Save, app: App) -> Bool {
   game = app.game
@@ -175,10 +203,7 @@ spec fn is_save_of(kept: Save, app: App) -> Bool {
     none => game.steps == 0 or game.ending is not none
   }
 
-  kept.palace == app.seed
-    and has_her_game
-    and is_no_worse(kept.best, app.earlier_best)
-    and (game.ending != :delivered or is_no_worse(kept.best, game.steps))
+  kept.palace == app.seed and has_her_game and has_her_best(kept, app)
 }
 
 spec fn looks_different(was: Game, now: Game) -> Bool {
