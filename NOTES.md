@@ -32,6 +32,7 @@
 20. u never moves me, costs a step or a sip, or changes what's in my hand.
 21. Without u, the same palace and moves build the same rooms as they did before there was a u.
 22. No yes loses my parcel, my delivery or unsaved moves unless its question was drawn first.
+23. When q says that a palace is saved, its save holds the game on the screen.
 
 ## Other rules
 - A floor is five rooms by five. The first begins at a Well, and the others in a Hall with a full flask.
@@ -77,6 +78,8 @@
 - At every size, q asks first if she has taken a step and the game hasn't ended, and otherwise quits
   at once. The question survives resizing. It's "Stop here? Palace 9 is saved.", or while the screen
   says "NOT SAVED", "Quit, and lose what isn't saved?"
+- A save is right if it has her game and her best, whichever visit wrote it. Each q looks again, but a
+  yes at "Stop here?" doesn't.
 - Wherever q would ask, except in the help or a small terminal, r asks "Give up this delivery and
   begin again?" Any key but y acts as it does at q's question. A small terminal hides r's question
   until it grows, and no key answers it meanwhile.
@@ -92,8 +95,9 @@
   next key. A thirst warning takes that message's place.
 - A palace's best is its fewest steps in a win. The ending adds "That's your best here." for a first
   win or a strictly better one, and otherwise "Your best here is 158 steps.", if there is one.
-- After a failed save, every game screen and the help say "NOT SAVED" until a later move is saved.
-  Only a move that changes the game tries again. So do r, p and q after an ending that wasn't saved.
+- After a failed save, every game screen and the help say "NOT SAVED" until the game is saved.
+  A move that changes the game tries again, and so does q before it asks. So do r, p and q after an
+  ending that wasn't saved.
   If that fails too, r keeps the best for the next save, but p leaves it behind, and the mark stays.
   q doesn't ask there, and quits with exit code 0 either way.
 - A save that's damaged while its palace is open is left alone too, and the game says "NOT SAVED".

@@ -54,8 +54,10 @@ in the folder that SEVEN_ROOMS_HOME names, or else in `.seven-rooms` in your hom
 - From your first step, each move is saved before it's shown, so you can stop at any time. Starting
   that palace resumes it, and so does reaching it with p after an ending.
 - Either ending removes the delivery, and so does giving it up. Your best stays.
-- If a save fails, you can play on, and the screen says "NOT SAVED" until a later move is saved. At an
+- If a save fails, you can play on, and the screen says "NOT SAVED" until the game is saved. At an
   ending that says so, r, p and q each try once more.
+- Before q asks, it looks at the save, and tries to save if that isn't the game that you have. Its
+  question then says whether the game is saved. A save that's already right isn't rewritten.
 - A palace is open in one terminal at a time. Different palaces can be played at once.
 - A save that's cut short, altered or unreadable is damaged, and is left as it is. Delete its file,
   such as `palace-9.save`, to begin that palace afresh. The `.lock` files beside the saves are empty.
@@ -111,9 +113,12 @@ or "yes". Giving up counts as ending a game.
 
 **Saving**
 - From your first step, each move that changes your rooms, place, hand, steps, water or ending is
-  either saved, or marked "NOT SAVED". The mark only goes when a save is written.
+  either saved, or marked "NOT SAVED". The mark only goes when a save is written, or is found to have
+  your game already.
 - That save has the game just as you then have it, or no delivery after an ending or giving up. After
   a win, the best in it is no more than that win's steps.
+- When q asks without that mark, your game has just been written, or the save has just been read and
+  has your rooms, place, hand, steps, water and best.
 - At an ending that's marked "NOT SAVED", quitting tries once more to save.
 - A save is only replaced or removed after it was read and found whole, and its best never gets worse.
 - A resumed game has no question open. Each time a save is read, its rooms, doors and items are

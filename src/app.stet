@@ -82,6 +82,12 @@ pub fn App.has_new_best(self) -> Bool {
   @game.ending == :delivered and beats(@game.steps, @earlier_best)
 }
 
+pub fn App.has_better_best(self, saved: Size?) -> Bool {
+  claim result == not is_no_worse(saved, @best())
+
+  @best() is some(steps) and beats(steps, saved)
+}
+
 // Takes account of the best in the palace's save.
 pub fn App.recall_best(edit self, saved: Size?) {
   claim is_no_worse(@earlier_best, saved) and is_no_worse(@earlier_best, old @earlier_best)

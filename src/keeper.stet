@@ -86,8 +86,10 @@ pub fn Keeper.play(edit self, edit app: App, input: Input) {
       and if app.is_saved { last folder.write(kept) returned _ and is_save_of(kept, app) }
   }
 
-  // The mark only goes when something is written.
-  claim if app.is_saved and not old app.is_saved { folder.write returned _ }
+  // The mark only goes when something is written, or her game is found in its save and synced.
+  claim if app.is_saved and not old app.is_saved {
+    folder.write returned _ or (is_known_to_be_saved(app) and folder.sync returned _)
+  }
 
   var was = copy app
   app.handle(input)
@@ -96,6 +98,9 @@ pub fn Keeper.play(edit self, edit app: App, input: Input) {
     is_saved = was.is_saved or @try_to_store(edit was)
     (self, app) = open_from(app.seed, _ => true)
     if not is_saved { app.is_saved = false }
+  } else if app.mode is :confirming_quit {
+    // The question says whether the game is saved, and the save may have gone since her last move.
+    app.is_saved = is_in_save(app) or @try_to_store(edit app)
   } else {
     app.is_saved = if needs_saving(was, app) { @try_to_store(edit app) } else { was.is_saved }
   }
@@ -109,6 +114,24 @@ fn needs_saving(was: App, now: App) -> Bool {
   // Beginning again after an ending changes nothing in the save, unless that ending isn't in it.
   if was.game.ending is not none { return not was.is_saved }
   was.game.steps > 0 or now.game.steps > 0
+}
+
+// False if the save can't be read, or lacks her game or her best.
+fn is_in_save(app: App) -> Bool {
+  kept = read_whole(app.seed) catch _ { return false }
+  has_her_game = match kept.delivery {
+    some(delivery) => delivery.game.is_same_as(app.game)
+    none => not app.game.is_in_progress()
+  }
+
+  if not has_her_game or app.has_better_best(kept.best) { return false }
+
+  // A save that failed may have been put in place, and a power cut could still take it back.
+  if not app.is_saved {
+    folder.sync() catch _ { return false }
+  }
+
+  true
 }
 
 fn Keeper.try_to_store(edit self, edit app: App) -> Bool {

@@ -255,14 +255,12 @@ test "q tries again to save an ending, and quits without asking whether or not i
   })
 }
 
-test "q writes nothing at an ending that was saved, or in a game that hasn't ended" with scenarios {
-  (keys, is_saved) = each(("ws".repeat(9), true), ("s", false))
+test "q writes nothing at an ending that was saved, or in a game that is" with scenarios {
+  keys = each("ws".repeat(9), "s")
   on_new_machine(() => {
     program = start_in_palace(3)
     _ = press(program, "w")
-    deny_folder(not is_saved)
-    expect press(program, keys).contains("NOT SAVED") != is_saved
-    deny_folder(false)
+    expect not press(program, keys).contains("NOT SAVED")
     changes = main_host().edit_disk(disk => disk.changes_tried)
     _ = press(program, "qy")
     expect program.wait_for_exit(1s) == 0
@@ -326,6 +324,68 @@ test "if the folder is back before q, the mark goes" with scenarios {
     asked = press(program, "q")
     expect asked.contains(saved_question) and not asked.contains("NOT SAVED")
     expect listed() == ["9: floor 2, step 17"]
+  })
+}
+
+test "q doesn't rewrite a save that's right, even if it was away when she last looked"
+    with scenarios {
+  is_resumed = each(false, true)
+  on_new_machine(() => {
+    var program = start_in_palace(9)
+    _ = press(program, first_floor)
+    if is_resumed {
+      kill(program)
+      program = start("9")
+    }
+
+    file = read_file_bytes(file_of(9))
+    expect press(program, "q").contains(saved_question)
+    put_folder_away()
+    expect press(program, "q").contains(unsaved_question)
+    put_folder_back()
+    expect press(program, "q").contains(saved_question) and read_file_bytes(file_of(9)) == file
+  })
+}
+
+test "q brings an older save of her delivery up to date, and one that has lost her best"
+    with scenarios {
+  is_older = each(true, false)
+  on_new_machine(() => {
+    program = start_in_palace(9)
+    _ = press(program, win + "rw")
+    older = read_file_bytes(file_of(9)) else panic("it wasn't saved")
+    _ = press(program, "s")
+    newer = save.decode(read_file_bytes(file_of(9)) else [], 9) else panic("it wasn't saved")
+    no_best = Save { ..newer, best: none }.encode()
+    write_file(file_of(9), if is_older { older } else { no_best })
+    _ = press(program, "q")
+    expect listed() == ["9: floor 1, step 2, best 158"]
+  })
+}
+
+test "q leaves another terminal's delivery alone, and says that hers isn't saved" with scenarios {
+  has_other_quit = each(false, true)
+  on_new_machine(() => {
+    first = start_in_palace(9)
+    _ = press(first, first_floor)
+    main_host().run_function(() => io.remove_tree("saves"))
+    second = start_in_palace(9)
+    _ = press(second, if has_other_quit { "wqy" } else { "w" })
+    expect press(first, "q").contains(unsaved_question)
+    _ = press(first, "y")
+    expect first.exit_code() == 0 and listed() == ["9: floor 1, step 1"]
+  })
+}
+
+test "whatever failed before, what q calls saved outlasts a power cut" with scenarios {
+  on_new_machine(() => {
+    program = start_in_palace(9)
+    _ = press(program, "w")
+    simulate(except: [:power_loss], () => { _ = press(program, "s") })
+    wait(1m)
+    is_called_saved = program.exit_code() is none and press(program, "q").contains(saved_question)
+    power_loss()
+    if is_called_saved { expect listed() == ["9: floor 1, step 2"] }
   })
 }
 
