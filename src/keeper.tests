@@ -437,6 +437,20 @@ test "a best that couldn't be read at first isn't made worse" with scenarios {
   })
 }
 
+test "a win's best is saved beside an older delivery, which is left as it is" with scenarios {
+  on_new_machine(() => {
+    play_and_quit(9, "w")
+    put_folder_away()
+    program = start_in_palace(9)
+    put_folder_back()
+    ended = press(program, win)
+    expect ended.contains("That's your best here.") and ended.contains("NOT SAVED")
+    expect listed() == ["9: floor 1, step 1, best 158"]
+    _ = press(program, "q")
+    expect program.exit_code() == 0 and listed() == ["9: floor 1, step 1, best 158"]
+  })
+}
+
 fn is_open_elsewhere(palace: Int) -> Bool {
   outcome = run_command("{palace}")
   expect outcome.exit_code == 1  // If it's free, then it has no terminal.
