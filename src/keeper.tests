@@ -451,6 +451,86 @@ test "a win's best is saved beside an older delivery, which is left as it is" wi
   })
 }
 
+// How she came to be one key from winning palace 9, whose save was at that same point.
+type Arrival = resumed | resumed_with_no_lock | began_with_folder_away
+
+// What then befell the save. A visitor is another terminal, which gets in because her lock is gone.
+type Upset =
+  | nothing
+  | deleted
+  | swapped
+  | damaged
+  | visitor_stays
+  | visitor_leaves
+  | visitor_gives_up
+
+fn arrive(arrival: Arrival) -> HostProcess {
+  match arrival {
+    :resumed => start("9")
+    :resumed_with_no_lock => {
+      main_host().edit_disk(disk => { disk.denied = ["saves/palace-9.lock"] })
+      program = start("9")
+      deny_folder(false)
+      program
+    }
+    :began_with_folder_away => {
+      put_folder_away()
+      program = start_in_palace(9)
+      _ = press(program, win[..win.size - 1])
+      put_folder_back()
+      program
+    }
+  }
+}
+
+fn befall(upset: Upset, best: Size?) {
+  match upset {
+    :nothing => {}
+    :deleted => remove_file(file_of(9))
+    :swapped => {
+      delivery = Delivery { game: game_after(9, "w"), saved_at: Moment.epoch(), visit: 2 }
+      write_file(file_of(9), Save { palace: 9, delivery, best }.encode())
+    }
+    :damaged => write_file(file_of(9), "scribble")
+    :visitor_stays | :visitor_leaves | :visitor_gives_up => {
+      remove_file("saves/palace-9.lock")
+      visitor = start("9")
+      _ = press(visitor, if upset is :visitor_gives_up { "ry" } else { " " })
+      if upset is not :visitor_stays { kill(visitor) }
+    }
+  }
+}
+
+fn save_now() -> Save {
+  file = read_file_bytes(file_of(9)) else return Save { palace: 9 }
+  save.decode(file, 9) else panic("it's damaged")
+}
+
+test "whatever befell the save, a win's best goes in if it may, and only her own delivery goes"
+    with scenarios {
+  (arrival, upset) = (each(Arrival.all), each(Upset.all))
+  best: Size? = each(none, some(150), some(160))
+  on_new_machine(() => {
+    write_file(file_of(9), holding(9, game_after(9, win[..win.size - 1]), best).encode())
+    program = arrive(arrival)
+    befall(upset, best)
+    if upset is :damaged | :visitor_stays {
+      file = read_file_bytes(file_of(9))
+      expect press(program, "\r").contains("NOT SAVED") and read_file_bytes(file_of(9)) == file
+      return
+    }
+
+    before = save_now()
+    is_marked = press(program, "\r").contains("NOT SAVED")
+    has_read_save = arrival is not :began_with_folder_away
+    known_best = if has_read_save { best } else { before.best }
+    delivery = if upset is :nothing and has_read_save { none } else { before.delivery }
+    expect save_now().encode()
+      == Save { palace: 9, delivery, best: min(known_best else 158, 158) }.encode()
+    expect is_marked or delivery is none
+  })
+}
+
 fn is_open_elsewhere(palace: Int) -> Bool {
   outcome = run_command("{palace}")
   expect outcome.exit_code == 1  // If it's free, then it has no terminal.
