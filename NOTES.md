@@ -33,6 +33,7 @@
 21. Without u, the same palace and moves build the same rooms as they did before there was a u.
 22. No yes loses my parcel, my delivery or unsaved moves unless its question was drawn first.
 23. When q says that a palace is saved, its save holds the game on the screen.
+24. No attempt to save overwrites another terminal's delivery.
 
 ## Other rules
 - A floor is five rooms by five. The first begins at a Well, and the others in a Hall with a full flask.
@@ -103,7 +104,8 @@
 - A save that's damaged while its palace is open is left alone too, and the game says "NOT SAVED".
 - If the folder can't be used, a palace opens all the same, and can't keep other terminals out until
   it's saved. If another terminal has it by then, or has changed its delivery, that one wins, and
-  this one says "NOT SAVED".
+  this one says "NOT SAVED". Each try still saves a better best, once no other terminal has the
+  palace. That goes for a delivery that has ended in another terminal too.
 - A save under another palace's name counts as altered. Other files in the folder are ignored.
 - A palace that has only a best has something saved, so it's never the random one.
 - Resuming a delivery doesn't make it the most recently saved, but a move in it does. That holds if

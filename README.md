@@ -58,6 +58,8 @@ in the folder that SEVEN_ROOMS_HOME names, or else in `.seven-rooms` in your hom
   ending that says so, r, p and q each try once more.
 - Before q asks, it looks at the save, and tries to save if that isn't the game that you have. Its
   question then says whether the game is saved. A save that's already right isn't rewritten.
+- If the saved delivery isn't the one that you're playing, it's left as it is, and the screen says
+  "NOT SAVED". A win's best is still saved, if the save is whole and the palace isn't open elsewhere.
 - A palace is open in one terminal at a time. Different palaces can be played at once.
 - A save that's cut short, altered or unreadable is damaged, and is left as it is. Delete its file,
   such as `palace-9.save`, to begin that palace afresh. The `.lock` files beside the saves are empty.
@@ -121,6 +123,7 @@ or "yes". Giving up counts as ending a game.
   has your rooms, place, hand, steps, water and best.
 - At an ending that's marked "NOT SAVED", quitting tries once more to save.
 - A save is only replaced or removed after it was read and found whole, and its best never gets worse.
+- Saving leaves a delivery as it is, unless that's the one that this terminal resumed or saved.
 - A resumed game has no question open. Each time a save is read, its rooms, doors and items are
   checked against the rules above, and it's refused if it breaks one.
 

@@ -143,7 +143,15 @@ fn Keeper.store(edit self, edit app: App) {
   claim identical(app.game, old app.game) and app.seed == old app.seed
   claim if succeeds { last folder.write(kept) returned _ and is_save_of(kept, app) }
 
-  if @lock?.guards(app.seed) != true { @lock_late(app.seed) }
+  // **A delivery that isn't hers is left as it is.**
+  claim before folder.write(now) {
+    last folder.read(now.palace) returned :whole(was) and match was.delivery {
+      some(found) => (old self).owns(found) or identical(now.delivery, was.delivery)
+      none => true
+    }
+  }
+
+  if @lock?.guards(app.seed) != true { @lock_late(edit app) }
   delivery = if app.game.is_in_progress() {
     some(Delivery { game: app.game, saved_at: @next_date(), visit: @visit })
   } else {
@@ -151,12 +159,21 @@ fn Keeper.store(edit self, edit app: App) {
   }
 
   kept = read_whole(app.seed)
-  if kept.delivery is some(found) and not @owns(found) { fail Overtaken {} }
+  if kept.delivery is some(found) and not @owns(found) {
+    store_best(edit app, kept)
+    fail Overtaken {}
+  }
 
   // The save may have a best that couldn't be read when the palace was opened.
   app.recall_best(kept.best)
   folder.write(Save { palace: app.seed, delivery, best: app.best() })
   @last = delivery
+}
+
+// Her best is hers whichever delivery the save has. The caller has to hold the palace's lock.
+fn store_best(edit app: App, kept: Save) {
+  app.recall_best(kept.best)
+  if app.has_better_best(kept.best) { folder.write(Save { ..kept, best: app.best() }) }
 }
 
 // A save is dated after the others, even if the clock has been set back since they were made.
@@ -169,13 +186,18 @@ fn Keeper.next_date(edit self) -> Moment {
 }
 
 // Takes a lock that couldn't be taken at first, or whose file has gone.
-fn Keeper.lock_late(edit self, palace: Int) {
+fn Keeper.lock_late(edit self, edit app: App) {
+  palace = app.seed
   may_have_had_visitor = folder.has_been_opened(palace)
   lock = take_lock(palace)
 
   // Her delivery may have ended in another terminal, and then it mustn't come back.
   is_gone = @last is not none and read_whole(palace).delivery is none
-  if is_gone and may_have_had_visitor { fail Overtaken {} }
+  if is_gone and may_have_had_visitor {
+    store_best(edit app, read_whole(palace))
+    fail Overtaken {}
+  }
+
   @lock = lock
 }
 
