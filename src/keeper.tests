@@ -327,6 +327,36 @@ test "if the folder is back before q, the mark goes" with scenarios {
   })
 }
 
+test "q at step 0 saves the best of a win that r couldn't" with scenarios {
+  on_new_machine(() => {
+    program = start_in_palace(9)
+    _ = press(program, win[..win.size - 1])
+    put_folder_away()
+    expect press(program, "\rr").contains("NOT SAVED")
+    put_folder_back()
+    _ = press(program, "q")
+    expect program.exit_code() == 0 and listed() == ["9: best 158"]
+  })
+}
+
+test "a yes to quitting tries once more, and exits with 0 either way" with scenarios {
+  (is_mended, columns) = (each(true, false), each(80, 60))
+  on_new_machine(() => {
+    program = start_in_palace(9)
+    _ = press(program, first_floor[..2])
+    put_folder_away()
+    _ = press(program, first_floor[2..])
+    _ = resize(program, columns, 24)
+    expect burst(program, "qy").contains(unsaved_question)
+    if is_mended { put_folder_back() }
+    _ = press(program, "y")
+    expect program.exit_code() == 0
+    if not is_mended { put_folder_back() }
+    power_loss()
+    expect listed() == [if is_mended { "9: floor 2, step 17" } else { "9: floor 1, step 1" }]
+  })
+}
+
 test "q doesn't rewrite a save that's right, even if it was away when she last looked"
     with scenarios {
   is_resumed = each(false, true)
