@@ -80,6 +80,12 @@ pub fn Keeper.play(edit self, edit app: App, input: Input) {
     is_known_to_be_saved(app)
   }
 
+  // **While it's marked as not saved, each q and each yes to quitting tries once more.**
+  spec is_quitting = input is :quit or (old app.mode is :confirming_quit and input is :yes)
+  claim if is_quitting and not old app.is_saved {
+    if app.is_saved { is_known_to_be_saved(app) } else { Keeper.store called }
+  }
+
   // **Quitting at an ending tries once more to save it.**
   claim if input is :quit and old app.game.ending is not none and not old app.is_saved {
     Keeper.store called
