@@ -1,8 +1,7 @@
 # Notes
 
 ## Open questions
-- **Should q also try to save once more away from an ending?** If r can't save an ending either, the
-  new game says "NOT SAVED" at step 0. q then quits without trying, and a best that wasn't saved is lost.
+None.
 
 ## Rules that must always hold
 1. I never hold more than seven rooms in mind, and on a floor I only forget the ones that I choose.
@@ -97,10 +96,9 @@
 - A palace's best is its fewest steps in a win. The ending adds "That's your best here." for a first
   win or a strictly better one, and otherwise "Your best here is 158 steps.", if there is one.
 - After a failed save, every game screen and the help say "NOT SAVED" until the game is saved.
-  A move that changes the game tries again, and so does q before it asks. So do r, p and q after an
-  ending that wasn't saved.
-  If that fails too, r keeps the best for the next save, but p leaves it behind, and the mark stays.
-  q doesn't ask there, and quits with exit code 0 either way.
+  A move that changes the game tries again, and so do each q and a yes to quitting, which exit with
+  code 0 either way. So do r and p after an ending that wasn't saved. If that fails too, r keeps the
+  best for the next save, but p leaves it behind, and the mark stays.
 - A save that's damaged while its palace is open is left alone too, and the game says "NOT SAVED".
 - If the folder can't be used, a palace opens all the same, and can't keep other terminals out until
   it's saved. If another terminal has it by then, or has changed its delivery, that one wins, and

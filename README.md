@@ -54,8 +54,9 @@ in the folder that SEVEN_ROOMS_HOME names, or else in `.seven-rooms` in your hom
 - From your first step, each move is saved before it's shown, so you can stop at any time. Starting
   that palace resumes it, and so does reaching it with p after an ending.
 - Either ending removes the delivery, and so does giving it up. Your best stays.
-- If a save fails, you can play on, and the screen says "NOT SAVED" until the game is saved. At an
-  ending that says so, r, p and q each try once more.
+- If a save fails, you can play on, and the screen says "NOT SAVED" until the game is saved. Each
+  move tries again, and so do q, a yes to quitting, and r or p at an ending. Ctrl-C doesn't try again,
+  and p leaves behind a best that it can't save.
 - Before q asks, it looks at the save, and tries to save if that isn't the game that you have. Its
   question then says whether the game is saved. A save that's already right isn't rewritten.
 - If the saved delivery isn't the one that you're playing, it's left as it is, and the screen says
@@ -63,6 +64,8 @@ in the folder that SEVEN_ROOMS_HOME names, or else in `.seven-rooms` in your hom
 - A palace is open in one terminal at a time. Different palaces can be played at once.
 - A save that's cut short, altered or unreadable is damaged, and is left as it is. Delete its file,
   such as `palace-9.save`, to begin that palace afresh. The `.lock` files beside the saves are empty.
+- Only put a backup back while its palace is closed, or the game may save over it. A save mustn't be
+  a link, though the whole folder can be.
 - Asking for an open or damaged palace by its number exits with 1. Otherwise it's passed over. Giving
   more than one of a number, `--new` and `--list` exits with 2.
 
@@ -121,7 +124,8 @@ or "yes". Giving up counts as ending a game.
   a win, the best in it is no more than that win's steps.
 - When q asks without that mark, your game has just been written, or the save has just been read and
   has your rooms, place, hand, steps, water and best.
-- At an ending that's marked "NOT SAVED", quitting tries once more to save.
+- While the game is marked "NOT SAVED", each q and each yes to quitting tries once more to save,
+  unless it finds the game in its save already.
 - A save is only replaced or removed after it was read and found whole, and its best never gets worse.
 - Saving leaves a delivery as it is, unless that's the one that this terminal resumed or saved.
 - A resumed game has no question open. Each time a save is read, its rooms, doors and items are

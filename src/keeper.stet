@@ -86,12 +86,6 @@ pub fn Keeper.play(edit self, edit app: App, input: Input) {
     if app.is_saved { is_known_to_be_saved(app) } else { Keeper.store called }
   }
 
-  // **Quitting at an ending tries once more to save it.**
-  claim if input is :quit and old app.game.ending is not none and not old app.is_saved {
-    Keeper.store called
-      and if app.is_saved { last folder.write(kept) returned _ and is_save_of(kept, app) }
-  }
-
   // The mark only goes when something is written, or her game is found in its save and synced.
   claim if app.is_saved and not old app.is_saved {
     folder.write returned _ or (is_known_to_be_saved(app) and folder.sync returned _)
@@ -104,8 +98,8 @@ pub fn Keeper.play(edit self, edit app: App, input: Input) {
     is_saved = was.is_saved or @try_to_store(edit was)
     (self, app) = open_from(app.seed, _ => true)
     if not is_saved { app.is_saved = false }
-  } else if app.mode is :confirming_quit {
-    // The question says whether the game is saved, and the save may have gone since her last move.
+  } else if app.mode is :confirming_quit or (app.mode is :finished and not was.is_saved) {
+    // The save may have gone since her last move, or the folder may have come back.
     app.is_saved = is_in_save(app) or @try_to_store(edit app)
   } else {
     app.is_saved = if needs_saving(was, app) { @try_to_store(edit app) } else { was.is_saved }
@@ -113,8 +107,6 @@ pub fn Keeper.play(edit self, edit app: App, input: Input) {
 }
 
 fn needs_saving(was: App, now: App) -> Bool {
-  // Quitting is the last chance for an ending that wasn't saved.
-  if now.mode is :finished and now.game.ending is not none { return not was.is_saved }
   if now.game.is_same_as(was.game) { return false }
 
   // Beginning again after an ending changes nothing in the save, unless that ending isn't in it.

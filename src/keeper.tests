@@ -339,6 +339,23 @@ test "q at step 0 saves the best of a win that r couldn't" with scenarios {
   })
 }
 
+test "q at step 0 drops a delivery that she gave up, but not one that she never saw"
+    with scenarios {
+  (keys, deliveries) = each(("ry", 1), ("ws".repeat(9) + "p", 2))
+  on_new_machine(() => {
+    play_and_quit(4, "w")
+    program = start_in_palace(3)
+    _ = press(program, "w")
+    put_folder_away()
+    begun = press(program, keys)
+    expect begun.contains("Steps 0") and begun.contains("NOT SAVED")
+    put_folder_back()
+    _ = press(program, "q")
+    expect program.exit_code() == 0
+    expect listed().size == deliveries and listed().last() == "4: floor 1, step 1"
+  })
+}
+
 test "a yes to quitting tries once more, and exits with 0 either way" with scenarios {
   (is_mended, columns) = (each(true, false), each(80, 60))
   on_new_machine(() => {
