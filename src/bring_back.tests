@@ -9,6 +9,8 @@ import ./view { frame_after }
 
 const nothing = "There's nothing to bring back."
 const refused = "That room won't come back to you."
+const offers_u = "The parcel is lost. Press u to remember its room, or build a new Vault."
+const offers_vault = "The parcel is lost. It will turn up in a new Vault."
 const well_again = "You remember the Well again."
 
 const entrance = Place { x: 2, y: 4 }
@@ -67,6 +69,25 @@ test "a room doesn't come back if another stands in its place" {
     expect shown.message() == refused and shown.has_status(4, 30)
     expect shown.names() == ["Well 1", "Library 2"] and state.game.is_same_as(was)
   }
+}
+
+test "u says why it refuses" {
+  (palace, keys, reason) = each(
+    (3, "wsf2wsu", "Another stands in its place."),
+    (539, " wasdddwf4f1yau", "What lay in it has turned up elsewhere."),
+    (19, "wsf2dwu", "Its kind clashes with a neighbor's."),
+    (7, "wsf2dwu", "Its kind clashes with a neighbor's."),
+    (3, "wsf2dwu", "Its doors don't match a neighbor's."),
+  )
+  var state = App.new(palace)
+  expect press(edit state, keys).message() == "{refused} {reason}"
+}
+
+test "a lost parcel's line offers u until her mind is full" {
+  var state = App.new(9)
+  expect press(edit state, " waf2ddwwaf1y").message() == offers_u
+  expect press(edit state, "dw").message() == offers_vault
+  expect press(edit state, "u").message() == "{refused} Your mind is full."
 }
 
 test "u brings nothing back at a question, and still can afterward" {

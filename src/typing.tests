@@ -29,7 +29,8 @@ test "a y in one burst with the parcel's room doesn't forget it" with scenarios 
     _ = press(program, " w")
     warned = burst(program, "f1y")
     expect warned.contains(warning) and warned.contains("1 Well")
-    expect burst(program, "y").contains("The parcel is lost.")
+    expect burst(program, "y")
+      .contains("The parcel is lost. Press u to remember its room, or build a new Vault.")
     expect burst(program, "u").contains("You remember the Well again.")
   })
 }
