@@ -2,6 +2,7 @@
 import random { Rng }
 import ./app { App, Input, playing }
 import ./game { Game, staged }
+import ./guide
 import ./keeper { win }
 import ./room { Floor, Place, Room, Side, opposite }
 import ./screen { Screen, ShownRules, kinds_around, press }
@@ -66,7 +67,7 @@ test "a room doesn't come back if another stands in its place" {
   was = state.game
   for _ in 0..2 {
     shown = press(edit state, "u")
-    expect shown.message() == refused and shown.has_status(4, 30)
+    expect shown.message() == "{refused} Another stands in its place." and shown.has_status(4, 30)
     expect shown.names() == ["Well 1", "Library 2"] and state.game.is_same_as(was)
   }
 }
@@ -180,7 +181,14 @@ test "after f and u, play goes on as if she had never forgotten" {
   }
 }
 
-type Obstacle = full_mind | place_taken | other_door | bad_neighbor | twin_item
+// She's told the first of these that applies.
+table Obstacle | reason: Str {
+  place_taken  | "Another stands in its place."
+  twin_item    | "What lay in it has turned up elsewhere."
+  bad_neighbor | "Its kind clashes with a neighbor's."
+  other_door   | "Its doors don't match a neighbor's."
+  full_mind    | "Your mind is full."
+}
 
 // Each rule that would be broken if this room were simply put back.
 fn obstacles(game: Game, place: Place, room: Room, rules: ShownRules) -> List<Obstacle> {
@@ -213,13 +221,19 @@ fn expect_true_outcome(was: Game, place: Place, room: Room, rules: ShownRules) -
     wanted[place] = if free.has(room.number) { room } else { Room { ..room, number: free[0] } }
     expect now.rooms == wanted and state.message == "You remember the {room.kind.title} again."
   } else {
-    expect now.is_same_as(was) and state.message == refused
+    expect now.is_same_as(was) and state.message == "{refused} {in_the_way[0].reason}"
+  }
+
+  // The hint offers u just where that gives her the parcel back.
+  hint = guide.room_hint(was)
+  if hint.starts_with("The parcel is lost.") {
+    expect hint == if now.is_within_reach(:parcel) { offers_u } else { offers_vault }
   }
 
   in_the_way
 }
 
-test "wherever she has walked since, the room comes back unless that would break a rule" {
+test "wherever she has walked since, the room comes back or she's told the first rule it would break" {
   var dice = random.new(1), outcomes = Set<List<Obstacle>>()
   for floor in Floor.all {
     for seed in 0..400 {
@@ -242,8 +256,11 @@ test "wherever she has walked since, the room comes back unless that would break
     }
   }
 
-  // Each obstacle was met by itself.
+  // Each obstacle was met by itself, and along with the next.
   expect outcomes.has([]) and Obstacle.all.all(obstacle => outcomes.has([obstacle]))
+  for at in 1..Obstacle.all.size {
+    expect outcomes.any(met => met.first_items(2) == Obstacle.all[at - 1..at + 1])
+  }
 }
 
 test "a room that's forgotten to enter an eighth doesn't come back" {
