@@ -56,9 +56,11 @@ None.
 - A room that's forgotten to enter an eighth can't be brought back, and doesn't count as the last one.
 - Climbing or beginning again drops that room, but stopping and resuming doesn't. With none, u says
   "There's nothing to bring back."
-- u says "That room won't come back to you.", and changes nothing, if another room is in its place,
-  she has seven in mind, its doors don't match a neighbor's, it would stand beside a kind that it
-  never may, or what lay in it has turned up elsewhere.
+- When u refuses, it changes nothing, and says "That room won't come back to you." with the first of
+  these that applies: "Another stands in its place.", "What lay in it has turned up elsewhere.", "Its
+  kind clashes with a neighbor's.", "Its doors don't match a neighbor's." or "Your mind is full."
+- While u would bring the parcel's room back, the hint about a lost parcel is "The parcel is lost.
+  Press u to remember its room, or build a new Vault." A hint about the room she's in still comes first.
 - A room that comes back isn't a new one, so the recipes have no say: it can fill a gap that's forced
   to be something else. A parcel that comes back with it wasn't lost, as far as the Queen can smell.
 - At any question, in the help, after an ending and in a small terminal, u does what Space does there.

@@ -31,8 +31,8 @@ It needs a terminal of at least 80 by 24. In a smaller one the game pauses, and 
   still works after you've walked on or resumed. If the room's number is taken, it gets the lowest
   free one. Only the last room counts, and only once, and climbing or beginning again drops it.
 - A room won't come back if you have seven in mind, another stands in its place, it clashes with a
-  new neighbor's door or kind, or what lay in it has turned up elsewhere. Nor will one that you
-  forgot to enter an eighth.
+  new neighbor's door or kind, or what lay in it has turned up elsewhere, and u says which. Nor will
+  one that you forgot to enter an eighth.
 - A step costs a sip of water, or two with the parcel. A Well refills the flask. A step that you have
   no water for ends the game, unless it reaches a Well.
 - You carry one thing at a time. Leave the parcel at a Well, and one memory does for both.
@@ -155,8 +155,9 @@ It isn't proved that every palace can be won.
   terminal that's too small, no move is made but quitting. At any size, q asks before it ends a game
   in progress, and a yes only answers a question that's on the screen. That goes for r's too. In a
   burst of keys, each works but a y that would lose something at a question that isn't drawn yet.
-- **Taking back a forgetting:** u's messages, and that after f and u the same moves go on to give the
-  same rooms and screen as if you'd never forgotten.
+- **Taking back a forgetting:** u's messages, with the reason that it gives and the hint that offers
+  it, and that after f and u the same moves go on to give the same rooms and screen as if you'd never
+  forgotten.
 - **The files.** A save reads back as the same game, which goes on to build the same rooms. One from
   before there was a u still opens. One that's cut short, or has any byte changed, is refused.
   On a simulated machine, kills, power cuts and disk faults during a save lose nothing that was shown

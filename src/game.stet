@@ -242,7 +242,11 @@ pub table Refusal | message: Str {
   needs_parcel    | "You need to have the parcel in your hand."
   nothing_to_use  | "There's nothing here to use."
   none_forgotten  | "There's nothing to bring back."
-  gone_for_good   | "That room won't come back to you."
+  place_taken     | "That room won't come back to you. Another stands in its place."
+  item_elsewhere  | "That room won't come back to you. What lay in it has turned up elsewhere."
+  kinds_clash     | "That room won't come back to you. Its kind clashes with a neighbor's."
+  doors_differ    | "That room won't come back to you. Its doors don't match a neighbor's."
+  no_space_left   | "That room won't come back to you. Your mind is full."
 }
 
 pub fn Game.new(seed: Int) -> Game {
@@ -416,7 +420,7 @@ pub fn Game.bring_back(edit self) -> Kind {
   claim if fails { identical(self, old self) }
 
   Forgotten { place, room, had_lost_parcel } = @forgotten else fail Refusal.none_forgotten
-  if not @has_space_for(place, room) { fail Refusal.gone_for_good }
+  if @obstacle_to(place, room) is some(refusal) { fail refusal }
   number = if @place_of(room.number) is none { room.number } else { free_number(@rooms) }
   @rooms[place] = Room { ..room, number }
   if room.item == :parcel { @has_ever_lost_parcel = had_lost_parcel }
@@ -424,15 +428,23 @@ pub fn Game.bring_back(edit self) -> Kind {
   room.kind
 }
 
-// A room only comes back as it was, and no other is changed to suit it.
-fn Game.has_space_for(self, place: Place, room: Room) -> Bool {
-  claim result == still_fits(self, place, room)
+pub fn Game.can_bring_back_parcel(self) -> Bool {
+  claim result == (can_bring_back(self) and @forgotten?.room.item == :parcel)
 
-  @rooms.size < memory_size
-    and not @rooms.has(place)
-    and builder.doors_fit(@rooms, place, room.doors)
-    and not rules.is_banned(@rooms, place, room.kind)
-    and not (room.item is some(item) and @is_within_reach(item))
+  last = @forgotten else return false
+  last.room.item == :parcel and @obstacle_to(last.place, last.room) is none
+}
+
+// A room only comes back as it was, and no other is changed to suit it.
+fn Game.obstacle_to(self, place: Place, room: Room) -> Refusal? {
+  claim (result is none) == still_fits(self, place, room)
+
+  if @rooms.has(place) { return :place_taken }
+  if room.item is some(item) and @is_within_reach(item) { return :item_elsewhere }
+  if rules.is_banned(@rooms, place, room.kind) { return :kinds_clash }
+  if not builder.doors_fit(@rooms, place, room.doors) { return :doors_differ }
+  if @rooms.size == memory_size { return :no_space_left }
+  none
 }
 
 // She has one free hand, so picking a thing up, putting it down and trading it are all one action.

@@ -304,7 +304,7 @@ test "a room doesn't come back if what lay in it has turned up elsewhere" {
   if each(true, false) { game.swap_item() }
 
   was = game
-  expect game.bring_back() fails :gone_for_good
+  expect game.bring_back() fails :item_elsewhere
   expect game.is_same_as(was) and game.has_ever_lost_parcel
 }
 

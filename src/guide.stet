@@ -149,6 +149,8 @@ pub fn room_hint(game: Game) -> Text {
     (_, some(held), some(item)) =>
       "The {item.title} lies here. Space trades the {held.title} for it."
     (:stairs | :throne, _, _) => "Keep this room in mind, and bring the parcel here."
+    _ if game.can_bring_back_parcel() =>
+      "The parcel is lost. Press u to remember its room, or build a new Vault."
     _ if not game.is_within_reach(:parcel) => "The parcel is lost. {where_to_find(game, :parcel)}"
     (kind, _, _) => scenery(kind)
   }
