@@ -55,8 +55,8 @@ in the folder that SEVEN_ROOMS_HOME names, or else in `.seven-rooms` in your hom
   that palace resumes it, and so does reaching it with p after an ending.
 - Either ending removes the delivery, and so does giving it up. Your best stays.
 - If a save fails, you can play on, and the screen says "NOT SAVED" until the game is saved. Each
-  move tries again, and so do q, a yes to quitting, and r or p at an ending. Ctrl-C doesn't try again,
-  and p leaves behind a best that it can't save.
+  move that changes the game tries again, and so do q, a yes to quitting, and r or p at an ending.
+  Ctrl-C doesn't try again, and p leaves behind a best that it can't save.
 - Before q asks, it looks at the save, and tries to save if that isn't the game that you have. Its
   question then says whether the game is saved. A save that's already right isn't rewritten.
 - If the saved delivery isn't the one that you're playing, it's left as it is, and the screen says
@@ -127,7 +127,8 @@ or "yes". Giving up counts as ending a game.
 - While the game is marked "NOT SAVED", each q and each yes to quitting tries once more to save,
   unless it finds the game in its save already.
 - A save is only replaced or removed after it was read and found whole, and its best never gets worse.
-- Saving leaves a delivery as it is, unless that's the one that this terminal resumed or saved.
+- Saving leaves a delivery as it is, unless it takes that one for this terminal's own. Telling whose a
+  delivery is, is only tested.
 - A resumed game has no question open. Each time a save is read, its rooms, doors and items are
   checked against the rules above, and it's refused if it breaks one.
 
@@ -135,7 +136,7 @@ or "yes". Giving up counts as ending a game.
 They cover `App.handle`, which makes one move, and `Keeper.play`, which decides what to save. These
 are only tested:
 - Turning a key into a move, drawing the screen, and choosing a palace. So it's proved that the game
-  waits for a yes, and only tested that the warning is on the screen.
+  waits for a yes, and only tested that the question is drawn before that yes counts.
 - The files: that saving works on a good disk, that you resume the game that was saved, and that a
   damaged save is told from a whole one.
 - That saving does no more than the rules above say. So it isn't proved that quitting leaves your
@@ -161,14 +162,15 @@ It isn't proved that every palace can be won.
 - **The files.** A save reads back as the same game, which goes on to build the same rooms. One from
   before there was a u still opens. One that's cut short, or has any byte changed, is refused.
   On a simulated machine, kills, power cuts and disk faults during a save lose nothing that was shown
-  without "NOT SAVED". The locks, `--list`, which palace opens, and that one terminal never saves
-  over another's delivery are tested there too.
+  without "NOT SAVED". The locks, `--list`, which palace opens, that one terminal never saves over
+  another's delivery, and that a win's best goes in beside that delivery are tested there too.
 - **The odds:** rooms come up about as often as a door's line says. Toward a gap, a Hall always has a
   door, a Closet never, and other rooms about two times in three. Upstairs, about one in eight is
   locked.
 - **That the game can be won.** A simple scripted player wins about half of its games, and can finish
   each floor after losing the parcel there. test/run.stet plays a recorded game in the built program,
-  again with a kill after each step, and again with the folder of saves away at the win.
+  again with a kill after each step, and again with the folder of saves away at the win. It also
+  types ahead of a question there.
 
 In the code that draws the screen, indexes and arithmetic that the compiler can't prove safe are
 checked at run time. If one failed, the program would end, with your last move saved.
@@ -187,5 +189,6 @@ checked at run time. If one failed, the program would end, with your last move s
 | courier.tests | The scripted player |
 | bring_back.tests | Taking back a forgetting with u |
 | link.tests | The whole program, on a simulated terminal that's slow or resized |
+| typing.tests | The whole program, with keys that come in bursts |
 | keeper.tests | The whole program, stopped and started again, in several terminals or on a bad disk |
 | screen.tests, truth.tests | Reading the screen back, and comparing it with the game |
