@@ -85,9 +85,9 @@ None.
 - Wherever q would ask, except in the help or a small terminal, r asks "Give up this delivery and
   begin again?" Any key but y acts as it does at q's question. A small terminal hides r's question
   until it grows, and no key answers it meanwhile.
-- A y that does nothing because it was typed ahead includes one that comes during a slow save, or as
-  the terminal grows to show the question. A key that leaves a drawn question as it was, such as a
-  second r, doesn't raise it anew, so a y in its burst counts.
+- A y also counts as typed ahead if it comes while a slow save holds up its question, or as the
+  terminal grows to show that. A key that leaves a drawn question as it was, such as a second r,
+  doesn't raise it anew, so a y in its burst counts.
 - In a terminal smaller than 80 by 24, the game pauses. Only q and Ctrl-C work, and y, n and Esc at
   the question about quitting. Even Ctrl-Z does nothing.
 - In a terminal too small for the whole question about quitting, y does nothing, by rule 12.

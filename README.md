@@ -127,8 +127,8 @@ or "yes". Giving up counts as ending a game.
 - While the game is marked "NOT SAVED", each q and each yes to quitting tries once more to save,
   unless it finds the game in its save already.
 - A save is only replaced or removed after it was read and found whole, and its best never gets worse.
-- Saving leaves a delivery as it is, unless it takes that one for this terminal's own. Telling whose a
-  delivery is, is only tested.
+- Saving leaves a delivery as it is, unless it takes that one for this terminal's own. That it tells
+  them apart rightly is only tested.
 - A resumed game has no question open. Each time a save is read, its rooms, doors and items are
   checked against the rules above, and it's refused if it breaks one.
 
