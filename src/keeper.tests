@@ -374,6 +374,18 @@ test "a yes to quitting tries once more, and exits with 0 either way" with scena
   })
 }
 
+test "Ctrl-C doesn't try again to save" with scenarios {
+  on_new_machine(() => {
+    program = start_in_palace(3)
+    _ = press(program, "w")
+    put_folder_away()
+    expect press(program, "s").contains("NOT SAVED")
+    put_folder_back()
+    program.type_text("\x03")
+    expect program.wait_for_exit(1s) == 130 and listed() == ["3: floor 1, step 1"]
+  })
+}
+
 test "q doesn't rewrite a save that's right, even if it was away when she last looked"
     with scenarios {
   is_resumed = each(false, true)
@@ -495,6 +507,23 @@ test "a win's best is saved beside an older delivery, which is left as it is" wi
     expect listed() == ["9: floor 1, step 1, best 158"]
     _ = press(program, "q")
     expect program.exit_code() == 0 and listed() == ["9: floor 1, step 1, best 158"]
+  })
+}
+
+test "a win's best waits until another terminal has left the palace" with scenarios {
+  on_new_machine(() => {
+    play_and_quit(9, "w")
+    put_folder_away()
+    first = start_in_palace(9)
+    put_folder_back()
+    second = start("9")
+    expect screen_of(second).contains("You're back in palace 9.")
+    ended = press(first, win)
+    expect ended.contains("The Queen unwraps") and ended.contains("NOT SAVED")
+    expect listed() == ["9: floor 1, step 1"]
+    _ = press(second, "qy")
+    _ = press(first, "q")
+    expect listed() == ["9: floor 1, step 1, best 158"]
   })
 }
 

@@ -23,6 +23,15 @@ test "a y in one burst with r doesn't give up, and one after the question does" 
   })
 }
 
+test "a burst that closes r's question raises it anew, but a second r doesn't" with scenarios {
+  on_new_machine(() => {
+    program = start_in_palace(3)
+    _ = press(program, "wr")
+    expect burst(program, "nry").contains(giving_up) and listed() == ["3: floor 1, step 1"]
+    expect burst(program, "ry").contains("Steps 0") and listed() == []
+  })
+}
+
 test "a y in one burst with the parcel's room doesn't forget it" with scenarios {
   on_new_machine(() => {
     program = start_in_palace(3)

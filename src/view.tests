@@ -3,6 +3,7 @@ import random
 import extra/tui { Frame }
 import ./app { playing }
 import ./game { starting_in }
+import ./keeper { first_floor }
 import ./typing { Backlog }
 
 // She sees the screen after each key. The tests in typing.tests type ahead of it.
@@ -36,6 +37,23 @@ test "arrows and letters both walk" {
   var state = App.new(1)
   expect render(edit state, "\x1b[A\x1b[Bws").contains("Steps 4")
   expect render(edit state, "s").contains("There's no door on that side.")
+}
+
+test "Enter and Space say so when there's nothing for them to do" {
+  var state = App.new(3)
+  expect render(edit state, "\r").contains("There's nothing here to use.")
+  screen = render(edit state, " w ")
+  expect screen.contains("There's nothing here to pick up.") and screen.contains("Steps 1 ")
+}
+
+test "a locked door and a gate say what they need" {
+  var state = App.new(9)
+  at_door = render(edit state, first_floor + " wadsaf3dwwsaw")
+  expect at_door.contains("That door is locked. The iron key would open it.")
+  expect at_door.contains("Steps 27 ")
+  at_gate = render(edit state, "awf3f6f5f2sddwa7dss a f5f1df3wf2a\r")
+  expect at_gate.contains("A gate bars the way, and its key isn't in your hand.")
+  expect at_gate.contains("Steps 41 ")
 }
 
 test "a capital changes nothing, and says so wherever its small letter would try a door" {
@@ -96,6 +114,13 @@ test "Esc keeps all seven" {
 test "a screen of any size can be drawn" (columns: u8, rows: u8) {
   var state = App.new(1)
   _ = render(edit state, "w", (Int(columns), Int(rows)))
+}
+
+test "a larger terminal has the same screen, in its middle" {
+  var state = App.new(3)
+  lines = render(edit state, "w").lines().map(line => (" ".repeat(20) + line).trim_end() + "\n")
+  expect lines.size == 24
+  expect render(edit state, "", (120, 40)).trim_end() == "\n".repeat(8) + lines.join("").trim_end()
 }
 
 test "the screen states the rules that are proved of new rooms" {
