@@ -696,6 +696,22 @@ test "a terminal that resumed with no lock saves later, unless another has playe
   })
 }
 
+test "a delivery that ended in another terminal never comes back, and she keeps nobody out"
+    with scenarios {
+  on_new_machine(() => {
+    first = start_in_palace(3)
+    _ = press(first, "w")
+    remove_file("saves/palace-3.lock")
+    second = start("3")
+    _ = press(second, "ry")
+    kill(second)
+    for key in ["s", "w", "q"] {
+      expect press(first, key).contains("NOT SAVED") and listed() == []
+      expect not is_open_elsewhere(3)
+    }
+  })
+}
+
 test "if her files are deleted during play, the next move saves and locks again" with scenarios {
   on_new_machine(() => {
     program = start_in_palace(3)
