@@ -17,6 +17,22 @@ pub type Keeper {
   latest: Moment? = none,
 }
 
+// What the keeper has to do once a move is made.
+type Duty =
+  | nothing
+  | store
+  // She has pressed p, so the game to store is the one that she had before.
+  | store_old_palace
+  // Look at the save, and only store her game if it isn't there.
+  | make_sure
+
+// How this terminal has the palace's lock during a save.
+type Hold =
+  | hers
+  // Her delivery has ended in another terminal, and mustn't come back. This lock is dropped after
+  // the save, so that the next try finds the same.
+  | ended_elsewhere(folder.Lock)
+
 // The palace's saved delivery isn't the one that she's playing.
 type Overtaken {}
 
@@ -30,9 +46,7 @@ pub fn open(palace: Int) -> (Keeper, App) fails Unavailable {
   }
 
   // She's about to see this game as saved, so a power cut mustn't take it back.
-  if app.is_just_back {
-    folder.sync() catch _ { app.is_saved = false }
-  }
+  if has_delivery(app) { app.is_saved = try_to_sync() }
 
   app.recall_best(kept.best)
   (Keeper { visit: Random.below(Int.max_value()), lock, last: kept.delivery }, app)
@@ -44,7 +58,7 @@ pub fn open_latest() -> (Keeper, App)? {
     (keeper, app) = open(palace) catch _ { continue }
 
     // Another terminal may have ended it meanwhile.
-    if app.is_just_back { return (keeper, app) }
+    if has_delivery(app) { return (keeper, app) }
   }
 
   none
@@ -52,7 +66,7 @@ pub fn open_latest() -> (Keeper, App)? {
 
 // Opens the first palace that has nothing saved, from this number on.
 pub fn open_unplayed(first: Int) -> (Keeper, App) {
-  open_from(first, app => not app.is_just_back and app.earlier_best is none)
+  open_from(first, app => not has_delivery(app) and app.earlier_best is none)
 }
 
 // Passes over each palace that's damaged, open in another terminal or not wanted.
@@ -64,6 +78,9 @@ fn open_from(first: Int, is_wanted: fn(App) -> Bool) -> (Keeper, App) {
     palace = palace +% 1
   }
 }
+
+// A palace that has just been opened only has a game under way if that came from its save.
+fn has_delivery(app: App) -> Bool { app.game.is_in_progress() }
 
 // Makes a move, and returns once it's saved, so that the screen is never ahead of the save.
 pub fn Keeper.play(edit self, edit app: App, input: Input) {
@@ -93,25 +110,47 @@ pub fn Keeper.play(edit self, edit app: App, input: Input) {
 
   var was = copy app
   app.handle(input)
-  if app.seed != was.seed {
-    // This is the last chance for an ending that wasn't saved.
-    is_saved = was.is_saved or @try_to_store(edit was)
-    (self, app) = open_from(app.seed, _ => true)
-    if not is_saved { app.is_saved = false }
-  } else if app.mode is :confirming_quit or (app.mode is :finished and not was.is_saved) {
-    // The save may have gone since her last move, or the folder may have come back.
-    app.is_saved = is_in_save(app) or @try_to_store(edit app)
-  } else {
-    app.is_saved = if needs_saving(was, app) { @try_to_store(edit app) } else { was.is_saved }
+  app.is_saved = match duty_after(was, app) {
+    :nothing => was.is_saved
+    :store => @try_to_store(edit app)
+    :store_old_palace => @try_to_store(edit was)
+    :make_sure => @make_sure(edit app)
   }
+
+  if app.seed != was.seed { @move_on(edit app) }
 }
 
-fn needs_saving(was: App, now: App) -> Bool {
-  if now.game.is_same_as(was.game) { return false }
+// Decides when to save.
+fn duty_after(was: App, now: App) -> Duty {
+  if changes_delivery(was.game, now.game) { return :store }
 
-  // Beginning again after an ending changes nothing in the save, unless that ending isn't in it.
-  if was.game.ending is not none { return not was.is_saved }
-  was.game.steps > 0 or now.game.steps > 0
+  // q's question says whether the game is saved, and the save may have gone since her last move.
+  if now.mode is :confirming_quit { return :make_sure }
+  if was.is_saved { return :nothing }
+
+  // A save has failed, so each way of leaving this game tries again: quitting, p and r.
+  if now.mode is :finished { return :make_sure }
+  if now.seed != was.seed { return :store_old_palace }
+  if was.game.ending is not none and now.game.ending is none { :store } else { :nothing }
+}
+
+// A delivery begins with her first step, and lasts until it ends or she gives it up.
+fn changes_delivery(was: Game, now: Game) -> Bool {
+  was.ending is none and (was.steps > 0 or now.steps > 0) and not now.is_same_as(was)
+}
+
+// Opens the next palace that it can. If the one that she's leaving wasn't saved, the mark stays.
+fn Keeper.move_on(edit self, edit app: App) {
+  was_saved = app.is_saved
+  (self, app) = open_from(app.seed, _ => true)
+  if not was_saved { app.is_saved = false }
+}
+
+// Stores her game unless its save is right already. Returns whether it's then saved.
+fn Keeper.make_sure(edit self, edit app: App) -> Bool {
+  // A save that failed may have been put in place, and a power cut could still take it back.
+  if is_in_save(app) and (app.is_saved or try_to_sync()) { return true }
+  @try_to_store(edit app)
 }
 
 // False if the save can't be read, or lacks her game or her best.
@@ -122,13 +161,11 @@ fn is_in_save(app: App) -> Bool {
     none => not app.game.is_in_progress()
   }
 
-  if not has_her_game or app.has_better_best(kept.best) { return false }
+  has_her_game and not app.has_better_best(kept.best)
+}
 
-  // A save that failed may have been put in place, and a power cut could still take it back.
-  if not app.is_saved {
-    folder.sync() catch _ { return false }
-  }
-
+fn try_to_sync() -> Bool {
+  folder.sync() catch _ { return false }
   true
 }
 
@@ -137,6 +174,8 @@ fn Keeper.try_to_store(edit self, edit app: App) -> Bool {
   true
 }
 
+// Writes her game and her best. If the palace's delivery isn't hers, it only writes a better best,
+// and fails.
 fn Keeper.store(edit self, edit app: App) {
   claim identical(app.game, old app.game) and app.seed == old app.seed
   claim if succeeds { last folder.write(kept) returned _ and is_save_of(kept, app) }
@@ -149,29 +188,36 @@ fn Keeper.store(edit self, edit app: App) {
     }
   }
 
-  if @lock?.guards(app.seed) != true { @lock_late(edit app) }
-  delivery = if app.game.is_in_progress() {
+  hold = @hold_palace(app.seed)
+  delivery = if hold is :hers and app.game.is_in_progress() {
     some(Delivery { game: app.game, saved_at: @next_date(), visit: @visit })
   } else {
     none
   }
 
+  // The save may have a best that couldn't be read when the palace was opened.
   kept = read_whole(app.seed)
-  if kept.delivery is some(found) and not @owns(found) {
-    store_best(edit app, kept)
+  app.recall_best(kept.best)
+
+  if hold is :ended_elsewhere(_) or (kept.delivery is some(found) and not @owns(found)) {
+    if app.has_better_best(kept.best) { folder.write(Save { ..kept, best: app.best() }) }
     fail Overtaken {}
   }
 
-  // The save may have a best that couldn't be read when the palace was opened.
-  app.recall_best(kept.best)
   folder.write(Save { palace: app.seed, delivery, best: app.best() })
   @last = delivery
 }
 
-// Her best is hers whichever delivery the save has. The caller has to hold the palace's lock.
-fn store_best(edit app: App, kept: Save) {
-  app.recall_best(kept.best)
-  if app.has_better_best(kept.best) { folder.write(Save { ..kept, best: app.best() }) }
+// Takes the lock if it couldn't be taken at first, or its file has gone. Another terminal may have
+// been in the palace meanwhile, so this also finds out whether her delivery has ended there.
+fn Keeper.hold_palace(edit self, palace: Int) -> Hold {
+  if @lock?.guards(palace) == true { return :hers }
+  may_have_had_visitor = folder.has_been_opened(palace)
+  lock = take_lock(palace)
+  is_gone = @last is not none and read_whole(palace).delivery is none
+  if is_gone and may_have_had_visitor { return :ended_elsewhere(lock) }
+  @lock = lock
+  :hers
 }
 
 // A save is dated after the others, even if the clock has been set back since they were made.
@@ -181,22 +227,6 @@ fn Keeper.next_date(edit self) -> Moment {
   date = max(now, latest + 1us)
   @latest = date
   date
-}
-
-// Takes a lock that couldn't be taken at first, or whose file has gone.
-fn Keeper.lock_late(edit self, edit app: App) {
-  palace = app.seed
-  may_have_had_visitor = folder.has_been_opened(palace)
-  lock = take_lock(palace)
-
-  // Her delivery may have ended in another terminal, and then it mustn't come back.
-  is_gone = @last is not none and read_whole(palace).delivery is none
-  if is_gone and may_have_had_visitor {
-    store_best(edit app, read_whole(palace))
-    fail Overtaken {}
-  }
-
-  @lock = lock
 }
 
 // A save that failed may still have reached the disk, so any of this visit's counts.
