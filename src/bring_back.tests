@@ -1,18 +1,16 @@
 // Taking back a forgetting with u, from the keys to the screen.
 import random { Rng }
+import /test/presses { fill_mind_in_39, win }
+import /test/wording { forget_question, nothing_to_bring_back, offers_u, well_again }
 import ./app { App, Input, playing }
 import ./game { Game, staged }
 import ./guide
-import ./keeper { win }
 import ./room { Floor, Place, Room, Side, opposite }
 import ./screen { Screen, ShownRules, kinds_around, press }
 import ./view { frame_after }
 
-const nothing = "There's nothing to bring back."
 const refused = "That room won't come back to you."
-const offers_u = "The parcel is lost. Press u to remember its room, or build a new Vault."
 const offers_vault = "The parcel is lost. It will turn up in a new Vault."
-const well_again = "You remember the Well again."
 
 const entrance = Place { x: 2, y: 4 }
 
@@ -29,11 +27,11 @@ fn Screen.has_status(self, steps: Int, sips: Int) -> Bool {
 
 test "u brings back the room that she forgot, once" {
   var state = App.new(3)
-  expect press(edit state, "u").message() == nothing
+  expect press(edit state, "u").message() == nothing_to_bring_back
   shown = press(edit state, "wwf1u")
   expect shown.message() == well_again and shown.has_status(2, 26)
   expect shown.names() == ["Well 1", "Armory 2", "Library 3"]
-  expect press(edit state, "u").message() == nothing
+  expect press(edit state, "u").message() == nothing_to_bring_back
 }
 
 test "the parcel comes back with its room" {
@@ -58,7 +56,7 @@ test "after she has walked on, a room whose number is taken gets the lowest free
 test "only the last room comes back, and keeps its number though a lower one is free" {
   var state = App.new(3)
   expect press(edit state, "wwf1f2u").names() == ["Armory 2", "Library 3"]
-  expect press(edit state, "u").message() == nothing
+  expect press(edit state, "u").message() == nothing_to_bring_back
 }
 
 test "a room doesn't come back if another stands in its place" {
@@ -94,7 +92,7 @@ test "a lost parcel's line offers u until her mind is full" {
 test "u brings nothing back at a question, and still can afterward" {
   var state = App.new(3)
   asked = press(edit state, "wwf1fu")
-  expect asked.prompt() == ["Which room will you forget?"] and not asked.rooms().has(entrance)
+  expect asked.prompt() == [forget_question] and not asked.rooms().has(entrance)
   _ = press(edit state, "\x1b")
   expect not press(edit state, "qu").rooms().has(entrance) and state.mode is :exploring
   expect press(edit state, "u").message() == well_again
@@ -105,7 +103,7 @@ test "at any question, in the help, after an ending and in a small terminal, u i
   // warned, gazing, in the help, asked by q or r, parched, and in a small terminal.
   (palace, keys, size) = each(
     (3, "wwf1f", (80, 24)),
-    (39, "swdwaswaswdsaaaaasdsadf3dw", (80, 24)),
+    (39, fill_mind_in_39 + "f3dw", (80, 24)),
     (3, "w wf1f2", (80, 24)),
     (3, "wwf1w\r", (80, 24)),
     (3, "wwf1?", (80, 24)),
@@ -130,7 +128,7 @@ test "beginning again drops the room" {
   var state = App.new(3)
   parched = "sw".repeat(7)
   shown = press(edit state, "wwf1" + each("ry", parched + "r", parched + "p") + "u")
-  expect shown.message() == nothing and shown.has_status(0, 30)
+  expect shown.message() == nothing_to_bring_back and shown.has_status(0, 30)
 }
 
 test "a win is the same if each forgetting is taken back and done again, and climbing drops one" {
@@ -140,7 +138,7 @@ test "a win is the same if each forgetting is taken back and done again, and cli
 
   var state = App.new(9)
   expect press(edit state, keys[..first_climb]).line(0).starts_with("Floor 2/3")
-  expect press(edit state, "u").message() == nothing
+  expect press(edit state, "u").message() == nothing_to_bring_back
   expect press(edit state, keys[first_climb..]).has_status(158, 22)
   expect state.game.ending == :delivered
 }
@@ -265,5 +263,5 @@ test "wherever she has walked since, the room comes back or she's told the first
 
 test "a room that's forgotten to enter an eighth doesn't come back" {
   var state = App.new(39)
-  expect press(edit state, "swdwaswaswdsaaaaasdsadd3u").message() == nothing
+  expect press(edit state, fill_mind_in_39 + "d3u").message() == nothing_to_bring_back
 }

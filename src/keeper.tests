@@ -6,27 +6,20 @@ import server/scenarios {
 }
 import system { FakeEnv }
 import unix { SignalKind }
+import /test/presses {
+  almost_win, drain_flask_in_199, fill_mind_in_39, first_floor, pace_until_parched, win,
+}
+import /test/wording {
+  help_title, nothing_to_bring_back, parcel_warning, saved_question, unsaved_question, well_again,
+}
 import ./folder { file_of, listed, on_new_machine }
 import ./game { Game }
 import ./link { resize, screen_of, start_in_palace }
 import ./save { holding }
 import ./view
 
-// The keys that win palace 9 in 158 steps, as in test/run.stet.
-pub const win = " waf2ddwwaf4f3f2dsasf7f2wss ww\r"
-  + " wadsaf3dwwsaawf3f6f5f2sddwa7dss a f5f1df3wf2aaf7wf6df5f7af6df5af6df3asddw5f6saa"
-  + "wf5f3f7f1sddwaf3f5dss6s3 wwa\rdsa dwa\r"
-  + " dsf2wf3dsf3f2waaf2f3df4dasf3wdf4asddf3f4f5asawwd6aa dd f2wa5f7sas5d1s5f7f1wf2f5"
-  + "f4sawww4d2s4f2wsf2wf4f5f7aswf5sf4f2ddwaa5f4f2f7df5adsaf2f5df1assd4w5sf1f5waf4f1d"
-  + "sd5 aw\ra4wdd aasd\r"
-
-// The keys that take her to floor 2, at step 17.
-pub const first_floor = win[..win.find_or_end('\r') + 1]
-
 // The same win, in 160 steps.
 const slow_win = " ws" + win[1..]
-
-const help_title = "SEVEN ROOMS REMEMBERED"
 
 fn start(arguments: Str) -> HostProcess {
   program = start_command(arguments, has_terminal: true)
@@ -66,7 +59,7 @@ fn game_part(screen: Str) -> List<Text> { screen.lines()[..18].map(line => Text(
 test "after a kill she's back in the same rooms, with the same luck" with scenarios {
   on_new_machine(() => {
     first = start_in_palace(39)
-    left = press(first, "swdwaswaswdsaaaaasdsad")
+    left = press(first, fill_mind_in_39)
     kill(first)
 
     second = start(each("39", ""))
@@ -87,26 +80,25 @@ test "u still works after a kill, and what it brings back is saved" with scenari
     kill(first)
 
     second = start("3")
-    expect press(second, "u").contains("You remember the Well again.")
+    expect press(second, "u").contains(well_again)
     kill(second)
 
     again = press(start("3"), "u")
-    expect again.contains("There's nothing to bring back.")
-      and game_part(again) == game_part(before)
+    expect again.contains(nothing_to_bring_back) and game_part(again) == game_part(before)
   })
 }
 
 test "a resumed game has no question open, and giving it up removes it" with scenarios {
   on_new_machine(() => {
     first = start_in_palace(3)
-    expect press(first, " wf1").contains("Your parcel is in that Well!")
+    expect press(first, " wf1").contains(parcel_warning)
     first.type_text("\x03")
     expect first.wait_for_exit(1s) == 130
 
     second = start("3")
     expect press(second, "y").contains("1    [P]")
-    expect press(second, "q").contains("Stop here? Palace 3 is saved.")
-    expect resize(second, 60, 20).contains("Stop here? Palace 3 is saved.")
+    expect press(second, "q").contains(saved_question(3))
+    expect resize(second, 60, 20).contains(saved_question(3))
     _ = resize(second, 80, 24)
     expect press(second, "nrn").contains("Steps 1") and listed() == ["3: floor 1, step 1"]
     again = press(second, "ry")
@@ -129,7 +121,7 @@ test "nothing is saved before her first step, and then moves that aren't steps a
 test "a thirst warning takes the greeting's place, and a game that ended doesn't come back"
     with scenarios {
   on_new_machine(() => {
-    play_and_quit(199, " dwdadaawas5" + "ws".repeat(10))
+    play_and_quit(199, drain_flask_in_199)
     second = start("199")
     back = screen_of(second)
     expect back.contains("Steps 30") and back.contains("░ 0 ") and not back.contains("You're back")
@@ -183,7 +175,7 @@ test "if the folder can't be made, play goes on, and says NOT SAVED until a move
     program = start_in_palace(3)
     walked = press(program, "w")
     expect walked.contains("Steps 1") and walked.contains("NOT SAVED") and listed() == []
-    expect press(program, "q").contains("Quit, and lose what isn't saved?")
+    expect press(program, "q").contains(unsaved_question)
     _ = press(program, "n")
     remove_file("saves")
     expect press(program, "?\rf\x1b").contains("NOT SAVED")
@@ -207,7 +199,7 @@ test "a save that's damaged during play isn't overwritten or removed" with scena
     program = start_in_palace(3)
     _ = press(program, "w")
     write_file(file_of(3), "scribble")
-    expect press(program, each("s", "ry", "ws".repeat(9))).contains("NOT SAVED")
+    expect press(program, each("s", "ry", pace_until_parched)).contains("NOT SAVED")
     expect read_file_bytes(file_of(3)) == "scribble".bytes
   })
 }
@@ -225,7 +217,7 @@ test "r and p try again to save an ending, and the mark stays if they can't" wit
     program = start_in_palace(3)
     _ = press(program, "w")
     deny_folder(true)
-    ended = press(program, "ws".repeat(9))
+    ended = press(program, pace_until_parched)
     expect ended.contains("Your flask is dry.") and ended.contains("NOT SAVED")
     deny_folder(not is_mended)
     begun = press(program, key)
@@ -243,7 +235,7 @@ test "q tries again to save an ending, and quits without asking whether or not i
     program = start_in_palace(3)
     _ = press(program, "w")
     deny_folder(true)
-    ended = press(program, "ws".repeat(9))
+    ended = press(program, pace_until_parched)
     expect ended.contains("Your flask is dry.") and ended.contains("NOT SAVED")
     deny_folder(not is_mended)
     _ = resize(program, columns, 24)
@@ -256,7 +248,7 @@ test "q tries again to save an ending, and quits without asking whether or not i
 }
 
 test "q writes nothing at an ending that was saved, or in a game that is" with scenarios {
-  keys = each("ws".repeat(9), "s")
+  keys = each(pace_until_parched, "s")
   on_new_machine(() => {
     program = start_in_palace(3)
     _ = press(program, "w")
@@ -283,9 +275,6 @@ fn put_folder_back() {
   })
 }
 
-const saved_question = "Stop here? Palace 9 is saved."
-const unsaved_question = "Quit, and lose what isn't saved?"
-
 test "if the folder is deleted, q saves again before it says that the palace is saved"
     with scenarios {
   columns = each(80, 60)
@@ -294,7 +283,7 @@ test "if the folder is deleted, q saves again before it says that the palace is 
     _ = press(program, first_floor)
     main_host().run_function(() => io.remove_tree("saves"))
     _ = resize(program, columns, 24)
-    expect press(program, "q").contains(saved_question) and listed() == ["9: floor 2, step 17"]
+    expect press(program, "q").contains(saved_question(9)) and listed() == ["9: floor 2, step 17"]
     _ = press(program, "y")
     expect program.exit_code() == 0 and listed() == ["9: floor 2, step 17"]
   })
@@ -322,7 +311,7 @@ test "if the folder is back before q, the mark goes" with scenarios {
     expect press(program, first_floor[2..]).contains("NOT SAVED")
     put_folder_back()
     asked = press(program, "q")
-    expect asked.contains(saved_question) and not asked.contains("NOT SAVED")
+    expect asked.contains(saved_question(9)) and not asked.contains("NOT SAVED")
     expect listed() == ["9: floor 2, step 17"]
   })
 }
@@ -330,7 +319,7 @@ test "if the folder is back before q, the mark goes" with scenarios {
 test "q at step 0 saves the best of a win that r couldn't" with scenarios {
   on_new_machine(() => {
     program = start_in_palace(9)
-    _ = press(program, win[..win.size - 1])
+    _ = press(program, almost_win)
     put_folder_away()
     expect press(program, "\rr").contains("NOT SAVED")
     put_folder_back()
@@ -341,7 +330,7 @@ test "q at step 0 saves the best of a win that r couldn't" with scenarios {
 
 test "q at step 0 drops a delivery that she gave up, but not one that she never saw"
     with scenarios {
-  (keys, deliveries) = each(("ry", 1), ("ws".repeat(9) + "p", 2))
+  (keys, deliveries) = each(("ry", 1), (pace_until_parched + "p", 2))
   on_new_machine(() => {
     play_and_quit(4, "w")
     program = start_in_palace(3)
@@ -398,11 +387,11 @@ test "q doesn't rewrite a save that's right, even if it was away when she last l
     }
 
     file = read_file_bytes(file_of(9))
-    expect press(program, "q").contains(saved_question)
+    expect press(program, "q").contains(saved_question(9))
     put_folder_away()
     expect press(program, "q").contains(unsaved_question)
     put_folder_back()
-    expect press(program, "q").contains(saved_question) and read_file_bytes(file_of(9)) == file
+    expect press(program, "q").contains(saved_question(9)) and read_file_bytes(file_of(9)) == file
   })
 }
 
@@ -442,7 +431,8 @@ test "whatever failed before, what q calls saved outlasts a power cut" with scen
     _ = press(program, "w")
     simulate(except: [:power_loss], () => { _ = press(program, "s") })
     wait(1m)
-    is_called_saved = program.exit_code() is none and press(program, "q").contains(saved_question)
+    is_called_saved =
+      program.exit_code() is none and press(program, "q").contains(saved_question(9))
     power_loss()
     if is_called_saved { expect listed() == ["9: floor 1, step 2"] }
   })
@@ -552,7 +542,7 @@ fn arrive(arrival: Arrival) -> HostProcess {
     :began_with_folder_away => {
       put_folder_away()
       program = start_in_palace(9)
-      _ = press(program, win[..win.size - 1])
+      _ = press(program, almost_win)
       put_folder_back()
       program
     }
@@ -587,7 +577,7 @@ test "whatever befell the save, a win's best goes in if it may, and only her own
   (arrival, upset) = (each(Arrival.all), each(Upset.all))
   best: Size? = each(none, some(150), some(160))
   on_new_machine(() => {
-    write_file(file_of(9), holding(9, game_after(9, win[..win.size - 1]), best).encode())
+    write_file(file_of(9), holding(9, game_after(9, almost_win), best).encode())
     program = arrive(arrival)
     befall(upset, best)
     if upset is :damaged | :visitor_stays {
@@ -623,13 +613,14 @@ test "a palace is open in one terminal, and p passes over it" with scenarios {
 
     second = start_in_palace(9)
     expect press(second, win + "p").contains("Steps 0")
-    expect press(second, "wq").contains("Palace 11 is saved.")
+    expect press(second, "wq").contains(saved_question(11))
     expect is_open_elsewhere(11) and not is_open_elsewhere(9)
   })
 }
 
 test "a palace stays hers until the program ends, however it ends" with scenarios {
-  (keys, signal) = (each("", "w", "wry", "w" + "ws".repeat(9)), each(SignalKind.kill, :term, :hup))
+  (keys, signal) =
+    (each("", "w", "wry", "w" + pace_until_parched), each(SignalKind.kill, :term, :hup))
   on_new_machine(() => {
     program = start_in_palace(3)
     _ = press(program, keys)
@@ -663,7 +654,7 @@ test "a terminal that opened with no lock never saves over another's delivery" w
     second = start_in_palace(3)
     expect press(first, "w").contains("NOT SAVED") and listed() == []
     _ = press(second, "wswqy")
-    expect press(first, each("s", "ry", "ws".repeat(9))).contains("NOT SAVED")
+    expect press(first, each("s", "ry", pace_until_parched)).contains("NOT SAVED")
     expect listed() == ["3: floor 1, step 3"]
   })
 }
@@ -681,7 +672,7 @@ test "a delivery that couldn't be seen at first isn't saved over" with scenarios
 
 test "a terminal that resumed with no lock saves later, unless another has played on"
     with scenarios {
-  (keys, outcome) = each(("", "step 4"), ("s", "step 2"), ("ws".repeat(9), ""))
+  (keys, outcome) = each(("", "step 4"), ("s", "step 2"), (pace_until_parched, ""))
   on_new_machine(() => {
     play_and_quit(3, "w")
     main_host().edit_disk(disk => { disk.denied = ["saves/palace-3.lock"] })
@@ -804,7 +795,7 @@ test "whatever fails, she loses no step that was shown as saved" with scenarios 
 
 test "whatever fails, a win takes her delivery and gives her the best together" with scenarios {
   on_new_machine(() => {
-    write_file(file_of(9), holding(9, game_after(9, win[..win.size - 1]), 160).encode())
+    write_file(file_of(9), holding(9, game_after(9, almost_win), 160).encode())
     saves: List<Text> = ["9: floor 3, step 158, best 160", "9: best 158"]
     expect_no_shown_move_lost(start("9"), "\r", saves)
   })

@@ -1,5 +1,6 @@
 // The claims in app.stet are about inputs. These tests check the way from a key to an input.
 import random
+import /test/presses { fill_mind_in_39, printable_keys, ways_into_modes }
 import ./app { App, playing }
 import ./game { in_each_room, staged, starting_in }
 import ./room { Floor, Item, Side }
@@ -45,19 +46,17 @@ fn expect_key_to_mean_its_input(edit state: App, sent: Str) {
 }
 
 test "each key has one meaning, and the rest have none" {
-  // These leave her exploring, picking a room, warned, in the help, asked by q or r, and parched.
-  earlier = each("w", "wf", " wf1", "w?", "wq", "wr", "w" + "ws".repeat(9))
+  earlier = each(ways_into_modes)
   var start = App.new(3)
   _ = frame_after(edit start, earlier)
 
-  printable = List.filled_by(95, at => "{Char(u8(32 + at))}")
   special: List<Text> = [
     "\r", "\x1b", "\x1b[A", "\x1b[B", "\x1b[C", "\x1b[D", "\t", "\x7f", "\x1b[3~", "é",
   ]
   ctrl_y_and_w: List<Text> = ["\x19", "\x17"]
   pasted: List<Text> = ["\x1b[200~y\x1b[201~", "\x1b[200~w\x1b[201~"]
   cut_short_and_whole: List<Text> = ["\x1b[", "\x1b[1;", "\x1b[1;2A", "\x1b[99z"]
-  for sent in printable + special + ctrl_y_and_w + pasted + cut_short_and_whole {
+  for sent in printable_keys + special + ctrl_y_and_w + pasted + cut_short_and_whole {
     var state = copy start
     expect_key_to_mean_its_input(edit state, sent)
   }
@@ -111,7 +110,7 @@ fn states_where_keys_walk() -> List<App> {
   var states = List<App>()
   for keys in ["", "f", "d"] {
     var state = App.new(39)
-    _ = frame_after(edit state, "swdwaswaswdsaaaaasdsad{keys}")
+    _ = frame_after(edit state, fill_mind_in_39 + keys)
     states.push(state)
   }
 

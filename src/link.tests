@@ -1,6 +1,7 @@
 // These tests play the real main over a simulated link, on a terminal that can be resized.
 import extra/tui
 import server/scenarios { HostProcess, start_command, wait }
+import /test/wording { forget_question, parcel_warning, saved_question }
 import ./folder { on_new_machine }
 
 pub fn screen_of(program: HostProcess) -> Text {
@@ -33,7 +34,7 @@ test "an arrow that arrives in pieces doesn't walk, and nor does a capital" with
     expect screen.contains("Steps 0") and screen.contains("Capitals don't walk. Is Caps Lock on?")
     walked = send(program, "w")
     expect walked.contains("Steps 1") and walked.contains("░ 28") and walked.contains("↓ Well, as")
-    expect send(program, "F").contains("Which room will you forget?")
+    expect send(program, "F").contains(forget_question)
   })
 }
 
@@ -53,12 +54,12 @@ test "in a small terminal, q asks first, and the question is still there when it
 
     asked = send(program, "q")
     expect program.exit_code() is none
-    expect asked.contains("Stop here? Palace 3 is saved.") and asked.contains("y quit   n play on")
+    expect asked.contains(saved_question(3)) and asked.contains("y quit   n play on")
     expect send(program, "n") == small
     expect send(program, "Q") == asked
 
     grown = resize(program, 80, 24)
-    expect grown.contains("Steps 1") and grown.contains("Stop here? Palace 3 is saved.")
+    expect grown.contains("Steps 1") and grown.contains(saved_question(3))
     program.type_text("y")
     expect program.wait_for_exit(1s) == 0
   })
@@ -79,7 +80,7 @@ test "in a small terminal, a yes never loses the parcel, and q drops its warning
     exploring = send(program, " w")
     expect exploring.contains("1    [P]")
     warned = send(program, "f1")
-    expect warned.contains("Your parcel is in that Well!")
+    expect warned.contains(parcel_warning)
 
     _ = resize(program, 60, 20)
     _ = send(program, "y")

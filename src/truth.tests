@@ -1,4 +1,5 @@
 // The screen tells the truth: it shows the game as it is, and what it promises comes about.
+import /test/presses { drain_flask_in_199, fill_mind_in_39 }
 import ./app { App, playing }
 import ./game { Game, in_each_room, staged, starting_in, with_anything_at_hand, with_luck }
 import ./guide
@@ -187,7 +188,7 @@ fn forcing(numbers: [Int], kind: Kind) -> Listed {
 
 test "with a full mind, she's shown the Garden that forgetting its neighbor allows" {
   var state = App.new(39)
-  expect press(edit state, "swdwaswaswdsaaaaasdsadd").choices() == [
+  expect press(edit state, fill_mind_in_39 + "d").choices() == [
     by_chance([2, 4, 5, 6, 7], [:hall, :closet, :library, :kitchen, :mirror]),
     by_chance([3], [:hall, :closet, :library, :kitchen, :mirror, :garden, :armory]),
   ]
@@ -214,7 +215,7 @@ test "she's shown that each choice forces another room" {
 
 test "four groups of choices fit along with the thirst warning, or with a message" {
   var state = App.new(199)
-  shown = press(edit state, " dwdadaawas5" + "ws".repeat(10) + "d")
+  shown = press(edit state, drain_flask_in_199 + "d")
   expect shown.choices() == [
     by_chance([1], [:hall, :closet, :garden, :armory, :well]),
     by_chance([2, 4, 7], [:hall, :closet, :garden, :armory]),

@@ -1,15 +1,13 @@
 // These tests type ahead of the screen, in the real main on a simulated machine.
 import random
 import server/scenarios { set_disk_fault, wait }
+import /test/presses { first_floor }
+import /test/wording { offers_u, parcel_warning, restart_question, unsaved_question, well_again }
 import ./app { App, Input }
 import ./folder { listed, on_new_machine }
-import ./keeper { burst, deny_folder, first_floor, press }
+import ./keeper { burst, deny_folder, press }
 import ./link { resize, screen_of, start_in_palace }
 import ./view { frame_after }
-
-const warning = "Your parcel is in that Well! Forget it anyway?"
-const giving_up = "Give up this delivery and begin again?"
-const losing = "Quit, and lose what isn't saved?"
 
 test "a y in one burst with r doesn't give up, and one after the question does" with scenarios {
   // The s walks, and the last burst takes the program several reads.
@@ -17,7 +15,7 @@ test "a y in one burst with r doesn't give up, and one after the question does" 
   on_new_machine(() => {
     program = start_in_palace(9)
     _ = press(program, first_floor)
-    expect burst(program, keys).contains(giving_up)
+    expect burst(program, keys).contains(restart_question)
     expect listed() == ["9: floor 2, step {steps}"]
     expect burst(program, "y").contains("Steps 0") and listed() == []
   })
@@ -27,7 +25,7 @@ test "a burst that closes r's question raises it anew, but a second r doesn't" w
   on_new_machine(() => {
     program = start_in_palace(3)
     _ = press(program, "wr")
-    expect burst(program, "nry").contains(giving_up) and listed() == ["3: floor 1, step 1"]
+    expect burst(program, "nry").contains(restart_question) and listed() == ["3: floor 1, step 1"]
     expect burst(program, "ry").contains("Steps 0") and listed() == []
   })
 }
@@ -37,10 +35,9 @@ test "a y in one burst with the parcel's room doesn't forget it" with scenarios 
     program = start_in_palace(3)
     _ = press(program, " w")
     warned = burst(program, "f1y")
-    expect warned.contains(warning) and warned.contains("1 Well")
-    expect burst(program, "y")
-      .contains("The parcel is lost. Press u to remember its room, or build a new Vault.")
-    expect burst(program, "u").contains("You remember the Well again.")
+    expect warned.contains(parcel_warning) and warned.contains("1 Well")
+    expect burst(program, "y").contains(offers_u)
+    expect burst(program, "u").contains(well_again)
   })
 }
 
@@ -55,7 +52,7 @@ test "a y in one burst with q only quits if the game is saved, at any size" with
     if is_saved {
       expect listed() == ["9: floor 2, step 17"]
     } else {
-      expect asked.contains(losing) and program.exit_code() is none
+      expect asked.contains(unsaved_question) and program.exit_code() is none
       _ = burst(program, "y")
     }
 
@@ -65,7 +62,7 @@ test "a y in one burst with q only quits if the game is saved, at any size" with
 
 test "a y that comes while a slow save holds up the question does nothing, and later keys work"
     with scenarios {
-  (later, outcome) = each(("", giving_up), ("ns", "Steps 2"))
+  (later, outcome) = each(("", restart_question), ("ns", "Steps 2"))
   on_new_machine(() => {
     program = start_in_palace(3)
     set_disk_fault(:slow(1s))
@@ -85,7 +82,7 @@ test "a y that comes as the terminal grows doesn't answer a question that was hi
     _ = resize(program, 5, 1)
     _ = press(program, "q")
     program.resize(80, 24)
-    expect burst(program, "y").contains(losing) and program.exit_code() is none
+    expect burst(program, "y").contains(unsaved_question) and program.exit_code() is none
   })
 }
 

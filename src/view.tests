@@ -1,9 +1,16 @@
 // A Session runs the view with no terminal.
 import random
 import extra/tui { Frame }
+import /test/presses {
+  common_keys, drain_flask_in_199, fill_mind_in_39, first_floor, pace_until_parched,
+  ways_into_modes,
+}
+import /test/wording {
+  forget_question, mirror_question, parcel_warning, restart_question, saved_question,
+  unsaved_question,
+}
 import ./app { playing }
 import ./game { starting_in }
-import ./keeper { first_floor }
 import ./typing { Backlog }
 
 // She sees the screen after each key. The tests in typing.tests type ahead of it.
@@ -61,9 +68,9 @@ test "a capital changes nothing, and says so wherever its small letter would try
   (palace, keys, tries_door) = each(
     (3, "", true),
     (3, "wf", true),
-    (39, "swdwaswaswdsaaaaasdsadd", true),
+    (39, fill_mind_in_39 + "d", true),
     (3, " wf1", false),
-    (3, "w" + "ws".repeat(9), false),
+    (3, "w" + pace_until_parched, false),
   )
   var state = App.new(palace)
   before = render(edit state, keys)
@@ -75,7 +82,7 @@ test "a capital changes nothing, and says so wherever its small letter would try
 test "a capital leaves her gazing into a Mirror" {
   var state = playing(starting_in(:ground, :mirror))
   screen = render(edit state, "\rW")
-  expect screen.contains("Which room will you step into?") and screen.contains("Capitals don't")
+  expect screen.contains(mirror_question) and screen.contains("Capitals don't")
 }
 
 test "a capital closes the help or the question about quitting, as its small letter does" {
@@ -86,7 +93,7 @@ test "a capital closes the help or the question about quitting, as its small let
 
 test "f and a number forget a room on purpose, and a number alone doesn't" {
   var state = App.new(1)
-  expect render(edit state, "ws2f").contains("Which room will you forget?")
+  expect render(edit state, "ws2f").contains(forget_question)
   expect render(edit state, "1").contains("can't forget the room that you're standing in")
   expect render(edit state, "3").contains("don't remember such a room")
   expect state.game.rooms.size == 2
@@ -171,9 +178,9 @@ test "thirst ends the game, and then only a new one can begin" {
 
 test "forgetting the parcel's room needs a yes, which no other key gives" {
   var state = App.new(3)
-  expect render(edit state, " wf1").contains("Your parcel is in that Well! Forget it anyway?")
-  expect render(edit state, "11 \rwsf").contains("Your parcel is in that Well!")
-  expect render(edit state, "n").contains("Which room will you forget?")
+  expect render(edit state, " wf1").contains(parcel_warning)
+  expect render(edit state, "11 \rwsf").contains(parcel_warning)
+  expect render(edit state, "n").contains(forget_question)
   expect render(edit state, "y1\x1by").contains("[P]") and state.game.rooms.size == 2
   expect not render(edit state, "f1y").contains("[P]") and state.game.rooms.size == 1
 }
@@ -183,7 +190,7 @@ test "she's warned as well when an eighth room would push the parcel out" {
   _ = render(edit state, " ")
   _ = wander_until_full(edit state)
   steps = state.game.steps
-  expect render(edit state, "1").contains("Your parcel is in that Well!")
+  expect render(edit state, "1").contains(parcel_warning)
   expect state.game.steps == steps and state.game.is_within_reach(:parcel)
   _ = render(edit state, "y")
   expect state.game.steps == steps + 1 and state.game.has_ever_lost_parcel
@@ -209,7 +216,7 @@ test "a Mirror leads to any remembered room in one step, and no other room does"
   _ = render(edit state, "w")
   north = state.game.place
   expect render(edit state, "\r1").contains("Steps 1") and state.game.place == north
-  expect render(edit state, "s\r").contains("Which room will you step into?")
+  expect render(edit state, "s\r").contains(mirror_question)
   expect render(edit state, "1").contains("You're in that room already.")
   expect render(edit state, "5").contains("You don't remember such a room.")
   expect render(edit state, "2").contains("Steps 3") and state.game.place == north
@@ -232,7 +239,7 @@ test "the help fits the screen, and the key that closes it does nothing else" {
 
 test "? shows the help after a game has ended, and closing it doesn't begin another" {
   var state = App.new(3)
-  expect render(edit state, "w" + "ws".repeat(9)).contains("Your flask is dry.")
+  expect render(edit state, "w" + pace_until_parched).contains("Your flask is dry.")
   expect render(edit state, "?").contains("? this page, at any time")
   expect render(edit state, each("\r", "\x1b", "p", "r")).contains("Your flask is dry.")
 }
@@ -244,7 +251,7 @@ test "? shows the help when she's asked whether to quit" {
 
 test "q asks first, unless there's nothing to lose" {
   var state = App.new(3)
-  expect render(edit state, "wq").contains("Stop here? Palace 3 is saved.")
+  expect render(edit state, "wq").contains(saved_question(3))
   expect render(edit state, "n").contains("Steps 1") and state.mode is :exploring
   _ = render(edit state, "qy")
   expect state.mode is :finished
@@ -253,8 +260,6 @@ test "q asks first, unless there's nothing to lose" {
   _ = render(edit state, "q")
   expect state.mode is :finished
 }
-
-const restart_question = "Give up this delivery and begin again?"
 
 test "r asks before giving up, in place of any other question, and y begins the palace again" {
   // These leave her exploring, picking a room, warned, asked to quit, and asked this already.
@@ -280,8 +285,7 @@ test "r doesn't ask before her first step, and only closes the help" {
 }
 
 test "at r's question, any key but y acts as it does at q's" {
-  keys = List.filled_by(95, at => "{Char(u8(32 + at))}") + ["\r", "\x1b", "\x1b[A"]
-  for key in keys.filter(key => key is not "y" | "Y") {
+  for key in common_keys.filter(key => key is not "y" | "Y") {
     var giving_up = App.new(3), quitting = App.new(3)
     (after_r, after_q) = (render(edit giving_up, "wr{key}"), render(edit quitting, "wq{key}"))
     if quitting.mode is :confirming_quit and key is not "q" | "Q" {
@@ -300,14 +304,12 @@ test "a terminal that's too small says so, and plays no keys" {
 }
 
 test "in a small terminal, no key but q does anything, unless it answers the question about quitting" {
-  // These leave her exploring, picking a room, warned, in the help, asked by q or r, and parched.
-  earlier = each("w", "wf", " wf1", "w?", "wq", "wr", "w" + "ws".repeat(9))
+  earlier = each(ways_into_modes)
   var start = App.new(3)
   (large, small) = (render(edit start, earlier), render(edit start, "", (60, 20)))
   expect small.contains("at least 80 by 24") == (earlier != "wq")
 
-  keys = List.filled_by(95, at => "{Char(u8(32 + at))}") + ["\r", "\x1b", "\x1b[A"]
-  for key in keys.filter(key => key is not "q" | "Q") {
+  for key in common_keys.filter(key => key is not "q" | "Q") {
     if earlier == "wq" and key is "y" | "Y" | "n" | "N" | "\x1b" { continue }
     var state = copy start
     expect render(edit state, key, (60, 20)) == small and render(edit state, "") == large
@@ -318,14 +320,13 @@ test "the question about quitting survives shrinking, and n or Esc takes it away
   var state = App.new(3)
   exploring = render(edit state, "w")
   _ = render(edit state, "q")
-  expect render(edit state, "", (60, 20)).contains("Stop here? Palace 3 is saved.")
+  expect render(edit state, "", (60, 20)).contains(saved_question(3))
   expect render(edit state, each("n", "N", "\x1b"), (60, 20)).contains("at least 80 by 24")
   expect render(edit state, "") == exploring
 }
 
 test "at every small size, y quits just if the whole question is on the screen" {
-  (is_saved, words) =
-    each((true, "Stop here? Palace 3 is saved."), (false, "Quit, and lose what isn't saved?"))
+  (is_saved, words) = each((true, saved_question(3)), (false, unsaved_question))
   var asked = App.new(3)
   asked.is_saved = is_saved
   _ = render(edit asked, "wq")
@@ -353,8 +354,7 @@ fn shows(screen: Str, words: Str) -> Bool {
 }
 
 test "whatever the sizes, only her yes to a question on the screen ends a game or loses the parcel" {
-  // These leave her at the start, exploring, warned, in the help, asked by q or r, and parched.
-  earlier = each("", "w", " wf1", "w?", "wq", "wr", "w" + "ws".repeat(9))
+  earlier = each(ways_into_modes + [""])
   (widths, heights) = ([0, 1, 7, 20, 31, 60, 79, 80, 80, 120], [0, 1, 2, 5, 20, 23, 24, 24, 24, 40])
   choices = "qqQrryyyn\x1bwf1?\r"
   var dice = random.new(1)
@@ -375,7 +375,7 @@ test "whatever the sizes, only her yes to a question on the screen ends a game o
       has_nothing_to_lose = was.steps == 0 or was.ending is not none
       expect session.has_quit()
         == ((key is "q" | "Q" and has_nothing_to_lose)
-          or (key == "y" and shows(seen, "Stop here? Palace 3 is saved.")))
+          or (key == "y" and shows(seen, saved_question(3))))
       expect (was.is_within_reach(:parcel) and not state.game.is_within_reach(:parcel))
         == (key == "y" and shows(seen, "Forget it anyway?"))
       expect (not has_nothing_to_lose and state.game.steps < was.steps)
@@ -394,7 +394,7 @@ test "she's told when her next step could be her last" {
 
 test "with a dry flask and the parcel lying at the stairs, she isn't sent to a Well" {
   var state = App.new(9)
-  screen = render(edit state, " waf2ddwwaf4f3f2dsasf7f2wss ww " + "sw".repeat(13))
+  screen = render(edit state, first_floor.trim_suffix("\r") + " " + "sw".repeat(13))
   expect state.game.water == 0 and state.game.here().kind == :stairs
   expect render(edit state, " \r").contains("Floor 2/3")
   expect not screen.contains("has to reach a Well")
@@ -427,12 +427,12 @@ test "NOT SAVED is on every game screen and the help, and hides nothing" {
   (palace, keys) = each(
     (3, "w"),
     (3, "wf"),
-    (199, " dwdadaawas5" + "ws".repeat(10) + "d"),
+    (199, drain_flask_in_199 + "d"),
     (3, " wf1"),
     (10, "w\r"),
     (3, "w?"),
     (3, "wr"),
-    (3, "w" + "ws".repeat(9)),
+    (3, "w" + pace_until_parched),
   )
   var state = App.new(palace)
   saved = render(edit state, keys)

@@ -8,22 +8,14 @@ import tasks
 import extra/tui
 import /src/app { App }
 import /src/keys
+import ./presses { almost_win, first_floor, second_floor, third_floor, win }
+import ./wording { help_title, restart_question }
 
-// The keys that win each floor of palace 9, and what the screen then shows. They're the moves of
-// the player in src/courier.tests, so they change if the odds do.
+// The keys that win each floor of palace 9, and what the screen then shows.
 const floors: [(Text, Text); 3] = [
-  (" waf2ddwwaf4f3f2dsasf7f2wss ww\r", "Floor 2/3"),
-  (
-    " wadsaf3dwwsaawf3f6f5f2sddwa7dss a f5f1df3wf2aaf7wf6df5f7af6df5af6df3asddw5f6saa"
-      + "wf5f3f7f1sddwaf3f5dss6s3 wwa\rdsa dwa\r",
-    "Floor 3/3",
-  ),
-  (
-    " dsf2wf3dsf3f2waaf2f3df4dasf3wdf4asddf3f4f5asawwd6aa dd f2wa5f7sas5d1s5f7f1wf2f5"
-      + "f4sawww4d2s4f2wsf2wf4f5f7aswf5sf4f2ddwaa5f4f2f7df5adsaf2f5df1assd4w5sf1f5waf4f1d"
-      + "sd5 aw\ra4wdd aasd\r",
-    "That was palace 9, and you took 158 steps.",
-  ),
+  (first_floor, "Floor 2/3"),
+  (second_floor, "Floor 3/3"),
+  (third_floor, "That was palace 9, and you took 158 steps."),
 ]
 
 const last_line = "p play the next palace   r this one again   q quit"
@@ -64,7 +56,7 @@ fn Running.press(edit self, presses: Str, text: Str) {
 
 fn start_afresh(folder: system.Setting) -> Running {
   var running = start(folder)
-  running.press("", "SEVEN ROOMS REMEMBERED")
+  running.press("", help_title)
   running.press("\r", "Steps 0")
   running
 }
@@ -97,7 +89,7 @@ fn play_through() -> Text {
 // `model` is only there to say which keys are steps. Returns the last screen.
 fn play_with_kills() -> Text {
   var running = start_afresh("killed"), model = App.new(9), presses = ""
-  for key in floors.map(floor => floor.0).join("").chars {
+  for key in win.chars {
     steps = model.game.steps
     event = tui.Event.key(if key == '\r' { :enter } else { :char(key) }, :plain)
     model.handle(keys.input_for(event) else panic("{key} means nothing"))
@@ -117,8 +109,7 @@ fn play_with_kills() -> Text {
 
 fn win_with_folder_away() {
   var running = start_afresh("moved")
-  presses = floors.map(floor => floor.0).join("")
-  running.press(presses.trim_suffix("\r"), "Steps 158 ")
+  running.press(almost_win, "Steps 158 ")
   io.rename("moved", "aside")
   io.save("moved", "a plain file")
   running.press("\r", last_line)
@@ -133,12 +124,12 @@ fn type_ahead() {
   var running = start_afresh("hurried")
   for burst in ["ry", "r{"x".repeat(5000)}y"] {
     running.press("w", "Steps 1")
-    running.press(burst, "Give up this delivery and begin again?")
-    running.press("?", "SEVEN ROOMS REMEMBERED")
+    running.press(burst, restart_question)
+    running.press("?", help_title)
     running.press("\r", "Steps 1")
 
     // However soon it comes after the question, a y answers it.
-    running.press("r", "Give up this delivery and begin again?")
+    running.press("r", restart_question)
     running.press("y", "Steps 0")
   }
 
