@@ -1,25 +1,13 @@
-import server/scenarios { CommandResult, main_host, run_command, write_file }
+import server/scenarios { CommandResult, run_command, write_file }
 import ./game { staged }
+import ./helpers/machine { deny_folder, disk_changes_tried, file_of, listed, on_new_machine }
 import ./main
 import ./save { holding }
-
-// Runs a scene on a machine where the folder of saves doesn't exist yet.
-pub fn on_new_machine(scene: fn()) {
-  scenarios.run(main.main, autostart: false, settings: ["SEVEN_ROOMS_HOME=saves"], scene)
-}
-
-pub fn file_of(palace: Int) -> Text { "saves/palace-{palace}.save" }
-
-pub fn listed() -> List<Text> {
-  outcome = run_command("--list")
-  expect outcome.exit_code == 0 and outcome.stderr == ""
-  outcome.stdout.lines().map(line => Text(line))
-}
 
 test "--list prints nothing if there's no folder, and doesn't make one" with scenarios {
   on_new_machine(() => {
     expect run_command("--list") == CommandResult {}
-    expect main_host().edit_disk(disk => disk.changes_tried) == 0
+    expect disk_changes_tried() == 0
   })
 }
 
@@ -35,7 +23,7 @@ test "--list prints each palace with something saved, in rising order" with scen
       write_file("saves/{other}", "")
     }
 
-    changes = main_host().edit_disk(disk => disk.changes_tried)
+    changes = disk_changes_tried()
     expect listed() == [
       "-20: floor 3, step 1",
       "9: floor 2, step 1, best 158",
@@ -44,7 +32,7 @@ test "--list prints each palace with something saved, in rising order" with scen
       "100: damaged",
       "101: damaged",
     ]
-    expect main_host().edit_disk(disk => disk.changes_tried) == changes
+    expect disk_changes_tried() == changes
   })
 }
 
@@ -59,7 +47,7 @@ test "the folder is .seven-rooms in her home, unless another is named" with scen
 test "--list says so if it can't read the folder" with scenarios {
   on_new_machine(() => {
     write_file(file_of(10), "")
-    main_host().edit_disk(disk => { disk.denied = ["saves"] })
+    deny_folder(true)
     outcome = run_command("--list")
     expect outcome.exit_code == 1 and outcome.stderr.contains("can't list the saves")
   })

@@ -1,57 +1,27 @@
 // These tests play the real main on a simulated machine, and stop it and start it again.
-import io
+import system { FakeEnv }
+import unix { SignalKind }
 import server/scenarios {
   HostProcess, becomes_true, main_host, move_clock, power_loss, read_file_bytes, remove_file,
   run_command, set_disk_fault, start_command, wait, write_file,
 }
-import system { FakeEnv }
-import unix { SignalKind }
 import /test/presses {
   almost_win, drain_flask_in_199, fill_mind_in_39, first_floor, pace_until_parched, win,
 }
 import /test/wording {
   help_title, nothing_to_bring_back, parcel_warning, saved_question, unsaved_question, well_again,
 }
-import ./folder { file_of, listed, on_new_machine }
 import ./game { Game }
-import ./link { resize, screen_of, start_in_palace }
+import ./helpers/machine {
+  delete_folder, deny_folder, deny_lock, disk_changes_tried, file_of, is_open_elsewhere, kill,
+  listed, lock_of, on_new_machine, play_and_quit, put_folder_away, put_folder_back, resize,
+  saved_bytes, screen_of, send, send_burst, start, start_in_palace,
+}
 import ./save { holding }
 import ./view
 
 // The same win, in 160 steps.
 const slow_win = " ws" + win[1..]
-
-fn start(arguments: Str) -> HostProcess {
-  program = start_command(arguments, has_terminal: true)
-  wait(1s)
-  program
-}
-
-// Sends these keys in one write, and gives the simulated disk time to save each one's move. Returns
-// what the screen then shows.
-pub fn burst(program: HostProcess, keys: Str) -> Text {
-  program.type_text(keys)
-  wait(100ms + 50ms * keys.size)
-  screen_of(program)
-}
-
-// Like `burst`, but she looks at the screen before each y.
-pub fn press(program: HostProcess, keys: Str) -> Text {
-  for piece in keys.replace("y", "\ny").split('\n') { _ = burst(program, piece) }
-  screen_of(program)
-}
-
-fn kill(program: HostProcess) {
-  program.signal(:kill)
-  expect program.wait_for_exit(1s) is not none
-}
-
-// Begins a palace, presses these keys, and quits.
-fn play_and_quit(palace: Int, keys: Str) {
-  program = start_in_palace(palace)
-  _ = press(program, "{keys}qy")
-  expect program.wait_for_exit(1s) == 0
-}
 
 // The status line, the plan, the rules and the list of rooms.
 fn game_part(screen: Str) -> List<Text> { screen.lines()[..18].map(line => Text(line)) }
@@ -59,14 +29,14 @@ fn game_part(screen: Str) -> List<Text> { screen.lines()[..18].map(line => Text(
 test "after a kill she's back in the same rooms, with the same luck" with scenarios {
   on_new_machine(() => {
     first = start_in_palace(39)
-    left = press(first, fill_mind_in_39)
+    left = send(first, fill_mind_in_39)
     kill(first)
 
     second = start(each("39", ""))
     back = screen_of(second)
     expect back.contains("Steps 16") and back.contains("█ 30")
     expect back.contains("You're back in palace 39.") and game_part(back) == game_part(left)
-    onward = press(second, "d3")
+    onward = send(second, "d3")
     expect onward.contains("Pear trees grow") and onward.contains("░ 28")
     expect listed() == ["39: floor 1, step 17"]
   })
@@ -75,15 +45,15 @@ test "after a kill she's back in the same rooms, with the same luck" with scenar
 test "u still works after a kill, and what it brings back is saved" with scenarios {
   on_new_machine(() => {
     first = start_in_palace(3)
-    before = press(first, "ww")
-    _ = press(first, "f1")
+    before = send(first, "ww")
+    _ = send(first, "f1")
     kill(first)
 
     second = start("3")
-    expect press(second, "u").contains(well_again)
+    expect send(second, "u").contains(well_again)
     kill(second)
 
-    again = press(start("3"), "u")
+    again = send(start("3"), "u")
     expect again.contains(nothing_to_bring_back) and game_part(again) == game_part(before)
   })
 }
@@ -91,17 +61,17 @@ test "u still works after a kill, and what it brings back is saved" with scenari
 test "a resumed game has no question open, and giving it up removes it" with scenarios {
   on_new_machine(() => {
     first = start_in_palace(3)
-    expect press(first, " wf1").contains(parcel_warning)
+    expect send(first, " wf1").contains(parcel_warning)
     first.type_text("\x03")
     expect first.wait_for_exit(1s) == 130
 
     second = start("3")
-    expect press(second, "y").contains("1    [P]")
-    expect press(second, "q").contains(saved_question(3))
+    expect send(second, "y").contains("1    [P]")
+    expect send(second, "q").contains(saved_question(3))
     expect resize(second, 60, 20).contains(saved_question(3))
     _ = resize(second, 80, 24)
-    expect press(second, "nrn").contains("Steps 1") and listed() == ["3: floor 1, step 1"]
-    again = press(second, "ry")
+    expect send(second, "nrn").contains("Steps 1") and listed() == ["3: floor 1, step 1"]
+    again = send(second, "ry")
     expect again.contains("Steps 0") and again.contains("Hand  parcel") and listed() == []
   })
 }
@@ -110,9 +80,9 @@ test "nothing is saved before her first step, and then moves that aren't steps a
     with scenarios {
   on_new_machine(() => {
     first = start_in_palace(3)
-    _ = press(first, " ")
+    _ = send(first, " ")
     expect listed() == []
-    left = press(first, " ws f2")
+    left = send(first, " ws f2")
     kill(first)
     expect game_part(screen_of(start("3"))) == game_part(left)
   })
@@ -126,12 +96,12 @@ test "a thirst warning takes the greeting's place, and a game that ended doesn't
     back = screen_of(second)
     expect back.contains("Steps 30") and back.contains("░ 0 ") and not back.contains("You're back")
     expect back.contains("You're too thirsty to go on. Your next step has to reach a Well.")
-    ended = press(second, "w")
+    ended = send(second, "w")
     expect ended.contains("you took 31 steps") and not ended.contains("best")
     kill(second)
 
     third = start("199")
-    expect screen_of(third).contains(help_title) and press(third, "\r").contains("Steps 0")
+    expect screen_of(third).contains(help_title) and send(third, "\r").contains("Steps 0")
   })
 }
 
@@ -140,8 +110,8 @@ test "p passes over a damaged palace, and resumes the next one's delivery" with 
     play_and_quit(11, "w")
     write_file(file_of(10), "")
     program = start_in_palace(9)
-    expect press(program, win + "p").contains("You're back in palace 11.")
-    _ = press(program, "s")
+    expect send(program, win + "p").contains("You're back in palace 11.")
+    _ = send(program, "s")
     expect listed().last_items(2) == ["10: damaged", "11: floor 1, step 2"]
   })
 }
@@ -150,7 +120,7 @@ test "a damaged save is refused and left as it is, until she deletes it" with sc
   on_new_machine(() => {
     play_and_quit(3, "w")
     play_and_quit(10, "w")
-    whole = read_file_bytes(file_of(10)) else panic("it wasn't saved")
+    whole = saved_bytes(10)
     var altered = copy whole
     altered[whole.size / 2] ^= 1
     for damaged in [copy whole[..whole.size / 2], [], altered] {
@@ -173,41 +143,34 @@ test "if the folder can't be made, play goes on, and says NOT SAVED until a move
   on_new_machine(() => {
     write_file("saves", "a plain file")
     program = start_in_palace(3)
-    walked = press(program, "w")
+    walked = send(program, "w")
     expect walked.contains("Steps 1") and walked.contains("NOT SAVED") and listed() == []
-    expect press(program, "q").contains(unsaved_question)
-    _ = press(program, "n")
+    expect send(program, "q").contains(unsaved_question)
+    _ = send(program, "n")
     remove_file("saves")
-    expect press(program, "?\rf\x1b").contains("NOT SAVED")
-    expect not press(program, "s").contains("NOT SAVED") and listed() == ["3: floor 1, step 2"]
+    expect send(program, "?\rf\x1b").contains("NOT SAVED")
+    expect not send(program, "s").contains("NOT SAVED") and listed() == ["3: floor 1, step 2"]
   })
 }
 
 test "on a full disk, the last good save stays whole" with scenarios {
   on_new_machine(() => {
     program = start_in_palace(3)
-    _ = press(program, "w")
+    _ = send(program, "w")
     set_disk_fault(:full)
-    expect press(program, "sw").contains("NOT SAVED") and listed() == ["3: floor 1, step 1"]
+    expect send(program, "sw").contains("NOT SAVED") and listed() == ["3: floor 1, step 1"]
     set_disk_fault(:ok)
-    expect not press(program, "s").contains("NOT SAVED") and listed() == ["3: floor 1, step 4"]
+    expect not send(program, "s").contains("NOT SAVED") and listed() == ["3: floor 1, step 4"]
   })
 }
 
 test "a save that's damaged during play isn't overwritten or removed" with scenarios {
   on_new_machine(() => {
     program = start_in_palace(3)
-    _ = press(program, "w")
+    _ = send(program, "w")
     write_file(file_of(3), "scribble")
-    expect press(program, each("s", "ry", pace_until_parched)).contains("NOT SAVED")
+    expect send(program, each("s", "ry", pace_until_parched)).contains("NOT SAVED")
     expect read_file_bytes(file_of(3)) == "scribble".bytes
-  })
-}
-
-// Takes the folder away from the program, or gives it back.
-pub fn deny_folder(is_denied: Bool) {
-  main_host().edit_disk(disk => {
-    disk.denied = if is_denied { ["saves"] } else { [] }
   })
 }
 
@@ -215,16 +178,16 @@ test "r and p try again to save an ending, and the mark stays if they can't" wit
   (key, is_mended) = (each("r", "p"), each(true, false))
   on_new_machine(() => {
     program = start_in_palace(3)
-    _ = press(program, "w")
+    _ = send(program, "w")
     deny_folder(true)
-    ended = press(program, pace_until_parched)
+    ended = send(program, pace_until_parched)
     expect ended.contains("Your flask is dry.") and ended.contains("NOT SAVED")
     deny_folder(not is_mended)
-    begun = press(program, key)
+    begun = send(program, key)
     expect begun.contains("Steps 0") and begun.contains("NOT SAVED") != is_mended
     deny_folder(false)
     expect listed() == if is_mended { [] } else { ["3: floor 1, step 1"] }
-    expect not press(program, "w").contains("NOT SAVED")
+    expect not send(program, "w").contains("NOT SAVED")
   })
 }
 
@@ -233,13 +196,13 @@ test "q tries again to save an ending, and quits without asking whether or not i
   (is_mended, keys, columns) = (each(true, false), each("q", "?q"), each(80, 60))
   on_new_machine(() => {
     program = start_in_palace(3)
-    _ = press(program, "w")
+    _ = send(program, "w")
     deny_folder(true)
-    ended = press(program, pace_until_parched)
+    ended = send(program, pace_until_parched)
     expect ended.contains("Your flask is dry.") and ended.contains("NOT SAVED")
     deny_folder(not is_mended)
     _ = resize(program, columns, 24)
-    _ = press(program, keys)
+    _ = send(program, keys)
     expect program.wait_for_exit(1s) == 0
     deny_folder(false)
     power_loss()
@@ -251,27 +214,12 @@ test "q writes nothing at an ending that was saved, or in a game that is" with s
   keys = each(pace_until_parched, "s")
   on_new_machine(() => {
     program = start_in_palace(3)
-    _ = press(program, "w")
-    expect not press(program, keys).contains("NOT SAVED")
-    changes = main_host().edit_disk(disk => disk.changes_tried)
-    _ = press(program, "qy")
+    _ = send(program, "w")
+    expect not send(program, keys).contains("NOT SAVED")
+    changes = disk_changes_tried()
+    _ = send(program, "qy")
     expect program.wait_for_exit(1s) == 0
-    expect main_host().edit_disk(disk => disk.changes_tried) == changes
-  })
-}
-
-// Moves the folder aside, and puts a plain file in its place.
-fn put_folder_away() {
-  main_host().run_function(() => {
-    io.rename("saves", "aside")
-    io.save("saves", "a plain file")
-  })
-}
-
-fn put_folder_back() {
-  main_host().run_function(() => {
-    io.remove("saves")
-    io.rename("aside", "saves")
+    expect disk_changes_tried() == changes
   })
 }
 
@@ -280,11 +228,11 @@ test "if the folder is deleted, q saves again before it says that the palace is 
   columns = each(80, 60)
   on_new_machine(() => {
     program = start_in_palace(9)
-    _ = press(program, first_floor)
-    main_host().run_function(() => io.remove_tree("saves"))
+    _ = send(program, first_floor)
+    delete_folder()
     _ = resize(program, columns, 24)
-    expect press(program, "q").contains(saved_question(9)) and listed() == ["9: floor 2, step 17"]
-    _ = press(program, "y")
+    expect send(program, "q").contains(saved_question(9)) and listed() == ["9: floor 2, step 17"]
+    _ = send(program, "y")
     expect program.exit_code() == 0 and listed() == ["9: floor 2, step 17"]
   })
 }
@@ -292,12 +240,12 @@ test "if the folder is deleted, q saves again before it says that the palace is 
 test "if the save is cut short, q says NOT SAVED and leaves it as it is" with scenarios {
   on_new_machine(() => {
     program = start_in_palace(9)
-    _ = press(program, first_floor)
-    whole = read_file_bytes(file_of(9)) else panic("it wasn't saved")
+    _ = send(program, first_floor)
+    whole = saved_bytes(9)
     write_file(file_of(9), whole[..10])
-    asked = press(program, "q")
+    asked = send(program, "q")
     expect asked.contains("NOT SAVED") and asked.contains(unsaved_question)
-    _ = press(program, "y")
+    _ = send(program, "y")
     expect program.exit_code() == 0
     expect read_file_bytes(file_of(9)) == whole[..10] and listed() == ["9: damaged"]
   })
@@ -306,11 +254,11 @@ test "if the save is cut short, q says NOT SAVED and leaves it as it is" with sc
 test "if the folder is back before q, the mark goes" with scenarios {
   on_new_machine(() => {
     program = start_in_palace(9)
-    _ = press(program, first_floor[..2])
+    _ = send(program, first_floor[..2])
     put_folder_away()
-    expect press(program, first_floor[2..]).contains("NOT SAVED")
+    expect send(program, first_floor[2..]).contains("NOT SAVED")
     put_folder_back()
-    asked = press(program, "q")
+    asked = send(program, "q")
     expect asked.contains(saved_question(9)) and not asked.contains("NOT SAVED")
     expect listed() == ["9: floor 2, step 17"]
   })
@@ -319,11 +267,11 @@ test "if the folder is back before q, the mark goes" with scenarios {
 test "q at step 0 saves the best of a win that r couldn't" with scenarios {
   on_new_machine(() => {
     program = start_in_palace(9)
-    _ = press(program, almost_win)
+    _ = send(program, almost_win)
     put_folder_away()
-    expect press(program, "\rr").contains("NOT SAVED")
+    expect send(program, "\rr").contains("NOT SAVED")
     put_folder_back()
-    _ = press(program, "q")
+    _ = send(program, "q")
     expect program.exit_code() == 0 and listed() == ["9: best 158"]
   })
 }
@@ -334,12 +282,12 @@ test "q at step 0 drops a delivery that she gave up, but not one that she never 
   on_new_machine(() => {
     play_and_quit(4, "w")
     program = start_in_palace(3)
-    _ = press(program, "w")
+    _ = send(program, "w")
     put_folder_away()
-    begun = press(program, keys)
+    begun = send(program, keys)
     expect begun.contains("Steps 0") and begun.contains("NOT SAVED")
     put_folder_back()
-    _ = press(program, "q")
+    _ = send(program, "q")
     expect program.exit_code() == 0
     expect listed().size == deliveries and listed().last() == "4: floor 1, step 1"
   })
@@ -349,13 +297,13 @@ test "a yes to quitting tries once more, and exits with 0 either way" with scena
   (is_mended, columns) = (each(true, false), each(80, 60))
   on_new_machine(() => {
     program = start_in_palace(9)
-    _ = press(program, first_floor[..2])
+    _ = send(program, first_floor[..2])
     put_folder_away()
-    _ = press(program, first_floor[2..])
+    _ = send(program, first_floor[2..])
     _ = resize(program, columns, 24)
-    expect burst(program, "qy").contains(unsaved_question)
+    expect send_burst(program, "qy").contains(unsaved_question)
     if is_mended { put_folder_back() }
-    _ = press(program, "y")
+    _ = send(program, "y")
     expect program.exit_code() == 0
     if not is_mended { put_folder_back() }
     power_loss()
@@ -366,9 +314,9 @@ test "a yes to quitting tries once more, and exits with 0 either way" with scena
 test "Ctrl-C doesn't try again to save" with scenarios {
   on_new_machine(() => {
     program = start_in_palace(3)
-    _ = press(program, "w")
+    _ = send(program, "w")
     put_folder_away()
-    expect press(program, "s").contains("NOT SAVED")
+    expect send(program, "s").contains("NOT SAVED")
     put_folder_back()
     program.type_text("\x03")
     expect program.wait_for_exit(1s) == 130 and listed() == ["3: floor 1, step 1"]
@@ -380,18 +328,18 @@ test "q doesn't rewrite a save that's right, even if it was away when she last l
   is_resumed = each(false, true)
   on_new_machine(() => {
     var program = start_in_palace(9)
-    _ = press(program, first_floor)
+    _ = send(program, first_floor)
     if is_resumed {
       kill(program)
       program = start("9")
     }
 
     file = read_file_bytes(file_of(9))
-    expect press(program, "q").contains(saved_question(9))
+    expect send(program, "q").contains(saved_question(9))
     put_folder_away()
-    expect press(program, "q").contains(unsaved_question)
+    expect send(program, "q").contains(unsaved_question)
     put_folder_back()
-    expect press(program, "q").contains(saved_question(9)) and read_file_bytes(file_of(9)) == file
+    expect send(program, "q").contains(saved_question(9)) and read_file_bytes(file_of(9)) == file
   })
 }
 
@@ -400,13 +348,13 @@ test "q brings an older save of her delivery up to date, and one that has lost h
   is_older = each(true, false)
   on_new_machine(() => {
     program = start_in_palace(9)
-    _ = press(program, win + "rw")
-    older = read_file_bytes(file_of(9)) else panic("it wasn't saved")
-    _ = press(program, "s")
-    newer = save.decode(read_file_bytes(file_of(9)) else [], 9) else panic("it wasn't saved")
+    _ = send(program, win + "rw")
+    older = saved_bytes(9)
+    _ = send(program, "s")
+    newer = save.decode(saved_bytes(9), 9) else panic("it wasn't saved")
     no_best = Save { ..newer, best: none }.encode()
     write_file(file_of(9), if is_older { older } else { no_best })
-    _ = press(program, "q")
+    _ = send(program, "q")
     expect listed() == ["9: floor 1, step 2, best 158"]
   })
 }
@@ -415,12 +363,12 @@ test "q leaves another terminal's delivery alone, and says that hers isn't saved
   has_other_quit = each(false, true)
   on_new_machine(() => {
     first = start_in_palace(9)
-    _ = press(first, first_floor)
-    main_host().run_function(() => io.remove_tree("saves"))
+    _ = send(first, first_floor)
+    delete_folder()
     second = start_in_palace(9)
-    _ = press(second, if has_other_quit { "wqy" } else { "w" })
-    expect press(first, "q").contains(unsaved_question)
-    _ = press(first, "y")
+    _ = send(second, if has_other_quit { "wqy" } else { "w" })
+    expect send(first, "q").contains(unsaved_question)
+    _ = send(first, "y")
     expect first.exit_code() == 0 and listed() == ["9: floor 1, step 1"]
   })
 }
@@ -428,11 +376,10 @@ test "q leaves another terminal's delivery alone, and says that hers isn't saved
 test "whatever failed before, what q calls saved outlasts a power cut" with scenarios {
   on_new_machine(() => {
     program = start_in_palace(9)
-    _ = press(program, "w")
-    simulate(except: [:power_loss], () => { _ = press(program, "s") })
+    _ = send(program, "w")
+    simulate(except: [:power_loss], () => { _ = send(program, "s") })
     wait(1m)
-    is_called_saved =
-      program.exit_code() is none and press(program, "q").contains(saved_question(9))
+    is_called_saved = program.exit_code() is none and send(program, "q").contains(saved_question(9))
     power_loss()
     if is_called_saved { expect listed() == ["9: floor 1, step 2"] }
   })
@@ -448,15 +395,15 @@ test "a best is her fewest steps in a win, and outlasts a loss and giving up" wi
       (slow_win, "Your best here is 158 steps.", 158),
       ("wa" + "da".repeat(8), "Your best here is 158 steps.", 158),
     ] {
-      ended = press(program, keys)
+      ended = send(program, keys)
       expect ended.contains(line) and ended.count("best here") == 1
       expect listed() == ["9: best {best}"]
-      _ = press(program, "r")
+      _ = send(program, "r")
     }
 
-    _ = press(program, "wry")
+    _ = send(program, "wry")
     expect listed() == ["9: best 158"]
-    _ = press(program, first_floor + "qy")
+    _ = send(program, first_floor + "qy")
     expect program.wait_for_exit(1s) == 0 and listed() == ["9: floor 2, step 17, best 158"]
   })
 }
@@ -465,11 +412,11 @@ test "a best that couldn't be saved goes in with a later move" with scenarios {
   on_new_machine(() => {
     program = start_in_palace(9)
     deny_folder(true)
-    won = press(program, win)
+    won = send(program, win)
     expect won.contains("That's your best here.") and won.contains("NOT SAVED")
-    _ = press(program, "r")
+    _ = send(program, "r")
     deny_folder(false)
-    expect not press(program, "w").contains("NOT SAVED")
+    expect not send(program, "w").contains("NOT SAVED")
     expect listed() == ["9: floor 1, step 1, best 158"]
   })
 }
@@ -479,9 +426,9 @@ test "a best that couldn't be read at first isn't made worse" with scenarios {
     write_file(file_of(9), Save { palace: 9, best: 159 }.encode())
     deny_folder(true)
     program = start_in_palace(9)
-    _ = press(program, slow_win[..slow_win.size - 1])
+    _ = send(program, slow_win[..slow_win.size - 1])
     deny_folder(false)
-    expect press(program, "\r").contains("Your best here is 159 steps.")
+    expect send(program, "\r").contains("Your best here is 159 steps.")
     expect listed() == ["9: best 159"]
   })
 }
@@ -492,10 +439,10 @@ test "a win's best is saved beside an older delivery, which is left as it is" wi
     put_folder_away()
     program = start_in_palace(9)
     put_folder_back()
-    ended = press(program, win)
+    ended = send(program, win)
     expect ended.contains("That's your best here.") and ended.contains("NOT SAVED")
     expect listed() == ["9: floor 1, step 1, best 158"]
-    _ = press(program, "q")
+    _ = send(program, "q")
     expect program.exit_code() == 0 and listed() == ["9: floor 1, step 1, best 158"]
   })
 }
@@ -508,11 +455,11 @@ test "a win's best waits until another terminal has left the palace" with scenar
     put_folder_back()
     second = start("9")
     expect screen_of(second).contains("You're back in palace 9.")
-    ended = press(first, win)
+    ended = send(first, win)
     expect ended.contains("The Queen unwraps") and ended.contains("NOT SAVED")
     expect listed() == ["9: floor 1, step 1"]
-    _ = press(second, "qy")
-    _ = press(first, "q")
+    _ = send(second, "qy")
+    _ = send(first, "q")
     expect listed() == ["9: floor 1, step 1, best 158"]
   })
 }
@@ -534,7 +481,7 @@ fn arrive(arrival: Arrival) -> HostProcess {
   match arrival {
     :resumed => start("9")
     :resumed_with_no_lock => {
-      main_host().edit_disk(disk => { disk.denied = ["saves/palace-9.lock"] })
+      deny_lock(9)
       program = start("9")
       deny_folder(false)
       program
@@ -542,7 +489,7 @@ fn arrive(arrival: Arrival) -> HostProcess {
     :began_with_folder_away => {
       put_folder_away()
       program = start_in_palace(9)
-      _ = press(program, almost_win)
+      _ = send(program, almost_win)
       put_folder_back()
       program
     }
@@ -559,9 +506,9 @@ fn befall(upset: Upset, best: Size?) {
     }
     :damaged => write_file(file_of(9), "scribble")
     :visitor_stays | :visitor_leaves | :visitor_gives_up => {
-      remove_file("saves/palace-9.lock")
+      remove_file(lock_of(9))
       visitor = start("9")
-      _ = press(visitor, if upset is :visitor_gives_up { "ry" } else { " " })
+      _ = send(visitor, if upset is :visitor_gives_up { "ry" } else { " " })
       if upset is not :visitor_stays { kill(visitor) }
     }
   }
@@ -582,12 +529,12 @@ test "whatever befell the save, a win's best goes in if it may, and only her own
     befall(upset, best)
     if upset is :damaged | :visitor_stays {
       file = read_file_bytes(file_of(9))
-      expect press(program, "\r").contains("NOT SAVED") and read_file_bytes(file_of(9)) == file
+      expect send(program, "\r").contains("NOT SAVED") and read_file_bytes(file_of(9)) == file
       return
     }
 
     before = save_now()
-    is_marked = press(program, "\r").contains("NOT SAVED")
+    is_marked = send(program, "\r").contains("NOT SAVED")
     has_read_save = arrival is not :began_with_folder_away
     known_best = if has_read_save { best } else { before.best }
     delivery = if upset is :nothing and has_read_save { none } else { before.delivery }
@@ -597,23 +544,17 @@ test "whatever befell the save, a win's best goes in if it may, and only her own
   })
 }
 
-fn is_open_elsewhere(palace: Int) -> Bool {
-  outcome = run_command("{palace}")
-  expect outcome.exit_code == 1  // If it's free, then it has no terminal.
-  outcome.stderr.contains("palace {palace} is open in another terminal")
-}
-
 test "a palace is open in one terminal, and p passes over it" with scenarios {
   on_new_machine(() => {
     play_and_quit(10, "w")
     first = start_in_palace(9)
-    back = press(first, win + "p")
+    back = send(first, win + "p")
     expect back.contains("You're back in palace 10.") and back.contains("Steps 1 ")
     expect back.contains("2 Mirror") and is_open_elsewhere(10)
 
     second = start_in_palace(9)
-    expect press(second, win + "p").contains("Steps 0")
-    expect press(second, "wq").contains(saved_question(11))
+    expect send(second, win + "p").contains("Steps 0")
+    expect send(second, "wq").contains(saved_question(11))
     expect is_open_elsewhere(11) and not is_open_elsewhere(9)
   })
 }
@@ -623,7 +564,7 @@ test "a palace stays hers until the program ends, however it ends" with scenario
     (each("", "w", "wry", "w" + pace_until_parched), each(SignalKind.kill, :term, :hup))
   on_new_machine(() => {
     program = start_in_palace(3)
-    _ = press(program, keys)
+    _ = send(program, keys)
     expect is_open_elsewhere(3)
     program.signal(signal)
     expect program.wait_for_exit(1s) is not none and not is_open_elsewhere(3)
@@ -652,9 +593,9 @@ test "a terminal that opened with no lock never saves over another's delivery" w
     first = start_in_palace(3)
     remove_file("saves")
     second = start_in_palace(3)
-    expect press(first, "w").contains("NOT SAVED") and listed() == []
-    _ = press(second, "wswqy")
-    expect press(first, each("s", "ry", pace_until_parched)).contains("NOT SAVED")
+    expect send(first, "w").contains("NOT SAVED") and listed() == []
+    _ = send(second, "wswqy")
+    expect send(first, each("s", "ry", pace_until_parched)).contains("NOT SAVED")
     expect listed() == ["3: floor 1, step 3"]
   })
 }
@@ -662,11 +603,11 @@ test "a terminal that opened with no lock never saves over another's delivery" w
 test "a delivery that couldn't be seen at first isn't saved over" with scenarios {
   on_new_machine(() => {
     play_and_quit(3, "wsw")
-    whole = read_file_bytes(file_of(3)) else panic("it wasn't saved")
+    whole = saved_bytes(3)
     remove_file(file_of(3))
     program = start_in_palace(3)
     write_file(file_of(3), whole)
-    expect press(program, "w").contains("NOT SAVED") and listed() == ["3: floor 1, step 3"]
+    expect send(program, "w").contains("NOT SAVED") and listed() == ["3: floor 1, step 3"]
   })
 }
 
@@ -675,14 +616,14 @@ test "a terminal that resumed with no lock saves later, unless another has playe
   (keys, outcome) = each(("", "step 4"), ("s", "step 2"), (pace_until_parched, ""))
   on_new_machine(() => {
     play_and_quit(3, "w")
-    main_host().edit_disk(disk => { disk.denied = ["saves/palace-3.lock"] })
+    deny_lock(3)
     first = start("3")
-    expect press(first, "sw").contains("NOT SAVED")
+    expect send(first, "sw").contains("NOT SAVED")
     deny_folder(false)
     second = start("3")
-    _ = press(second, keys)
+    _ = send(second, keys)
     kill(second)
-    expect press(first, "s").contains("NOT SAVED") == (keys != "")
+    expect send(first, "s").contains("NOT SAVED") == (keys != "")
     expect listed() == if outcome == "" { [] } else { ["3: floor 1, {outcome}"] }
   })
 }
@@ -691,13 +632,13 @@ test "a delivery that ended in another terminal never comes back, and she keeps 
     with scenarios {
   on_new_machine(() => {
     first = start_in_palace(3)
-    _ = press(first, "w")
-    remove_file("saves/palace-3.lock")
+    _ = send(first, "w")
+    remove_file(lock_of(3))
     second = start("3")
-    _ = press(second, "ry")
+    _ = send(second, "ry")
     kill(second)
     for key in ["s", "w", "q"] {
-      expect press(first, key).contains("NOT SAVED") and listed() == []
+      expect send(first, key).contains("NOT SAVED") and listed() == []
       expect not is_open_elsewhere(3)
     }
   })
@@ -706,10 +647,10 @@ test "a delivery that ended in another terminal never comes back, and she keeps 
 test "if her files are deleted during play, the next move saves and locks again" with scenarios {
   on_new_machine(() => {
     program = start_in_palace(3)
-    _ = press(program, "w")
-    remove_file("saves/palace-3.lock")
+    _ = send(program, "w")
+    remove_file(lock_of(3))
     if each(true, false) { remove_file(file_of(3)) }
-    expect not press(program, "s").contains("NOT SAVED")
+    expect not send(program, "s").contains("NOT SAVED")
     expect listed() == ["3: floor 1, step 2"] and is_open_elsewhere(3)
   })
 }
@@ -737,9 +678,9 @@ test "with no number, each terminal resumes the latest delivery that's free" wit
 test "the latest of two open terminals is the one that moved last" with scenarios {
   on_new_machine(() => {
     (first, second) = (start_in_palace(3), start_in_palace(10))
-    _ = press(first, "w")
-    _ = press(second, "wswsw")
-    _ = press(first, "s")
+    _ = send(first, "w")
+    _ = send(second, "wswsw")
+    _ = send(first, "s")
     for program in [first, second] { kill(program) }
     expect screen_of(start("")).contains("You're back in palace 3.")
   })
@@ -749,7 +690,7 @@ test "--new begins another palace, and leaves her delivery alone" with scenarios
   on_new_machine(() => {
     play_and_quit(3, "w")
     program = start("--new")
-    expect screen_of(program).contains(help_title) and press(program, "\rw").contains("Steps 1")
+    expect screen_of(program).contains(help_title) and send(program, "\rw").contains("Steps 1")
     expect listed().size == 2 and listed()[0] == "3: floor 1, step 1"
   })
 }
@@ -818,8 +759,8 @@ test "a game that was resumed as saved outlasts a power cut, though its save was
     with scenarios {
   on_new_machine(() => {
     first = start_in_palace(3)
-    _ = press(first, "w")
-    simulate(except: [:power_loss], () => { _ = press(first, "s") })
+    _ = send(first, "w")
+    simulate(except: [:power_loss], () => { _ = send(first, "s") })
     first.signal(:kill)
     back = screen_of(start("3"))
     power_loss()

@@ -1,34 +1,14 @@
 // These tests play the real main over a simulated link, on a terminal that can be resized.
-import extra/tui
-import server/scenarios { HostProcess, start_command, wait }
+import server/scenarios
 import /test/wording { forget_question, parcel_warning, saved_question }
-import ./folder { on_new_machine }
-
-pub fn screen_of(program: HostProcess) -> Text {
-  var pane = tui.Pane.new(80, 24, 0)
-  _ = pane.push(program.terminal_output().bytes)
-  pane.frame(0).text()
-}
-
-// Sends these bytes together, and returns what the screen shows 120 ms later.
-fn send(program: HostProcess, bytes: Str) -> Text {
-  program.type_text(bytes)
-  wait(120ms)
-  screen_of(program)
-}
-
-// Starts the program, and closes the help.
-pub fn start_in_palace(number: Int) -> HostProcess {
-  program = start_command("{number}", has_terminal: true)
-  wait(1s)
-  expect send(program, "\r").contains("Steps 0")
-  program
-}
+import ./helpers/machine { on_new_machine, resize, send, send_burst, start_in_palace }
 
 test "an arrow that arrives in pieces doesn't walk, and nor does a capital" with scenarios {
   on_new_machine(() => {
     program = start_in_palace(3)
-    for piece in ["\x1b", "[A", "\x1b[", "D"] { expect send(program, piece).contains("Steps 0") }
+    for piece in ["\x1b", "[A", "\x1b[", "D"] {
+      expect send_burst(program, piece, pause: 120ms).contains("Steps 0")
+    }
 
     screen = send(program, "W")
     expect screen.contains("Steps 0") and screen.contains("Capitals don't walk. Is Caps Lock on?")
@@ -36,12 +16,6 @@ test "an arrow that arrives in pieces doesn't walk, and nor does a capital" with
     expect walked.contains("Steps 1") and walked.contains("░ 28") and walked.contains("↓ Well, as")
     expect send(program, "F").contains(forget_question)
   })
-}
-
-pub fn resize(program: HostProcess, columns: Int, rows: Int) -> Text {
-  program.resize(columns, rows)
-  wait(120ms)
-  screen_of(program)
 }
 
 test "in a small terminal, q asks first, and the question is still there when it grows"
@@ -98,7 +72,7 @@ test "in a terminal too small for any question, Ctrl-C still leaves" with scenar
     program = start_in_palace(3)
     _ = send(program, "w")
     _ = resize(program, 5, 1)
-    _ = send(program, "qy")
+    _ = send_burst(program, "qy")
     program.type_text("\x03")
     expect program.wait_for_exit(1s) == 130
   })

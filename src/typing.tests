@@ -4,9 +4,9 @@ import server/scenarios { set_disk_fault, wait }
 import /test/presses { first_floor }
 import /test/wording { offers_u, parcel_warning, restart_question, unsaved_question, well_again }
 import ./app { App, Input }
-import ./folder { listed, on_new_machine }
-import ./keeper { burst, deny_folder, press }
-import ./link { resize, screen_of, start_in_palace }
+import ./helpers/machine {
+  deny_folder, listed, on_new_machine, resize, screen_of, send, send_burst, start_in_palace,
+}
 import ./view { frame_after }
 
 test "a y in one burst with r doesn't give up, and one after the question does" with scenarios {
@@ -14,30 +14,31 @@ test "a y in one burst with r doesn't give up, and one after the question does" 
   (keys, steps) = each(("ry", 17), ("sorry", 18), ("r{"x".repeat(9000)}y", 17))
   on_new_machine(() => {
     program = start_in_palace(9)
-    _ = press(program, first_floor)
-    expect burst(program, keys).contains(restart_question)
+    _ = send(program, first_floor)
+    expect send_burst(program, keys).contains(restart_question)
     expect listed() == ["9: floor 2, step {steps}"]
-    expect burst(program, "y").contains("Steps 0") and listed() == []
+    expect send_burst(program, "y").contains("Steps 0") and listed() == []
   })
 }
 
 test "a burst that closes r's question raises it anew, but a second r doesn't" with scenarios {
   on_new_machine(() => {
     program = start_in_palace(3)
-    _ = press(program, "wr")
-    expect burst(program, "nry").contains(restart_question) and listed() == ["3: floor 1, step 1"]
-    expect burst(program, "ry").contains("Steps 0") and listed() == []
+    _ = send(program, "wr")
+    expect send_burst(program, "nry").contains(restart_question)
+      and listed() == ["3: floor 1, step 1"]
+    expect send_burst(program, "ry").contains("Steps 0") and listed() == []
   })
 }
 
 test "a y in one burst with the parcel's room doesn't forget it" with scenarios {
   on_new_machine(() => {
     program = start_in_palace(3)
-    _ = press(program, " w")
-    warned = burst(program, "f1y")
+    _ = send(program, " w")
+    warned = send_burst(program, "f1y")
     expect warned.contains(parcel_warning) and warned.contains("1 Well")
-    expect burst(program, "y").contains(offers_u)
-    expect burst(program, "u").contains(well_again)
+    expect send_burst(program, "y").contains(offers_u)
+    expect send_burst(program, "u").contains(well_again)
   })
 }
 
@@ -46,14 +47,14 @@ test "a y in one burst with q only quits if the game is saved, at any size" with
   on_new_machine(() => {
     program = start_in_palace(9)
     deny_folder(not is_saved)
-    _ = press(program, first_floor)
+    _ = send(program, first_floor)
     _ = resize(program, columns, 24)
-    asked = burst(program, "qy")
+    asked = send_burst(program, "qy")
     if is_saved {
       expect listed() == ["9: floor 2, step 17"]
     } else {
       expect asked.contains(unsaved_question) and program.exit_code() is none
-      _ = burst(program, "y")
+      _ = send_burst(program, "y")
     }
 
     expect program.exit_code() == 0
@@ -66,8 +67,8 @@ test "a y that comes while a slow save holds up the question does nothing, and l
   on_new_machine(() => {
     program = start_in_palace(3)
     set_disk_fault(:slow(1s))
-    expect burst(program, "wr").contains("Steps 0")
-    _ = burst(program, "y" + later)
+    expect send_burst(program, "wr").contains("Steps 0")
+    _ = send_burst(program, "y" + later)
     wait(1m)
     expect screen_of(program).contains(outcome) and listed().size == 1
   })
@@ -78,11 +79,11 @@ test "a y that comes as the terminal grows doesn't answer a question that was hi
   on_new_machine(() => {
     program = start_in_palace(3)
     deny_folder(true)
-    _ = press(program, "w")
+    _ = send(program, "w")
     _ = resize(program, 5, 1)
-    _ = press(program, "q")
+    _ = send(program, "q")
     program.resize(80, 24)
-    expect burst(program, "y").contains(unsaved_question) and program.exit_code() is none
+    expect send_burst(program, "y").contains(unsaved_question) and program.exit_code() is none
   })
 }
 
@@ -124,12 +125,12 @@ test "however her keys are bunched, each works, except a costly yes to a questio
     program = start_in_palace(3)
     deny_folder(is_folder_away)
     var model = App.new(3), dice = random.new(seed)
-    _ = press(program, " w")
+    _ = send(program, " w")
     _ = frame_after(edit model, " w")
     for _ in 0..8 {
       strokes = List.filled_by(1 + dice.below(5), _ => Stroke.all[dice.below(Stroke.all.size)])
       play_burst(edit model, strokes, is_folder_away)
-      shown = burst(program, strokes.map(stroke => Text(stroke.keys)).join(""))
+      shown = send_burst(program, strokes.map(stroke => Text(stroke.keys)).join(""))
       expect (program.exit_code() is not none) == (model.mode is :finished)
       if model.mode is :finished { break }
       expect shown == frame_after(edit model, "").text()
