@@ -5,9 +5,9 @@ import /test/wording { forget_question, nothing_to_bring_back, offers_u, well_ag
 import ./app { App, Input, playing }
 import ./game { Game, staged }
 import ./guide
+import ./helpers/screen { Screen, ShownRules, kinds_around }
+import ./helpers/session { press }
 import ./room { Floor, Place, Room, Side, opposite }
-import ./screen { Screen, ShownRules, kinds_around, press }
-import ./view { frame_after }
 
 const refused = "That room won't come back to you."
 const offers_vault = "The parcel is lost. It will turn up in a new Vault."
@@ -120,7 +120,7 @@ test "at any question, in the help, after an ending and in a small terminal, u i
   expect by_u.mode is not :exploring or was.ending is not none or size == (60, 20)
 
   var by_space = copy by_u
-  expect frame_after(edit by_u, "u", size).text() == frame_after(edit by_space, " ", size).text()
+  expect press(edit by_u, "u", size) == press(edit by_space, " ", size)
   expect by_u.mode == by_space.mode and by_u.game.is_same_as(was)
 }
 

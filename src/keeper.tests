@@ -1,24 +1,23 @@
 // These tests play the real main on a simulated machine, and stop it and start it again.
-import system { FakeEnv }
-import unix { SignalKind }
 import server/scenarios {
   HostProcess, becomes_true, main_host, move_clock, power_loss, read_file_bytes, remove_file,
   run_command, set_disk_fault, start_command, wait, write_file,
 }
+import system { FakeEnv }
+import unix { SignalKind }
 import /test/presses {
   almost_win, drain_flask_in_199, fill_mind_in_39, first_floor, pace_until_parched, win,
 }
 import /test/wording {
   help_title, nothing_to_bring_back, parcel_warning, saved_question, unsaved_question, well_again,
 }
-import ./game { Game }
 import ./helpers/machine {
   delete_folder, deny_folder, deny_lock, disk_changes_tried, file_of, is_open_elsewhere, kill,
   listed, lock_of, on_new_machine, play_and_quit, put_folder_away, put_folder_back, resize,
   saved_bytes, screen_of, send, send_burst, start, start_in_palace,
 }
+import ./helpers/session { game_after }
 import ./save { holding }
-import ./view
 
 // The same win, in 160 steps.
 const slow_win = " ws" + win[1..]
@@ -501,7 +500,7 @@ fn befall(upset: Upset, best: Size?) {
     :nothing => {}
     :deleted => remove_file(file_of(9))
     :swapped => {
-      delivery = Delivery { game: game_after(9, "w"), saved_at: Moment.epoch(), visit: 2 }
+      delivery = Delivery { game: game_after(App.new(9), "w"), saved_at: Moment.epoch(), visit: 2 }
       write_file(file_of(9), Save { palace: 9, delivery, best }.encode())
     }
     :damaged => write_file(file_of(9), "scribble")
@@ -524,7 +523,7 @@ test "whatever befell the save, a win's best goes in if it may, and only her own
   (arrival, upset) = (each(Arrival.all), each(Upset.all))
   best: Size? = each(none, some(150), some(160))
   on_new_machine(() => {
-    write_file(file_of(9), holding(9, game_after(9, almost_win), best).encode())
+    write_file(file_of(9), holding(9, game_after(App.new(9), almost_win), best).encode())
     program = arrive(arrival)
     befall(upset, best)
     if upset is :damaged | :visitor_stays {
@@ -736,7 +735,7 @@ test "whatever fails, she loses no step that was shown as saved" with scenarios 
 
 test "whatever fails, a win takes her delivery and gives her the best together" with scenarios {
   on_new_machine(() => {
-    write_file(file_of(9), holding(9, game_after(9, almost_win), 160).encode())
+    write_file(file_of(9), holding(9, game_after(App.new(9), almost_win), 160).encode())
     saves: List<Text> = ["9: floor 3, step 158, best 160", "9: best 158"]
     expect_no_shown_move_lost(start("9"), "\r", saves)
   })
@@ -744,15 +743,9 @@ test "whatever fails, a win takes her delivery and gives her the best together" 
 
 test "whatever fails, a loss that was shown as saved doesn't come back" with scenarios {
   on_new_machine(() => {
-    write_file(file_of(3), holding(3, game_after(3, "w" + "ws".repeat(7))).encode())
+    write_file(file_of(3), holding(3, game_after(App.new(3), "w" + "ws".repeat(7))).encode())
     expect_no_shown_move_lost(start("3"), "w", ["3: floor 1, step 15", ""])
   })
-}
-
-fn game_after(palace: Int, keys: Str) -> Game {
-  var state = App.new(palace)
-  _ = view.frame_after(edit state, keys)
-  state.game
 }
 
 test "a game that was resumed as saved outlasts a power cut, though its save was cut short"

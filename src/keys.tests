@@ -3,8 +3,8 @@ import random
 import /test/presses { fill_mind_in_39, printable_keys, ways_into_modes }
 import ./app { App, playing }
 import ./game { in_each_room, staged, starting_in }
+import ./helpers/session { press }
 import ./room { Floor, Item, Side }
-import ./view { frame_after }
 
 // The keys as README.md and the screen give them, by what a terminal sends.
 table meaning(sent: Str) -> Input? {
@@ -37,7 +37,7 @@ table meaning(sent: Str) -> Input? {
 fn expect_key_to_mean_its_input(edit state: App, sent: Str) {
   var wanted = copy state
   if meaning(sent) is some(input) { wanted.handle(input) }
-  _ = frame_after(edit state, sent)
+  _ = press(edit state, sent)
   expect (state.seed, state.mode, state.message) == (wanted.seed, wanted.mode, wanted.message)
   (game, other) = (state.game, wanted.game)
   expect (game.floor, game.place, game.rooms) == (other.floor, other.place, other.rooms)
@@ -48,7 +48,7 @@ fn expect_key_to_mean_its_input(edit state: App, sent: Str) {
 test "each key has one meaning, and the rest have none" {
   earlier = each(ways_into_modes)
   var start = App.new(3)
-  _ = frame_after(edit start, earlier)
+  _ = press(edit start, earlier)
 
   special: List<Text> = [
     "\r", "\x1b", "\x1b[A", "\x1b[B", "\x1b[C", "\x1b[D", "\t", "\x7f", "\x1b[3~", "é",
@@ -84,7 +84,7 @@ test "stepping out of a Mirror changes no room, and nothing in her hand" {
     for game in in_each_room(staged(floor, seed)).filter(game => game.here().kind is :mirror) {
       for place, room in game.rooms {
         var state = playing(game)
-        _ = frame_after(edit state, "\r{room.number}")
+        _ = press(edit state, "\r{room.number}")
         expect state.game.place == place and state.game.hand == game.hand
         expect state.game.rooms == game.rooms
         if room.item is some(item) and game.hand is none { items_met.add(item) }
@@ -110,12 +110,12 @@ fn states_where_keys_walk() -> List<App> {
   var states = List<App>()
   for keys in ["", "f", "d"] {
     var state = App.new(39)
-    _ = frame_after(edit state, fill_mind_in_39 + keys)
+    _ = press(edit state, fill_mind_in_39 + keys)
     states.push(state)
   }
 
   var at_mirror = playing(starting_in(:ground, :mirror))
-  _ = frame_after(edit at_mirror, "wsad\r")
+  _ = press(edit at_mirror, "wsad\r")
   states.push(at_mirror)
   expect states.map(state => state.mode)
     == [:exploring, :forgetting(none), :forgetting(:east), :gazing]
@@ -129,7 +129,7 @@ test "however an arrow arrives, she goes where it points or nowhere, and forgets
     from = start.game.place
     for pieces in ways_to_split(front + ["A", "C", "B", "D"][Int(side)]) {
       var state = copy start
-      for piece in pieces { _ = frame_after(edit state, piece) }
+      for piece in pieces { _ = press(edit state, piece) }
       expect state.game.place == from or state.game.place == from.next(side)
       expect start.game.rooms.all((place, room) => state.game.rooms.get(place) == room)
     }

@@ -3,9 +3,10 @@ import /test/presses { drain_flask_in_199, fill_mind_in_39 }
 import ./app { App, playing }
 import ./game { Game, in_each_room, staged, starting_in, with_anything_at_hand, with_luck }
 import ./guide
+import ./helpers/screen { Listed, Screen, everywhere, odds_in }
+import ./helpers/session { game_after, press }
 import ./room { Door, Floor, Item, Kind, Place, Side }
 import ./rules
-import ./screen { Listed, Screen, everywhere, odds_in, press }
 
 const games_per_floor = 500
 
@@ -360,22 +361,20 @@ test "a hint is true of the room that she's in" {
   }
 }
 
-fn after_keys(game: Game, keys: Str) -> Game {
-  var state = playing(game)
-  _ = press(edit state, keys)
-  state.game
-}
-
 // Where each of her doors would leave her.
 fn after_each_step(game: Game) -> List<Game> {
-  Side.all.map(side => after_keys(game, key_for(side))).filter(next => next.place != game.place)
+  Side.all
+    .map(side => game_after(playing(game), key_for(side)))
+    .filter(next => next.place != game.place)
 }
 
 fn has_fatal_step(game: Game) -> Bool { after_each_step(game).any(next => next.ending == :parched) }
 
 // All that Space and Enter can bring about, without her leaving by a door.
 fn after_handling(game: Game) -> List<Game> {
-  ["", " ", "\r", " \r", "\r ", "\r \r", " \r ", " \r \r"].map(keys => after_keys(game, keys))
+  ["", " ", "\r", " \r", "\r ", "\r \r", " \r ", " \r \r"].map(
+    keys => game_after(playing(game), keys)
+  )
 }
 
 fn has_finished_floor(was: Game, now: Game) -> Bool {
@@ -390,14 +389,14 @@ fn expect_true_of_thirst(game: Game, said: Str) {
   })
 
   // She's warned of a step that would be her last, unless one key finishes the floor.
-  is_warned = has_fatal_step(game) and not has_finished_floor(game, after_keys(game, "\r"))
+  is_warned = has_fatal_step(game) and not has_finished_floor(game, game_after(playing(game), "\r"))
   expect said.contains("too thirsty") == is_warned
 
   // The warning gives her best way out.
   expect said.contains("has to reach a Well") == (is_warned and not can_do_without_well)
   expect said.contains("in this room") == (is_warned and can_finish)
   expect said.contains("Put it down")
-    == (is_warned and not can_finish and not has_fatal_step(after_keys(game, " ")))
+    == (is_warned and not can_finish and not has_fatal_step(game_after(playing(game), " ")))
 }
 
 test "what she's told of her thirst is what she finds by playing on" {

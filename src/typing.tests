@@ -7,7 +7,7 @@ import ./app { App, Input }
 import ./helpers/machine {
   deny_folder, listed, on_new_machine, resize, screen_of, send, send_burst, start_in_palace,
 }
-import ./view { frame_after }
+import ./helpers/session { press }
 
 test "a y in one burst with r doesn't give up, and one after the question does" with scenarios {
   // The s walks, and the last burst takes the program several reads.
@@ -126,14 +126,14 @@ test "however her keys are bunched, each works, except a costly yes to a questio
     deny_folder(is_folder_away)
     var model = App.new(3), dice = random.new(seed)
     _ = send(program, " w")
-    _ = frame_after(edit model, " w")
+    _ = press(edit model, " w")
     for _ in 0..8 {
       strokes = List.filled_by(1 + dice.below(5), _ => Stroke.all[dice.below(Stroke.all.size)])
       play_burst(edit model, strokes, is_folder_away)
       shown = send_burst(program, strokes.map(stroke => Text(stroke.keys)).join(""))
       expect (program.exit_code() is not none) == (model.mode is :finished)
       if model.mode is :finished { break }
-      expect shown == frame_after(edit model, "").text()
+      expect shown == press(edit model, "").text
     }
   })
 }

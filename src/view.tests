@@ -1,6 +1,4 @@
-// A Session runs the view with no terminal.
 import random
-import extra/tui { Frame }
 import /test/presses {
   common_keys, drain_flask_in_199, fill_mind_in_39, first_floor, pace_until_parched,
   ways_into_modes,
@@ -11,54 +9,37 @@ import /test/wording {
 }
 import ./app { playing }
 import ./game { starting_in }
-import ./typing { Backlog }
-
-// She sees the screen after each key. The tests in typing.tests type ahead of it.
-fn draw(edit session: ui.Session, edit state: App) -> Frame {
-  session.render((edit provider) => with ui.View = edit provider, Typing = Backlog.new() {
-    show(edit state, (edit current, input) => current.handle(input))
-    Typing.note_waiting([])
-  })
-}
-
-pub fn frame_after(edit state: App, keys: Str, size: (Int, Int) = (80, 24)) -> Frame {
-  var session = ui.Session.new(size)
-  session.send_keys(keys, uses_alt: false)
-  draw(edit session, edit state)
-}
-
-fn render(edit state: App, keys: Str, size: (Int, Int) = (80, 24)) -> Text {
-  frame_after(edit state, keys, size).text()
-}
+import ./helpers/screen { Screen }
+import ./helpers/session { draw, press }
 
 // Presses random direction keys until the game asks which room to forget.
-fn wander_until_full(edit state: App) -> Text {
+fn wander_until_full(edit state: App) -> Screen {
   var dice = random.new(1)
   loop {
-    screen = render(edit state, ["w", "a", "s", "d"][dice.below(4)])
+    screen = press(edit state, ["w", "a", "s", "d"][dice.below(4)])
     if state.mode is :forgetting(_) { return screen }
   }
 }
 
 test "arrows and letters both walk" {
   var state = App.new(1)
-  expect render(edit state, "\x1b[A\x1b[Bws").contains("Steps 4")
-  expect render(edit state, "s").contains("There's no door on that side.")
+  expect press(edit state, "\x1b[A\x1b[Bws").contains("Steps 4")
+  expect press(edit state, "s").contains("There's no door on that side.")
 }
 
 test "Enter and Space say so when there's nothing for them to do" {
   var state = App.new(3)
-  expect render(edit state, "\r").contains("There's nothing here to use.")
-  screen = render(edit state, " w ")
+  expect press(edit state, "\r").contains("There's nothing here to use.")
+  screen = press(edit state, " w ")
   expect screen.contains("There's nothing here to pick up.") and screen.contains("Steps 1 ")
 }
 
 test "a locked door and a gate say what they need" {
   var state = App.new(9)
-  at_door = render(edit state, first_floor + " wadsaf3dwwsaw")
+  at_door = press(edit state, first_floor + " wadsaf3dwwsaw")
   expect at_door.contains("That door is locked. The iron key would open it.")
   expect at_door.contains("Steps 27 ")
-  at_gate = render(edit state, "awf3f6f5f2sddwa7dss a f5f1df3wf2a\r")
+  at_gate = press(edit state, "awf3f6f5f2sddwa7dss a f5f1df3wf2a\r")
   expect at_gate.contains("A gate bars the way, and its key isn't in your hand.")
   expect at_gate.contains("Steps 41 ")
 }
@@ -73,31 +54,31 @@ test "a capital changes nothing, and says so wherever its small letter would try
     (3, "w" + pace_until_parched, false),
   )
   var state = App.new(palace)
-  before = render(edit state, keys)
-  after = render(edit state, each("W", "A", "S", "D"))
+  before = press(edit state, keys)
+  after = press(edit state, each("W", "A", "S", "D"))
   expect after.contains("Capitals don't walk. Is Caps Lock on?") == tries_door
-  expect after.lines()[..22] == before.lines()[..22]
+  expect after.text.lines()[..22] == before.text.lines()[..22]
 }
 
 test "a capital leaves her gazing into a Mirror" {
   var state = playing(starting_in(:ground, :mirror))
-  screen = render(edit state, "\rW")
+  screen = press(edit state, "\rW")
   expect screen.contains(mirror_question) and screen.contains("Capitals don't")
 }
 
 test "a capital closes the help or the question about quitting, as its small letter does" {
   var state = App.new(3)
-  before = render(edit state, "w")
-  expect render(edit state, each("?W", "qW")) == before
+  before = press(edit state, "w")
+  expect press(edit state, each("?W", "qW")) == before
 }
 
 test "f and a number forget a room on purpose, and a number alone doesn't" {
   var state = App.new(1)
-  expect render(edit state, "ws2f").contains(forget_question)
-  expect render(edit state, "1").contains("can't forget the room that you're standing in")
-  expect render(edit state, "3").contains("don't remember such a room")
+  expect press(edit state, "ws2f").contains(forget_question)
+  expect press(edit state, "1").contains("can't forget the room that you're standing in")
+  expect press(edit state, "3").contains("don't remember such a room")
   expect state.game.rooms.size == 2
-  expect render(edit state, "2").contains("2 ·") and state.game.rooms.size == 1
+  expect press(edit state, "2").contains("2 ·") and state.game.rooms.size == 1
 }
 
 test "an eighth room asks which to forget, and then she enters it" {
@@ -105,7 +86,7 @@ test "an eighth room asks which to forget, and then she enters it" {
   expect wander_until_full(edit state).contains("Your mind is full.")
   before = state.game
   number = if before.here().number == 3 { 4 } else { 3 }
-  _ = render(edit state, "{number}")
+  _ = press(edit state, "{number}")
   expect state.mode is :exploring and state.game.steps == before.steps + 1
   expect state.game.here().number == number and not before.rooms.has(state.game.place)
 }
@@ -114,26 +95,27 @@ test "Esc keeps all seven" {
   var state = App.new(1)
   _ = wander_until_full(edit state)
   before = state.game
-  _ = render(edit state, "\x1b34")
+  _ = press(edit state, "\x1b34")
   expect state.game.rooms == before.rooms and state.game.place == before.place
 }
 
 test "a screen of any size can be drawn" (columns: u8, rows: u8) {
   var state = App.new(1)
-  _ = render(edit state, "w", (Int(columns), Int(rows)))
+  _ = press(edit state, "w", (Int(columns), Int(rows)))
 }
 
 test "a larger terminal has the same screen, in its middle" {
   var state = App.new(3)
-  lines = render(edit state, "w").lines().map(line => (" ".repeat(20) + line).trim_end() + "\n")
+  lines = press(edit state, "w").text.lines().map(line => (" ".repeat(20) + line).trim_end() + "\n")
   expect lines.size == 24
-  expect render(edit state, "", (120, 40)).trim_end() == "\n".repeat(8) + lines.join("").trim_end()
+  expect press(edit state, "", (120, 40)).text.trim_end()
+    == "\n".repeat(8) + lines.join("").trim_end()
 }
 
 test "the screen states the rules that are proved of new rooms" {
   var state = App.new(1)
-  screen = render(edit state, "")
-  lines = screen.lines()
+  screen = press(edit state, "")
+  lines = screen.text.lines()
     .map(line => line.char_list()[min(47, line.char_count())..].map(char => "{char}").join(""))
   expect lines[2..15].map(line => line.trim()) == [
     "Never side by side:",
@@ -154,78 +136,78 @@ test "the screen states the rules that are proved of new rooms" {
 
 test "each door shows its odds, or the room that she remembers there" {
   var state = App.new(1)
-  expect render(edit state, "")
+  expect press(edit state, "")
     .contains("↑ Garden/Library/Armory/Kitchen 19%  Hall/Closet 10%  Mirror 5%\n")
-  expect render(edit state, "w").contains("↓ Well, as you remember it")
+  expect press(edit state, "w").contains("↓ Well, as you remember it")
 }
 
 test "a forced room is named, even where she remembers another" {
   var state = App.new(3)
-  expect render(edit state, "wsaddaw").contains("→ Vault, forced by its neighbors")
-  expect render(edit state, "").contains("↓ Well, as you remember it. Forget it to get the Vault.")
+  expect press(edit state, "wsaddaw").contains("→ Vault, forced by its neighbors")
+  expect press(edit state, "").contains("↓ Well, as you remember it. Forget it to get the Vault.")
 }
 
 test "thirst ends the game, and then only a new one can begin" {
   var state = App.new(3)
-  expect render(edit state, " rwp").contains("█░ 29") and state.seed == 3
-  expect render(edit state, "ws".repeat(20)).contains("Your flask is dry.")
+  expect press(edit state, " rwp").contains("█░ 29") and state.seed == 3
+  expect press(edit state, "ws".repeat(20)).contains("Your flask is dry.")
   expect state.game.steps == 31
 
   var again = copy state
-  expect render(edit again, "r").contains("Steps 0") and again.seed == 3
-  expect render(edit state, "p").contains("Steps 0") and state.seed == 4
+  expect press(edit again, "r").contains("Steps 0") and again.seed == 3
+  expect press(edit state, "p").contains("Steps 0") and state.seed == 4
 }
 
 test "forgetting the parcel's room needs a yes, which no other key gives" {
   var state = App.new(3)
-  expect render(edit state, " wf1").contains(parcel_warning)
-  expect render(edit state, "11 \rwsf").contains(parcel_warning)
-  expect render(edit state, "n").contains(forget_question)
-  expect render(edit state, "y1\x1by").contains("[P]") and state.game.rooms.size == 2
-  expect not render(edit state, "f1y").contains("[P]") and state.game.rooms.size == 1
+  expect press(edit state, " wf1").contains(parcel_warning)
+  expect press(edit state, "11 \rwsf").contains(parcel_warning)
+  expect press(edit state, "n").contains(forget_question)
+  expect press(edit state, "y1\x1by").contains("[P]") and state.game.rooms.size == 2
+  expect not press(edit state, "f1y").contains("[P]") and state.game.rooms.size == 1
 }
 
 test "she's warned as well when an eighth room would push the parcel out" {
   var state = App.new(1)
-  _ = render(edit state, " ")
+  _ = press(edit state, " ")
   _ = wander_until_full(edit state)
   steps = state.game.steps
-  expect render(edit state, "1").contains(parcel_warning)
+  expect press(edit state, "1").contains(parcel_warning)
   expect state.game.steps == steps and state.game.is_within_reach(:parcel)
-  _ = render(edit state, "y")
+  _ = press(edit state, "y")
   expect state.game.steps == steps + 1 and state.game.has_ever_lost_parcel
 }
 
 test "Enter delivers the parcel in the throne room, and wins" {
   var state = playing(starting_in(:top, :throne))
-  expect render(edit state, " \r").contains("You need to have the parcel in your hand.")
-  expect render(edit state, " ").contains("Press Enter to deliver the parcel.")
-  expect render(edit state, "\r").contains("The Queen unwraps her parcel.")
+  expect press(edit state, " \r").contains("You need to have the parcel in your hand.")
+  expect press(edit state, " ").contains("Press Enter to deliver the parcel.")
+  expect press(edit state, "\r").contains("The Queen unwraps her parcel.")
 }
 
 test "the upper floors show their own goals" {
   var state = playing(starting_in(:ground, :stairs))
-  screen = render(edit state, "\r")
+  screen = press(edit state, "\r")
   expect screen.contains("Floor 2/3") and screen.contains(" Chapel+Armory → Stairs*")
   state = playing(starting_in(:top, :hall))
-  expect render(edit state, "").contains(" Chapel+Gallery+Kitchen → Throne*")
+  expect press(edit state, "").contains(" Chapel+Gallery+Kitchen → Throne*")
 }
 
 test "a Mirror leads to any remembered room in one step, and no other room does" {
   var state = playing(starting_in(:ground, :mirror))
-  _ = render(edit state, "w")
+  _ = press(edit state, "w")
   north = state.game.place
-  expect render(edit state, "\r1").contains("Steps 1") and state.game.place == north
-  expect render(edit state, "s\r").contains(mirror_question)
-  expect render(edit state, "1").contains("You're in that room already.")
-  expect render(edit state, "5").contains("You don't remember such a room.")
-  expect render(edit state, "2").contains("Steps 3") and state.game.place == north
+  expect press(edit state, "\r1").contains("Steps 1") and state.game.place == north
+  expect press(edit state, "s\r").contains(mirror_question)
+  expect press(edit state, "1").contains("You're in that room already.")
+  expect press(edit state, "5").contains("You don't remember such a room.")
+  expect press(edit state, "2").contains("Steps 3") and state.game.place == north
   expect state.game.water == flask_size - 6 and state.mode is :exploring
 }
 
 test "the help fits the screen, and the key that closes it does nothing else" {
   var state = App.new(1)
-  screen = render(edit state, "?")
+  screen = press(edit state, "?")
   expect screen.contains("deliver the parcel") and screen.contains("enter play")
   expect ["is saved", "give up this delivery", "--new", "--list"].all(
     words => screen.contains(words)
@@ -234,30 +216,30 @@ test "the help fits the screen, and the key that closes it does nothing else" {
     "\nu             bring back the last room that you forgot with f, if it still fits\n"
   )
   expect not screen.contains("…")
-  expect render(edit state, "w").contains("Steps 0")
+  expect press(edit state, "w").contains("Steps 0")
 }
 
 test "? shows the help after a game has ended, and closing it doesn't begin another" {
   var state = App.new(3)
-  expect render(edit state, "w" + pace_until_parched).contains("Your flask is dry.")
-  expect render(edit state, "?").contains("? this page, at any time")
-  expect render(edit state, each("\r", "\x1b", "p", "r")).contains("Your flask is dry.")
+  expect press(edit state, "w" + pace_until_parched).contains("Your flask is dry.")
+  expect press(edit state, "?").contains("? this page, at any time")
+  expect press(edit state, each("\r", "\x1b", "p", "r")).contains("Your flask is dry.")
 }
 
 test "? shows the help when she's asked whether to quit" {
   var state = App.new(3)
-  expect render(edit state, "wq?").contains("? this page, at any time")
+  expect press(edit state, "wq?").contains("? this page, at any time")
 }
 
 test "q asks first, unless there's nothing to lose" {
   var state = App.new(3)
-  expect render(edit state, "wq").contains(saved_question(3))
-  expect render(edit state, "n").contains("Steps 1") and state.mode is :exploring
-  _ = render(edit state, "qy")
+  expect press(edit state, "wq").contains(saved_question(3))
+  expect press(edit state, "n").contains("Steps 1") and state.mode is :exploring
+  _ = press(edit state, "qy")
   expect state.mode is :finished
 
   state = App.new(3)
-  _ = render(edit state, "q")
+  _ = press(edit state, "q")
   expect state.mode is :finished
 }
 
@@ -265,29 +247,29 @@ test "r asks before giving up, in place of any other question, and y begins the 
   // These leave her exploring, picking a room, warned, asked to quit, and asked this already.
   earlier = each("w", "wf", " wf1", "wq", "wr")
   var state = App.new(3)
-  beginning = render(edit state, "")
-  exploring = render(edit state, earlier + "\x1b")
+  beginning = press(edit state, "")
+  exploring = press(edit state, earlier + "\x1b")
   state = App.new(3)
-  asked = render(edit state, earlier + each("r", "R"))
+  asked = press(edit state, earlier + each("r", "R"))
   expect asked.contains(restart_question) and asked.contains("y begin again   n play on")
 
   var declined = copy state
-  expect render(edit declined, "n") == exploring
-  expect render(edit state, "y") == beginning and state.seed == 3
+  expect press(edit declined, "n") == exploring
+  expect press(edit state, "y") == beginning and state.seed == 3
 }
 
 test "r doesn't ask before her first step, and only closes the help" {
   var state = App.new(3)
-  before = render(edit state, " ")
-  expect render(edit state, "ry") == before
-  walked = render(edit state, "w")
-  expect render(edit state, "?ry") == walked
+  before = press(edit state, " ")
+  expect press(edit state, "ry") == before
+  walked = press(edit state, "w")
+  expect press(edit state, "?ry") == walked
 }
 
 test "at r's question, any key but y acts as it does at q's" {
   for key in common_keys.filter(key => key is not "y" | "Y") {
     var giving_up = App.new(3), quitting = App.new(3)
-    (after_r, after_q) = (render(edit giving_up, "wr{key}"), render(edit quitting, "wq{key}"))
+    (after_r, after_q) = (press(edit giving_up, "wr{key}"), press(edit quitting, "wq{key}"))
     if quitting.mode is :confirming_quit and key is not "q" | "Q" {
       expect giving_up.mode is :confirming_restart
     } else {
@@ -298,43 +280,43 @@ test "at r's question, any key but y acts as it does at q's" {
 
 test "a terminal that's too small says so, and plays no keys" {
   var state = App.new(1)
-  expect render(edit state, "w", (79, 24)).contains("at least 80 by 24") and state.game.steps == 0
-  expect render(edit state, "w", (80, 23)).contains("at least 80 by 24") and state.game.steps == 0
-  expect render(edit state, "w", (131, 45)).contains("Steps 1")
+  expect press(edit state, "w", (79, 24)).contains("at least 80 by 24") and state.game.steps == 0
+  expect press(edit state, "w", (80, 23)).contains("at least 80 by 24") and state.game.steps == 0
+  expect press(edit state, "w", (131, 45)).contains("Steps 1")
 }
 
 test "in a small terminal, no key but q does anything, unless it answers the question about quitting" {
   earlier = each(ways_into_modes)
   var start = App.new(3)
-  (large, small) = (render(edit start, earlier), render(edit start, "", (60, 20)))
+  (large, small) = (press(edit start, earlier), press(edit start, "", (60, 20)))
   expect small.contains("at least 80 by 24") == (earlier != "wq")
 
   for key in common_keys.filter(key => key is not "q" | "Q") {
     if earlier == "wq" and key is "y" | "Y" | "n" | "N" | "\x1b" { continue }
     var state = copy start
-    expect render(edit state, key, (60, 20)) == small and render(edit state, "") == large
+    expect press(edit state, key, (60, 20)) == small and press(edit state, "") == large
   }
 }
 
 test "the question about quitting survives shrinking, and n or Esc takes it away" {
   var state = App.new(3)
-  exploring = render(edit state, "w")
-  _ = render(edit state, "q")
-  expect render(edit state, "", (60, 20)).contains(saved_question(3))
-  expect render(edit state, each("n", "N", "\x1b"), (60, 20)).contains("at least 80 by 24")
-  expect render(edit state, "") == exploring
+  exploring = press(edit state, "w")
+  _ = press(edit state, "q")
+  expect press(edit state, "", (60, 20)).contains(saved_question(3))
+  expect press(edit state, each("n", "N", "\x1b"), (60, 20)).contains("at least 80 by 24")
+  expect press(edit state, "") == exploring
 }
 
 test "at every small size, y quits just if the whole question is on the screen" {
   (is_saved, words) = each((true, saved_question(3)), (false, unsaved_question))
   var asked = App.new(3)
   asked.is_saved = is_saved
-  _ = render(edit asked, "wq")
+  _ = press(edit asked, "wq")
   for columns in 0..80 {
     for rows in 0..24 {
       var state = copy asked
-      is_shown = shows(render(edit state, "", (columns, rows)), words)
-      _ = render(edit state, "y", (columns, rows))
+      is_shown = shows(press(edit state, "", (columns, rows)), words)
+      _ = press(edit state, "y", (columns, rows))
       expect (state.mode is :finished) == is_shown
       expect is_shown or columns * rows < 50
     }
@@ -349,8 +331,8 @@ test "in a terminal that's too small, q quits with Caps Lock on too" {
 }
 
 // Reads past the ends of rows, since a narrow screen may break a question anywhere.
-fn shows(screen: Str, words: Str) -> Bool {
-  screen.words().list().join("").contains(words.replace(" ", ""))
+fn shows(screen: Screen, words: Str) -> Bool {
+  screen.text.words().list().join("").contains(words.replace(" ", ""))
 }
 
 test "whatever the sizes, only her yes to a question on the screen ends a game or loses the parcel" {
@@ -360,13 +342,13 @@ test "whatever the sizes, only her yes to a question on the screen ends a game o
   var dice = random.new(1)
   for _ in 0..40 {
     var state = App.new(3), session = ui.Session.new((80, 24))
-    _ = render(edit state, earlier)
+    _ = press(edit state, earlier)
     for step in 0..12 {
       if step % 3 == 0 {
         session.resize((widths[dice.below(10)], heights[dice.below(10)]))
       }
 
-      seen = draw(edit session, edit state).text()
+      seen = draw(edit session, edit state)
       (was, at) = (state.game, dice.below(choices.size))
       key = choices[at..at + 1]
       session.send_keys(key, uses_alt: false)
@@ -387,24 +369,24 @@ test "whatever the sizes, only her yes to a question on the screen ends a game o
 
 test "she's told when her next step could be her last" {
   var state = App.new(3)
-  expect not render(edit state, "w" + "ws".repeat(6) + "w").contains("too thirsty")
-  expect render(edit state, "s").contains("Your next step has to reach a Well.")
-  expect render(edit state, "s").contains("You fill your flask.")
+  expect not press(edit state, "w" + "ws".repeat(6) + "w").contains("too thirsty")
+  expect press(edit state, "s").contains("Your next step has to reach a Well.")
+  expect press(edit state, "s").contains("You fill your flask.")
 }
 
 test "with a dry flask and the parcel lying at the stairs, she isn't sent to a Well" {
   var state = App.new(9)
-  screen = render(edit state, first_floor.trim_suffix("\r") + " " + "sw".repeat(13))
+  screen = press(edit state, first_floor.trim_suffix("\r") + " " + "sw".repeat(13))
   expect state.game.water == 0 and state.game.here().kind == :stairs
-  expect render(edit state, " \r").contains("Floor 2/3")
+  expect press(edit state, " \r").contains("Floor 2/3")
   expect not screen.contains("has to reach a Well")
 }
 
 test "with one sip and the parcel in her hand, she isn't told that only a Well will do" {
   var state = App.new(3)
-  screen = render(edit state, "w sw " + "ws".repeat(7))
+  screen = press(edit state, "w sw " + "ws".repeat(7))
   expect state.game.water == 1 and state.game.hand == :parcel
-  _ = render(edit state, " w")
+  _ = press(edit state, " w")
   expect state.game.here().kind == :library and state.game.ending is none
   expect not screen.contains("has to reach a Well")
 }
@@ -415,7 +397,7 @@ test "any keys leave each room its own number, and every line whole" (floor: Flo
   for _ in 0..20 {
     var presses = ""
     for _ in 0..12 { presses.push(choices[dice.below(choices.size)]) }
-    screen = render(edit state, presses)
+    screen = press(edit state, presses)
     expect not screen.contains("…")
     expect Set.of(state.game.rooms.values().map(room => room.number)).size == state.game.rooms.size
   }
@@ -435,17 +417,17 @@ test "NOT SAVED is on every game screen and the help, and hides nothing" {
     (3, "w" + pace_until_parched),
   )
   var state = App.new(palace)
-  saved = render(edit state, keys)
+  saved = press(edit state, keys)
   state.is_saved = false
-  marked = render(edit state, "")
-  expect marked.count("NOT SAVED") == 1 and not saved.contains("NOT SAVED")
-  expect marked.lines().map(line => Text(line.trim_suffix("NOT SAVED").trim_end()))
-    == saved.lines().map(line => Text(line))
+  marked = press(edit state, "")
+  expect marked.text.count("NOT SAVED") == 1 and not saved.contains("NOT SAVED")
+  expect marked.text.lines().map(line => Text(line.trim_suffix("NOT SAVED").trim_end()))
+    == saved.text.lines().map(line => Text(line))
 }
 
 test "the longest ending fits, with its line about her best" {
   var state = playing(game.having_lost_parcel(starting_in(:top, :throne)))
-  screen = render(edit state, "\r")
+  screen = press(edit state, "\r")
   for line in ["The Queen unwraps", "smells of the Vault", "That's your best here.", "q quit"] {
     expect screen.contains(line)
   }

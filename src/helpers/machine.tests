@@ -1,9 +1,9 @@
 // Runs the real main on a simulated machine, whose terminals and disk a test controls.
 import io
-import extra/tui
 import server/scenarios {
   HostProcess, main_host, read_file_bytes, run_command, start_command, wait,
 }
+import extra/tui
 import /src/main
 
 // Runs a scene on a machine where the folder of saves doesn't exist yet.

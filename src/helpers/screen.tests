@@ -1,24 +1,23 @@
 // Reads the screen back as a player does, so that a test can compare it with the game. It has its
 // own figures and symbols, since one that it shared with the drawing code could be wrong in both.
-import extra/tui { Style }
-import ./app { App }
-import ./plan
-import ./room { Door, Doors, Item, Kind, Place, Room, Rooms, Side }
-import ./view
+import extra/tui { Frame, Style }
+import /src/plan
+import /src/room { Door, Doors, Item, Kind, Place, Room, Rooms, Side }
 
 pub const everywhere = List.filled_by(25, at => Place { x: at % 5, y: at / 5 })
 
 data Cell { char: Char, style: Style }
-pub type Screen { rows: List<List<Cell>> }
+pub type Screen { pub readonly text: Text, rows: List<List<Cell>> }
 
-// Presses these keys, and returns what the screen then shows.
-pub fn press(edit state: App, keys: Str) -> Screen {
-  rows = view.frame_after(edit state, keys).runs().map(runs => {
+pub fn Screen.new(frame: Frame) -> Screen {
+  rows = frame.runs().map(runs => {
     runs.flat_map(run => run.text.char_list().map(char => Cell { char, style: run.style }))
   })
 
-  Screen { rows }
+  Screen { text: frame.text(), rows }
 }
+
+pub fn Screen.contains(self, words: Str) -> Bool { @text.contains(words) }
 
 pub fn Screen.text_at(self, column: Int, row: Int, width: Int) -> Text {
   var text = ""
