@@ -1,21 +1,10 @@
 import random
-
-// Builds the room in the gap between these kinds, which stand clockwise from its north.
-fn built_between(floor: Floor, kinds: [Kind], missing: [Item]) -> Room {
-  var rooms = Rooms(), rng = random.new(1)
-  gap = Place { x: 2, y: 2 }
-  for index, kind in kinds {
-    place = gap.next(Side.all[index]) else panic("the gap is in the middle")
-    rooms[place] = first_room(place, kind)
-  }
-
-  build(rooms, floor, gap, 7, missing, edit rng)
-}
+import ./helpers/gap { around_gap, gap }
 
 // Makes a room of the kind that a test asks for, with far more locked doors than play would give.
 // Returns none if no game could have it there.
 pub fn staged_room(rooms: Rooms, floor: Floor, place: Place, kind: Kind, edit dice: Rng) -> Room? {
-  if rooms.has(place) or not rules.may_stand(rooms, place, kind) { return none }
+  if rooms.has(place) or rules.is_banned(rooms, place, kind) { return none }
   if kind is :stairs | :throne and kind != rules.goal(floor).makes { return none }
   wishes: List<Door> = [:wall, :open, :open, if floor is :ground { :open } else { :locked }]
   var doors = Doors { north: :wall, east: :wall, south: :wall, west: :wall }
@@ -32,22 +21,26 @@ pub fn staged_room(rooms: Rooms, floor: Floor, place: Place, kind: Kind, edit di
 
 pub fn gate_of(kind: Kind, floor: Floor) -> Item? { gate_key(kind, floor) }
 
+fn build_in_gap(floor: Floor, neighbors: [Kind], missing: [Item]) -> Room {
+  var rng = random.new(1)
+  build(around_gap(neighbors, :open), floor, gap, 7, missing, edit rng)
+}
+
 test "the first stairs are open, and the other goals have gates" {
-  expect built_between(:ground, [:library, :kitchen], []).gate is none
-  expect built_between(:middle, [:chapel, :armory], []).gate == :iron_key
-  expect built_between(:top, [:chapel, :gallery, :kitchen], []).gate == :gold_key
+  expect build_in_gap(:ground, [:library, :kitchen], []).gate is none
+  expect build_in_gap(:middle, [:chapel, :armory], []).gate == :iron_key
+  expect build_in_gap(:top, [:chapel, :gallery, :kitchen], []).gate == :gold_key
 }
 
 test "a Vault has the lost parcel, or else on the top floor the gold key" {
   vault: List<Kind> = [:armory, :kitchen]
-  expect built_between(each(Floor.all), vault, Item.all).item == :parcel
-  expect built_between(:top, vault, [:iron_key, :gold_key]).item == :gold_key
-  expect built_between(:middle, vault, [:iron_key, :gold_key]).item is none
+  expect build_in_gap(each(Floor.all), vault, Item.all).item == :parcel
+  expect build_in_gap(:top, vault, [:iron_key, :gold_key]).item == :gold_key
+  expect build_in_gap(:middle, vault, [:iron_key, :gold_key]).item is none
 }
 
 test "rooms come up as often as their odds say" {
   var counts = Map<Kind, Int>(), rng = random.new(1)
-  gap = Place { x: 2, y: 2 }
   for _ in 0..6600 {
     counts.increment(build(Map(), :ground, gap, 1, [], edit rng).kind)
   }
@@ -62,7 +55,7 @@ test "rooms come up as often as their odds say" {
 fn doors_and_locks(floor: Floor, kind: Kind) -> (Int, Int) {
   var sides = List<Door>(), rng = random.new(1)
   while sides.size < 4000 {
-    room = build(Map(), floor, Place { x: 2, y: 2 }, 1, [], edit rng)
+    room = build(Map(), floor, gap, 1, [], edit rng)
     if room.kind == kind { sides.extend(Side.all.map(side => room.doors.on(side))) }
   }
 

@@ -1,3 +1,91 @@
+// The pub functions set up games for any test. They're here because only this module can build a
+// Game. The tests of her actions follow them.
+
+// Starts a game in a room that would take many steps to reach.
+pub fn starting_in(floor: Floor, kind: Kind, seed: Int = 1) -> Game {
+  require kind != if floor == :top { :stairs } else { :throne }
+
+  Game { rooms: only_room(entrance, kind), floor, place: entrance, rng: random.new(seed) }
+}
+
+// Sets up a game that play would seldom reach. In most, she stands by a place with a recipe's needs
+// around it. The recipe may be another floor's, which mustn't work here.
+pub fn staged(floor: Floor, seed: Int) -> Game {
+  var dice = random.new(seed), rooms = Rooms()
+  center = Place { x: dice.below(5), y: dice.below(5) }
+  var around = Side.all.filter_map(side => center.next(side))
+  dice.shuffle(edit around)
+  recipes = rules.recipes(Floor.all[dice.below(3)])
+  needs = recipes[if dice.below(2) == 0 { 0 } else { dice.below(recipes.size) }].needs
+  for at, place in around.first_items(needs.size) {
+    if builder.staged_room(rooms, floor, place, needs[at], edit dice) is some(room) {
+      rooms[place] = room
+    }
+  }
+
+  size = min(rooms.size + 1 + dice.below(12), memory_size)
+  while rooms.size < size {
+    place = Place { x: dice.below(5), y: dice.below(5) }
+    if (place.x - center.x).abs() + (place.y - center.y).abs() > 3 { continue }
+    kind = Kind.all[dice.below(Kind.all.size)]
+    if builder.staged_room(rooms, floor, place, kind, edit dice) is some(room) {
+      rooms[place] = room
+    }
+  }
+
+  places = rooms.keys()
+  var hand: Item? = none
+  for item in Item.all {
+    place = places[dice.below(places.size)]
+    match dice.below(4) {
+      0 => {}
+      1 => hand = item
+      else => rooms[place].item = item
+    }
+  }
+
+  water = dice.below(flask_size + 1)
+  Game { rooms, floor, place: places[0], hand, steps: 1, water, rng: random.new(seed) }
+}
+
+// She's in the first of these rooms, on the ground floor.
+pub fn remembering(rooms: Rooms) -> Game {
+  Game { rooms, place: rooms.keys()[0], rng: random.new(1) }
+}
+
+// The same game once for each of its rooms, with her standing there.
+pub fn in_each_room(game: Game) -> List<Game> {
+  game.rooms.keys().map(place => Game { ..game, place })
+}
+
+// She's in a room of this kind with this much water, once for each way that things can be in her
+// hand and on the floor, and with any gate open and shut.
+pub fn with_anything_at_hand(floor: Floor, kind: Kind, water: Sips) -> List<Game> {
+  things: List<Item?> = [none, :parcel, :iron_key, :gold_key]
+  var games = List<Game>()
+  for hand in things {
+    for item in things.filter(item => item is none or item != hand) {
+      for gate in Set.of([none, builder.gate_of(kind, floor)]) {
+        var game = Game { ..starting_in(floor, kind), hand, water }
+        game.rooms[entrance] = Room { ..game.here(), item, gate }
+        games.push(game)
+      }
+    }
+  }
+
+  games
+}
+
+pub fn having_lost_parcel(game: Game) -> Game { Game { ..game, has_ever_lost_parcel: true } }
+
+// The same game, with any room to bring back, even one that play couldn't give.
+pub fn with_forgotten(game: Game, room: Room) -> Game {
+  Game { ..game, forgotten: Forgotten { place: entrance, room, had_lost_parcel: false } }
+}
+
+// The same rooms, with other luck to come.
+pub fn with_luck(game: Game, seed: Int) -> Game { Game { ..game, rng: random.new(seed) } }
+
 // Wanders until she holds seven rooms and stands by a door to an eighth, and returns its side.
 fn Game.fill_memory(edit self) -> Side {
   var dice = random.new(1)
@@ -117,97 +205,6 @@ test "a parcel that was forgotten turns up in the next Vault, and in no other" {
   expect not game.is_within_reach(:parcel) and game.has_ever_lost_parcel
   game.walk(:east)
   expect game.here().kind == :vault and game.here().item == :parcel
-}
-
-// Starts a game in a room that would take many steps to reach.
-pub fn starting_in(floor: Floor, kind: Kind, seed: Int = 1) -> Game {
-  require kind != if floor == :top { :stairs } else { :throne }
-
-  Game { rooms: only_room(entrance, kind), floor, place: entrance, rng: random.new(seed) }
-}
-
-// Sets up a game that play would seldom reach. In most, she stands by a place with a recipe's needs
-// around it. The recipe may be another floor's, which mustn't work here.
-pub fn staged(floor: Floor, seed: Int) -> Game {
-  var dice = random.new(seed), rooms = Rooms()
-  center = Place { x: dice.below(5), y: dice.below(5) }
-  var around = Side.all.filter_map(side => center.next(side))
-  dice.shuffle(edit around)
-  recipes = rules.recipes(Floor.all[dice.below(3)])
-  needs = recipes[if dice.below(2) == 0 { 0 } else { dice.below(recipes.size) }].needs
-  for at, place in around.first_items(needs.size) {
-    if builder.staged_room(rooms, floor, place, needs[at], edit dice) is some(room) {
-      rooms[place] = room
-    }
-  }
-
-  size = min(rooms.size + 1 + dice.below(12), memory_size)
-  while rooms.size < size {
-    place = Place { x: dice.below(5), y: dice.below(5) }
-    if (place.x - center.x).abs() + (place.y - center.y).abs() > 3 { continue }
-    kind = Kind.all[dice.below(Kind.all.size)]
-    if builder.staged_room(rooms, floor, place, kind, edit dice) is some(room) {
-      rooms[place] = room
-    }
-  }
-
-  places = rooms.keys()
-  var hand: Item? = none
-  for item in Item.all {
-    place = places[dice.below(places.size)]
-    match dice.below(4) {
-      0 => {}
-      1 => hand = item
-      else => rooms[place].item = item
-    }
-  }
-
-  water = dice.below(flask_size + 1)
-  Game { rooms, floor, place: places[0], hand, steps: 1, water, rng: random.new(seed) }
-}
-
-// The same game once for each of its rooms, with her standing there.
-pub fn in_each_room(game: Game) -> List<Game> {
-  game.rooms.keys().map(place => Game { ..game, place })
-}
-
-// She's in a room of this kind with this much water, once for each way that things can be in her
-// hand and on the floor, and with any gate open and shut.
-pub fn with_anything_at_hand(floor: Floor, kind: Kind, water: Sips) -> List<Game> {
-  things: List<Item?> = [none, :parcel, :iron_key, :gold_key]
-  var games = List<Game>()
-  for hand in things {
-    for item in things.filter(item => item is none or item != hand) {
-      for gate in Set.of([none, builder.gate_of(kind, floor)]) {
-        var game = Game { ..starting_in(floor, kind), hand, water }
-        game.rooms[entrance] = Room { ..game.here(), item, gate }
-        games.push(game)
-      }
-    }
-  }
-
-  games
-}
-
-pub fn having_lost_parcel(game: Game) -> Game { Game { ..game, has_ever_lost_parcel: true } }
-
-// The same game, with any room to bring back, even one that play couldn't give.
-pub fn with_forgotten(game: Game, room: Room) -> Game {
-  Game { ..game, forgotten: Forgotten { place: entrance, room, had_lost_parcel: false } }
-}
-
-// The same rooms, with other luck to come.
-pub fn with_luck(game: Game, seed: Int) -> Game { Game { ..game, rng: random.new(seed) } }
-
-// These kinds stand around the middle of the ground floor, clockwise from hers in the north.
-pub fn around_the_middle(kinds: [Kind; 4]) -> Game {
-  var rooms = Rooms()
-  for at, side in Side.all {
-    place = Place { x: 2, y: 2 }.next(side) else panic("the middle has four neighbors")
-    rooms[place] = Room { ..builder.first_room(place, kinds[at]), number: at + 1 }
-  }
-
-  Game { rooms, place: Place { x: 2, y: 1 }, rng: random.new(1) }
 }
 
 test "the stairs need the parcel, and lead to a fresh floor with a full flask" {

@@ -1,4 +1,5 @@
-import ./game { around_the_middle }
+import ./game { remembering }
+import ./helpers/gap { around_gap, gap }
 import ./room { Doors, Room, Rooms }
 
 test "the odds fit beside a locked door, whichever kinds she remembers" {
@@ -18,10 +19,10 @@ test "the odds fit beside a locked door, whichever kinds she remembers" {
   }
 }
 
-// What the middle would be after she forgot each of the rooms around it.
+// What the gap would be after she forgot each of the rooms around it.
 fn outcomes(kinds: [Kind; 4]) -> List<Text> {
-  game = around_the_middle(kinds)
-  game.rooms.keys().map(place => outlook_run(game.outlook(Place { x: 2, y: 2 }, place)).text)
+  game = remembering(around_gap(kinds, :open))
+  game.rooms.keys().map(place => outlook_run(game.outlook(gap, place)).text)
 }
 
 test "a room isn't needed if she remembers a spare beside the same gap" {

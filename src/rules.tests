@@ -1,23 +1,13 @@
+import ./helpers/gap { around_gap, gap }
 import ./room { Doors, Room }
-
-const gap = Place { x: 2, y: 2 }
 
 fn sealed(kind: Kind) -> Room {
   Room { number: 1, kind, doors: Doors { north: :wall, east: :wall, south: :wall, west: :wall } }
 }
 
-// Puts these rooms around the gap, clockwise from the north.
-fn around(kinds: [Kind]) -> Rooms {
-  var rooms = Rooms()
-  for index, kind in kinds {
-    rooms[gap.next(Side.all[index]) else panic("the gap is in the middle")] = sealed(kind)
-  }
-
-  rooms
-}
-
+// No door joins these rooms to the gap, since a shared wall is enough.
 fn possible(floor: Floor, kinds: [Kind]) -> List<Kind> {
-  chances(around(kinds), floor, gap).map(chance => chance.kind)
+  chances(around_gap(kinds, :wall), floor, gap).map(chance => chance.kind)
 }
 
 test "each floor has its own way up" {
@@ -43,7 +33,7 @@ test "neighbors rule out their twins and their enemies" {
 }
 
 test "a room that only touches a corner has no say" {
-  var rooms = around([:library])
+  var rooms = around_gap([:library], :wall)
   rooms[Place { x: 3, y: 3 }] = sealed(:kitchen)
   expect forced_kind(rooms, :ground, gap) is none
 }
@@ -52,8 +42,4 @@ test "a kind that she remembers anywhere is less likely" {
   rooms = Map.of_pairs([(Place { x: 0, y: 0 }, sealed(:garden))])
   odds = Map.of(chances(rooms, :ground, gap), chance => (chance.kind, chance.weight))
   expect odds[:library] == 4 * odds[:garden]
-}
-
-pub fn may_stand(rooms: Rooms, place: Place, kind: Kind) -> Bool {
-  not is_banned(rooms, place, kind)
 }
