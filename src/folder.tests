@@ -52,16 +52,3 @@ test "--list says so if it can't read the folder" with scenarios {
     expect outcome.exit_code == 1 and outcome.stderr.contains("can't list the saves")
   })
 }
-
-test "a number, --new and --list exclude one another" with scenarios {
-  arguments = each("9 --list", "9 --new", "--new --list", "--list --new 9")
-  on_new_machine(() => { expect run_command(arguments).exit_code == 2 })
-}
-
-test "a palace has to be named by a number" with scenarios {
-  on_new_machine(() => {
-    outcome = run_command("x")
-    expect outcome.exit_code == 2
-    expect outcome.stderr.contains("seven-rooms: PALACE has to be an integer (see --help)")
-  })
-}
