@@ -1,8 +1,7 @@
-// Runs of keys that several tests press. It isn't a .tests file, so that run.stet can import it
-// too.
+// Runs of keys that several tests press. This is a .stet file so that run.stet can import it too.
 
 // The keys that win each floor of palace 9, which take her to step 17, and in the end to step 158.
-// They're the moves of the player in src/courier.tests, so they change if the odds do.
+// They're the moves of the player in src/playing/courier.tests, so they change if the odds do.
 pub const first_floor = " waf2ddwwaf4f3f2dsasf7f2wss ww\r"
 
 pub const second_floor =

@@ -1,11 +1,11 @@
 // A simple player, to show that the game can be won and isn't won by luck. It uses the same inputs
 // as a person, knows only what's on the screen, and never uses a Mirror.
 import random { Rng }
-import ./app { App, Input, playing }
-import ./builder
-import ./game { starting_in }
-import ./room { Floor, Item, Kind, Place, Rooms, Side, floor_size, opposite }
-import ./rules
+import /src/app { App, Input, playing }
+import /src/builder
+import /src/game { starting_in }
+import /src/room { Floor, Item, Kind, Place, Rooms, Side, floor_size, opposite }
+import /src/rules
 
 // `kept` has the rooms that its plan needs, and may name one twice.
 type Courier { app: App, dice: Rng, kept: List<Place> = [], well: Place? = none, moves: Size = 0 }

@@ -1,12 +1,12 @@
 // The screen tells the truth: it shows the game as it is, and what it promises comes about.
+import /src/app { App, playing }
+import /src/game { Game, in_each_room, staged, starting_in, with_anything_at_hand, with_luck }
+import /src/guide
+import /src/helpers/screen { Listed, Screen, everywhere, odds_in }
+import /src/helpers/session { game_after, press }
+import /src/room { Door, Floor, Item, Kind, Place, Side }
+import /src/rules
 import /test/presses { drain_flask_in_199, fill_mind_in_39 }
-import ./app { App, playing }
-import ./game { Game, in_each_room, staged, starting_in, with_anything_at_hand, with_luck }
-import ./guide
-import ./helpers/screen { Listed, Screen, everywhere, odds_in }
-import ./helpers/session { game_after, press }
-import ./room { Door, Floor, Item, Kind, Place, Side }
-import ./rules
 
 const games_per_floor = 500
 

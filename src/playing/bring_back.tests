@@ -1,13 +1,13 @@
 // Taking back a forgetting with u, from the keys to the screen.
 import random { Rng }
+import /src/app { App, Input, playing }
+import /src/game { Game, staged }
+import /src/guide
+import /src/helpers/screen { Screen, ShownRules, kinds_around }
+import /src/helpers/session { press }
+import /src/room { Floor, Place, Room, Side, opposite }
 import /test/presses { fill_mind_in_39, win }
 import /test/wording { forget_question, nothing_to_bring_back, offers_u, well_again }
-import ./app { App, Input, playing }
-import ./game { Game, staged }
-import ./guide
-import ./helpers/screen { Screen, ShownRules, kinds_around }
-import ./helpers/session { press }
-import ./room { Floor, Place, Room, Side, opposite }
 
 const refused = "That room won't come back to you."
 const offers_vault = "The parcel is lost. It will turn up in a new Vault."
