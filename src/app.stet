@@ -17,8 +17,10 @@ pub type Input =
   | yes
   | no
   | cancel
-  | play_on
-  | retry
+  // After an ending, go on to the next palace.
+  | next_palace
+  // Begin this palace again. During a delivery that's giving it up, so the game asks first.
+  | restart
   | help
   | quit
 
@@ -38,15 +40,17 @@ pub type Mode =
   | finished
 
 pub type App {
-  pub readonly seed: Int,
+  // The palace's number.
+  pub readonly palace: Int,
   pub readonly game: Game,
   pub readonly mode: Mode = :exploring,
   pub readonly message: Text = "",
   // Her fewest steps in a win of this palace, before this game.
   pub readonly earlier_best: Size? = none,
-  // She has come back to a saved game, and hasn't made a move since.
+  // The screen greets her when she comes back to a saved game, until her first move.
   pub readonly is_just_back: Bool = false,
-  // False from a save that fails until one that works.
+  // While this is false, the screen is marked NOT SAVED. That lasts from a save that fails until
+  // one that works, or until q finds her game in its save.
   pub is_saved: Bool = true,
 }
   // **A question is true of the game.** The warning is about the room that has the parcel.
@@ -59,12 +63,12 @@ pub type App {
     :exploring | :reading_help | :confirming_quit | :finished => true
   }
 
-pub fn App.new(seed: Int) -> App { App { seed, game: Game.new(seed) } }
+pub fn App.new(palace: Int) -> App { App { palace, game: Game.new(palace) } }
 
-pub fn App.resumed(seed: Int, game: Game) -> App {
+pub fn App.resumed(palace: Int, game: Game) -> App {
   claim identical(result.game, game) and result.mode is :exploring
 
-  App { seed, game, is_just_back: true }
+  App { palace, game, is_just_back: true }
 }
 
 // Her best in this palace, counting this game if she has won it.
@@ -104,7 +108,7 @@ pub spec fn is_no_worse(best: Size?, than: Size?) -> Bool {
   best is some(steps) and steps <= other
 }
 
-fn App.begun_again(self) -> App { App { ..App.new(@seed), earlier_best: @best() } }
+fn App.begun_again(self) -> App { App { ..App.new(@palace), earlier_best: @best() } }
 
 pub fn App.handle(edit self, input: Input) {
   claim never panics except [game.one_more_step]
@@ -143,7 +147,7 @@ pub fn App.handle(edit self, input: Input) {
         or old @mode is :reading_help | :confirming_quit | :confirming_restart)
   }
 
-  // **She can always leave,** and is only asked first if there's a game to lose.
+  // **She can always leave,** and is only asked first during a delivery.
   claim if input is :quit {
     @mode == if @game.ending is none and @game.steps > 0 { :confirming_quit } else { :finished }
   }
@@ -152,12 +156,12 @@ pub fn App.handle(edit self, input: Input) {
 
   // **She can give up** wherever quitting would ask, except in the help. Only a yes does it.
   claim (@mode is :confirming_restart)
-    == (input is :retry
+    == (input is :restart
       and old @game.ending is none
       and old @game.steps > 0
       and old @mode is not :reading_help)
   claim if gives_up {
-    identical(@game, Game.new(@seed)) and @mode is :exploring
+    identical(@game, Game.new(@palace)) and @mode is :exploring
   } else if @mode is :confirming_restart or old @mode is :confirming_restart {
     identical(@game, old @game)
   }
@@ -166,25 +170,25 @@ pub fn App.handle(edit self, input: Input) {
   claim if goes_on { @game.steps >= old @game.steps }
 
   // **The end is the end.** All that can change the game then is beginning again.
-  claim if old @game.ending is not none and input is not :play_on | :retry {
+  claim if old @game.ending is not none and input is not :next_palace | :restart {
     identical(@game, old @game)
   }
 
   // **She can always begin again** after the end, and nothing else changes the palace's number.
   claim if old @game.ending is not none
       and old @mode is not :reading_help
-      and input is :play_on | :retry {
+      and input is :next_palace | :restart {
     @game.steps == 0
       and @game.ending is none
       and @game.forgotten is none
       and @mode is :exploring
-      and @seed == if input is :play_on { old @seed +% 1 } else { old @seed }
+      and @palace == if input is :next_palace { old @palace +% 1 } else { old @palace }
   } else {
-    @seed == old @seed
+    @palace == old @palace
   }
 
   // **Her best is kept** for as long as she stays in the palace, and only a win changes it.
-  claim if @seed == old @seed {
+  claim if @palace == old @palace {
     is_no_worse(@best(), (old self).best())
       and (@best() == (old self).best() or @game.ending == :delivered)
   }
@@ -199,9 +203,9 @@ pub fn App.handle(edit self, input: Input) {
     (_, :quit) => @mode = :finished
     (:reading_help, _) => @mode = :exploring
     (_, :help) => @mode = :reading_help
-    (_, :play_on) if has_ended => self = App.new(@seed +% 1)
-    (_, :retry) if has_ended => self = @begun_again()
-    (_, :retry) if @game.is_in_progress() => @mode = :confirming_restart
+    (_, :next_palace) if has_ended => self = App.new(@palace +% 1)
+    (_, :restart) if has_ended => self = @begun_again()
+    (_, :restart) if @game.is_in_progress() => @mode = :confirming_restart
     else => if not has_ended {
       @dispatch(input) catch refusal { @message = refusal.message }
     }
@@ -265,7 +269,7 @@ fn App.walk(edit self, side: Side) {
 
   @mode = :exploring
   if @game.here().doors.on(side) is :locked { @game.unlock(side) }
-  @game.walk(side) catch :memory_full { @mode = :forgetting(side) }
+  @game.walk(side) catch :eighth_room { @mode = :forgetting(side) }
 }
 
 // The room is forgotten first, so it has no say in the one that's built behind `door`.
@@ -446,7 +450,7 @@ spec fn asks_with_reason(was: Game, mode: Mode, input: Input, next_mode: Mode) -
     :gazing => input is :use_room
     :reading_help => input is :help
     :confirming_quit => input is :quit
-    :confirming_restart => input is :retry
+    :confirming_restart => input is :restart
     :finished => (mode is :confirming_quit and input is :yes) or (input is :quit and was.steps == 0)
     :exploring => true
   }

@@ -234,7 +234,7 @@ pub table Refusal | message: Str {
   wall            | "There's no door on that side."
   locked          | "That door is locked. The iron key would open it."
   needs_key       | "A gate bars the way, and its key isn't in your hand."
-  memory_full     | "You can't hold another room in mind."
+  eighth_room     | "You can't hold another room in mind."
   standing_there  | "You can't forget the room that you're standing in."
   already_there   | "You're in that room already."
   not_remembered  | "You don't remember such a room."
@@ -246,14 +246,15 @@ pub table Refusal | message: Str {
   item_elsewhere  | "That room won't come back to you. What lay in it has turned up elsewhere."
   kinds_clash     | "That room won't come back to you. Its kind clashes with a neighbor's."
   doors_differ    | "That room won't come back to you. Its doors don't match a neighbor's."
-  no_space_left   | "That room won't come back to you. Your mind is full."
+  would_be_eighth | "That room won't come back to you. Your mind is full."
 }
 
-pub fn Game.new(seed: Int) -> Game {
+// A palace's number is the seed of its luck, so the same moves there always give the same rooms.
+pub fn Game.new(palace: Int) -> Game {
   claim result.floor == :ground and result.rooms.size == 1 and result.here().kind == :well
   claim result.hand == :parcel and result.water == 30 and result.forgotten is none
 
-  Game { rooms: only_room(entrance, :well), place: entrance, rng: random.new(seed) }
+  Game { rooms: only_room(entrance, :well), place: entrance, rng: random.new(palace) }
 }
 
 pub fn Game.here(self) -> Room { @rooms[@place] }
@@ -337,7 +338,7 @@ pub fn Game.walk(edit self, side: Side) {
 
   next = @place.next(side) else panic("a door leads out of the palace")
   if not @rooms.has(next) {
-    if @rooms.size == memory_size { fail Refusal.memory_full }
+    if @rooms.size == memory_size { fail Refusal.eighth_room }
     missing = @missing_items()
     @rooms[next] = builder.build(@rooms, @floor, next, free_number(@rooms), missing, edit @rng)
   }
@@ -443,7 +444,7 @@ fn Game.obstacle_to(self, place: Place, room: Room) -> Refusal? {
   if room.item is some(item) and @is_within_reach(item) { return :item_elsewhere }
   if rules.is_banned(@rooms, place, room.kind) { return :kinds_clash }
   if not builder.doors_fit(@rooms, place, room.doors) { return :doors_differ }
-  if @rooms.size == memory_size { return :no_space_left }
+  if @rooms.size == memory_size { return :would_be_eighth }
   none
 }
 

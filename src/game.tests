@@ -92,7 +92,7 @@ fn Game.fill_memory(edit self) -> Side {
   loop {
     side = Side.all[dice.below(4)]
     @walk(side) catch refusal {
-      if refusal is :memory_full { return side }
+      if refusal is :eighth_room { return side }
     }
   }
 }

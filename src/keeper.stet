@@ -117,7 +117,7 @@ pub fn Keeper.play(edit self, edit app: App, input: Input) {
     :make_sure => @make_sure(edit app)
   }
 
-  if app.seed != was.seed { @move_on(edit app) }
+  if app.palace != was.palace { @move_on(edit app) }
 }
 
 // Decides when to save.
@@ -130,7 +130,7 @@ fn duty_after(was: App, now: App) -> Duty {
 
   // A save has failed, so each way of leaving this game tries again: quitting, p and r.
   if now.mode is :finished { return :make_sure }
-  if now.seed != was.seed { return :store_old_palace }
+  if now.palace != was.palace { return :store_old_palace }
   if was.game.ending is not none and now.game.ending is none { :store } else { :nothing }
 }
 
@@ -142,7 +142,7 @@ fn changes_delivery(was: Game, now: Game) -> Bool {
 // Opens the next palace that it can. If the one that she's leaving wasn't saved, the mark stays.
 fn Keeper.move_on(edit self, edit app: App) {
   was_saved = app.is_saved
-  (self, app) = open_from(app.seed, _ => true)
+  (self, app) = open_from(app.palace, _ => true)
   if not was_saved { app.is_saved = false }
 }
 
@@ -155,7 +155,7 @@ fn Keeper.make_sure(edit self, edit app: App) -> Bool {
 
 // False if the save can't be read, or lacks her game or her best.
 fn is_in_save(app: App) -> Bool {
-  kept = read_whole(app.seed) catch _ { return false }
+  kept = read_whole(app.palace) catch _ { return false }
   has_her_game = match kept.delivery {
     some(delivery) => delivery.game.is_same_as(app.game)
     none => not app.game.is_in_progress()
@@ -177,7 +177,7 @@ fn Keeper.try_to_store(edit self, edit app: App) -> Bool {
 // Writes her game and her best. If the palace's delivery isn't hers, it only writes a better best,
 // and fails.
 fn Keeper.store(edit self, edit app: App) {
-  claim identical(app.game, old app.game) and app.seed == old app.seed
+  claim identical(app.game, old app.game) and app.palace == old app.palace
   claim if succeeds { last folder.write(kept) returned _ and is_save_of(kept, app) }
 
   // **A delivery that isn't hers is left as it is.**
@@ -188,7 +188,7 @@ fn Keeper.store(edit self, edit app: App) {
     }
   }
 
-  hold = @hold_palace(app.seed)
+  hold = @hold_palace(app.palace)
   delivery = if hold is :hers and app.game.is_in_progress() {
     some(Delivery { game: app.game, saved_at: @next_date(), visit: @visit })
   } else {
@@ -196,7 +196,7 @@ fn Keeper.store(edit self, edit app: App) {
   }
 
   // The save may have a best that couldn't be read when the palace was opened.
-  kept = read_whole(app.seed)
+  kept = read_whole(app.palace)
   app.recall_best(kept.best)
 
   if hold is :ended_elsewhere(_) or (kept.delivery is some(found) and not @owns(found)) {
@@ -204,7 +204,7 @@ fn Keeper.store(edit self, edit app: App) {
     fail Overtaken {}
   }
 
-  folder.write(Save { palace: app.seed, delivery, best: app.best() })
+  folder.write(Save { palace: app.palace, delivery, best: app.best() })
   @last = delivery
 }
 
@@ -248,7 +248,7 @@ fn read_whole(palace: Int) -> Save {
 spec fn is_known_to_be_saved(app: App) -> Bool {
   (last folder.write(written) returned _ and is_save_of(written, app))
     or (folder.write never called
-      and last folder.read(app.seed) returned :whole(found)
+      and last folder.read(app.palace) returned :whole(found)
       and shows_as(found, app))
 }
 
@@ -276,7 +276,7 @@ spec fn is_save_of(kept: Save, app: App) -> Bool {
     none => game.steps == 0 or game.ending is not none
   }
 
-  kept.palace == app.seed and has_her_game and has_her_best(kept, app)
+  kept.palace == app.palace and has_her_game and has_her_best(kept, app)
 }
 
 spec fn looks_different(was: Game, now: Game) -> Bool {

@@ -45,8 +45,8 @@ fn input_for_char(char: Char) -> Input? {
     ' ' => :swap_item
     'y' => :yes
     'n' => :no
-    'p' => :play_on
-    'r' => :retry
+    'p' => :next_palace
+    'r' => :restart
     '?' => :help
     'q' => :quit
     '1'..='7' => :number(Int(char) - Int('0'))

@@ -27,8 +27,8 @@ table meaning(sent: Str) -> Input? {
   "y" or "Y"                     => :yes
   "n" or "N"                     => :no
   "\x1b" or "\x1b[" or "\x1b[1;" => :cancel
-  "p" or "P"                     => :play_on
-  "r" or "R"                     => :retry
+  "p" or "P"                     => :next_palace
+  "r" or "R"                     => :restart
   "?"                            => :help
   "q" or "Q"                     => :quit
   else                           => none
@@ -38,7 +38,7 @@ fn expect_key_to_mean_its_input(edit state: App, sent: Str) {
   var wanted = copy state
   if meaning(sent) is some(input) { wanted.handle(input) }
   _ = press(edit state, sent)
-  expect (state.seed, state.mode, state.message) == (wanted.seed, wanted.mode, wanted.message)
+  expect (state.palace, state.mode, state.message) == (wanted.palace, wanted.mode, wanted.message)
   (game, other) = (state.game, wanted.game)
   expect (game.floor, game.place, game.rooms) == (other.floor, other.place, other.rooms)
   expect (game.hand, game.steps, game.water) == (other.hand, other.steps, other.water)

@@ -22,20 +22,20 @@ claim never uses files except [files.read, folder.write, folder.lock, folder.syn
 
 // Carry a parcel to the Queen, through a palace where only seven rooms stay fixed.
 data Options {
-  seed: Int?,  // a number. With none, the delivery that was saved last is resumed
-  new: Bool,   // begin a random palace that has nothing saved
-  list: Bool,  // print each palace that has something saved
+  palace: Int?,  // a number. With none, the delivery that was saved last is resumed
+  new: Bool,     // begin a random palace that has nothing saved
+  list: Bool,    // print each palace that has something saved
 }
-  where [seed is not none, new, list].count(is_given => is_given) <= 1,
+  where [palace is not none, new, list].count(is_given => is_given) <= 1,
     "a palace's number, --new and --list exclude one another"
 
-Options is cli.Cli { seed as "PALACE" }
+Options is cli.Cli { palace as "PALACE" }
 
 // How long the program has to finish after a signal such as SIGTERM.
 const time_to_stop = 5s
 
-// A seed that's picked at random is short, so that it's easy to pass on.
-const random_seeds = 1_000_000
+// A random palace has a short number, so that it's easy to pass on.
+const random_palaces = 1_000_000
 
 // Takes over the terminal, runs the view until it ends, and then puts the terminal back.
 fn run_on_screen(edit saver: Keeper, edit app: App) -> ui.Ending {
@@ -63,7 +63,7 @@ fn print_list() -> u8 {
   0
 }
 
-fn open_random() -> (Keeper, App) { keeper.open_unplayed(Random.below(random_seeds)) }
+fn open_random() -> (Keeper, App) { keeper.open_unplayed(Random.below(random_palaces)) }
 
 fn refuse(palace: Int, reason: Unavailable) -> u8 {
   io.print_error(match reason {
@@ -78,7 +78,7 @@ fn refuse(palace: Int, reason: Unavailable) -> u8 {
 fn main() -> u8 {
   options = cli.read<Options>("seven-rooms") catch e { return cli.report(e) }
   if options.list { return print_list() }
-  var (saver, app) = match options.seed {
+  var (saver, app) = match options.palace {
     some(palace) => keeper.open(palace) catch reason { return refuse(palace, reason) }
     none if options.new => open_random()
     none => keeper.open_latest() else open_random()

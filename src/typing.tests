@@ -90,7 +90,7 @@ test "a y that comes as the terminal grows doesn't answer a question that was hi
 table Stroke  | keys: Str | inputs: List<Input> {
   name_parcel | "f1"      | [:forget, :number(1)]
   bring_back  | "u"       | [:bring_back]
-  give_up     | "r"       | [:retry]
+  give_up     | "r"       | [:restart]
   quit        | "q"       | [:quit]
   yes         | "y"       | [:yes]
   capital_yes | "Y"       | [:yes]

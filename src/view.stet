@@ -21,7 +21,7 @@ const quit_hints = "y quit   n play on"
 
 fn quit_question(state: App) -> Text {
   if not state.is_saved { return "Quit, and lose what isn't saved?" }
-  "Stop here? Palace {state.seed} is saved."
+  "Stop here? Palace {state.palace} is saved."
 }
 
 // `play` makes a move, and may save it.
@@ -120,7 +120,7 @@ fn message_line(state: App) {
   } else if guide.thirst_warning(state.game) is some(warning) {
     ui.label(warning, style: alarm)
   } else if state.is_just_back {
-    ui.label("You're back in palace {state.seed}.", style: notice)
+    ui.label("You're back in palace {state.palace}.", style: notice)
   } else if state.mode is :exploring {
     ui.label(guide.room_hint(state.game))
   }
@@ -157,7 +157,7 @@ fn ending_lines(state: App, ending: Ending) {
       ui.label("Your flask is dry. You sit down, and the palace forgets you.", style: alarm)
   }
 
-  ui.label("That was palace {state.seed}, and you took {state.game.steps} steps.")
+  ui.label("That was palace {state.palace}, and you took {state.game.steps} steps.")
   if state.has_new_best() {
     ui.label("That's your best here.", style: notice)
   } else if state.earlier_best is some(best) {

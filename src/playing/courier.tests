@@ -202,8 +202,8 @@ fn Courier.finish_floor(edit self) {
   @app.handle(:use_room)
 }
 
-fn play(seed: Int) -> App {
-  var courier = Courier { app: App.new(seed), dice: random.new(0) }
+fn play(palace: Int) -> App {
+  var courier = Courier { app: App.new(palace), dice: random.new(0) }
   for _ in Floor.all {
     courier.finish_floor() catch _ { break }
   }
@@ -212,7 +212,7 @@ fn play(seed: Int) -> App {
 }
 
 test "a simple player wins about half of its games, and never quickly" {
-  games = List.filled_by(60, seed => play(seed).game)
+  games = List.filled_by(60, palace => play(palace).game)
   wins = games.filter(game => game.ending == :delivered)
   expect 20 <= wins.size <= 45
   expect wins.all(game => game.steps > 100 and not game.has_ever_lost_parcel)

@@ -62,7 +62,7 @@ test "she's warned as well when an eighth room would push the parcel out" {
   expect state.game.steps == steps + 1 and state.game.has_ever_lost_parcel
 }
 
-test "q asks first, unless there's nothing to lose" {
+test "q asks first during a delivery, and quits at once before her first step" {
   var state = App.new(3)
   expect press(edit state, "wq").contains(saved_question(3))
   expect press(edit state, "n").contains("Steps 1") and state.mode is :exploring
@@ -86,7 +86,7 @@ test "r asks before giving up, in place of any other question, and y begins the 
 
   var declined = copy state
   expect press(edit declined, "n") == exploring
-  expect press(edit state, "y") == beginning and state.seed == 3
+  expect press(edit state, "y") == beginning and state.palace == 3
 }
 
 test "r doesn't ask before her first step, and only closes the help" {

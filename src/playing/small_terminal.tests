@@ -145,13 +145,13 @@ test "whatever the sizes, only her yes to a question on the screen ends a game o
       session.send_keys(key, uses_alt: false)
       _ = draw(edit session, edit state)
 
-      has_nothing_to_lose = was.steps == 0 or was.ending is not none
+      has_delivery = was.steps > 0 and was.ending is none
       expect session.has_quit()
-        == ((key is "q" | "Q" and has_nothing_to_lose)
+        == ((key is "q" | "Q" and not has_delivery)
           or (key == "y" and shows(seen, saved_question(3))))
       expect (was.is_within_reach(:parcel) and not state.game.is_within_reach(:parcel))
         == (key == "y" and shows(seen, "Forget it anyway?"))
-      expect (not has_nothing_to_lose and state.game.steps < was.steps)
+      expect (has_delivery and state.game.steps < was.steps)
         == (key == "y" and shows(seen, restart_question))
       if session.has_quit() { break }
     }

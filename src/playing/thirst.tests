@@ -5,13 +5,13 @@ import /test/presses { first_floor }
 
 test "thirst ends the game, and then only a new one can begin" {
   var state = App.new(3)
-  expect press(edit state, " rwp").contains("█░ 29") and state.seed == 3
+  expect press(edit state, " rwp").contains("█░ 29") and state.palace == 3
   expect press(edit state, "ws".repeat(20)).contains("Your flask is dry.")
   expect state.game.steps == 31
 
   var again = copy state
-  expect press(edit again, "r").contains("Steps 0") and again.seed == 3
-  expect press(edit state, "p").contains("Steps 0") and state.seed == 4
+  expect press(edit again, "r").contains("Steps 0") and again.palace == 3
+  expect press(edit state, "p").contains("Steps 0") and state.palace == 4
 }
 
 test "she's told when her next step could be her last" {

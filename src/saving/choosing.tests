@@ -69,7 +69,7 @@ test "a random palace is never one that has something saved, or is open" with sc
     write_file(file_of(5), "")
     _ = start_in_palace(6)
     with Env = FakeEnv { vars: Map.of_pairs([("SEVEN_ROOMS_HOME", "saves")]) } {
-      expect main_host().run_function(() => open_unplayed(3).1.seed) == 7
+      expect main_host().run_function(() => open_unplayed(3).1.palace) == 7
     }
   })
 }
