@@ -1,4 +1,7 @@
 // The state of one game, and what the courier can do. This module knows nothing about the screen.
+// Her actions follow the type, apart from u's, which is in bring_back.stet.
+part bring_back, game_claims
+
 import bytes { Bytes }
 import random { Rng }
 import ./builder { doors_match, has_locked_door }
@@ -104,130 +107,162 @@ pub type Game {
 // A game is only read back if it meets the claims above, so they hold of a resumed one too.
 pub Game is Bytes
 
-spec fn suits_floor(room: Room, floor: Floor) -> Bool {
-  // Every staircase leads somewhere, and the Queen is on the top floor.
-  is_right_kind = room.kind != if floor == :top { :stairs } else { :throne }
+// A palace's number is the seed of its luck, so the same moves there always give the same rooms.
+pub fn Game.new(palace: Int) -> Game {
+  claim result.floor == :ground and result.rooms.size == 1 and result.here().kind == :well
+  claim result.hand == :parcel and result.water == 30 and result.forgotten is none
 
-  // **No lock without a key.** Each lock is on a floor where its key turns up.
-  has_right_locks = floor != :ground or not has_locked_door(room.doors)
-  has_right_gate = room.gate is none
-    or (floor == :middle and room.kind == :stairs and room.gate == :iron_key)
-    or (floor == :top and room.kind == :throne and room.gate == :gold_key)
-
-  // **Never walled in.**
-  is_right_kind and has_right_locks and has_right_gate and has_open_door(room)
+  Game { rooms: only_room(entrance, :well), place: entrance, rng: random.new(palace) }
 }
 
-// All that can happen to a room is that she trades what's in her hand for what's in it, or opens
-// one of its locks with the right key.
-spec fn is_her_doing(was: Room, now: Room, hand: Item?, is_here: Bool) -> Bool {
-  now.number == was.number
-    and now.kind == was.kind
-    and (now.item == was.item or (is_here and now.item == hand))
-    and (now.gate == was.gate or (is_here and was.gate == hand and now.gate is none))
-    and every side: Side {
-      now.doors.on(side) == was.doors.on(side)
-        or (hand == :iron_key and was.doors.on(side) == :locked and now.doors.on(side) == :open)
-    }
+// Goes through a door, and builds the room behind it unless she remembers one.
+pub fn Game.walk(edit self, side: Side) {
+  // She can use any open door, unless it leads to an eighth room.
+  claim succeeds
+    == ((old self).here().doors.on(side) == :open
+      and (old @place).next(side) is some(next)
+      and ((old @rooms).has(next) or old @rooms.size < 7))
+
+  claim if succeeds { (old @place).next(side) == some(@place) }
+  claim if fails { identical(self, old self) }
+
+  // Walking neither changes a room nor forgets one, and only builds the one that she enters.
+  claim every place, room in old @rooms { @rooms.get(place) == some(room) }
+  claim every place, _ in @rooms { (old @rooms).has(place) or place == @place }
+  claim @hand == old @hand and @floor == old @floor
+
+  // **A new room obeys the rules.**
+  claim if not (old @rooms).has(@place) { obeys_rules(old @rooms, @floor, @place, @here().kind) }
+
+  // The way on is never built without its gate.
+  claim if not (old @rooms).has(@place)
+      and @floor != :ground
+      and @here().kind is :stairs | :throne {
+    @here().gate is not none
+  }
+
+  match @here().doors.on(side) {
+    :wall => fail Refusal.wall
+    :locked => fail Refusal.locked
+    :open => {}
+  }
+
+  next = @place.next(side) else panic("a door leads out of the palace")
+  if not @rooms.has(next) {
+    if @rooms.size == memory_size { fail Refusal.eighth_room }
+    missing = @missing_items()
+    @rooms[next] = builder.build(@rooms, @floor, next, free_number(@rooms), missing, edit @rng)
+  }
+
+  @step_to(next)
 }
 
-// What a new room of this kind has in it.
-spec fn item_due(game: Game, kind: Kind) -> Item? {
-  match kind {
-    :vault if is_nowhere(game, :parcel) => :parcel
-    :vault if game.floor == :top and is_nowhere(game, :gold_key) => :gold_key
-    :closet if game.floor != :ground and is_nowhere(game, :iron_key) => :iron_key
-    else => none
+// Opens a locked door from both sides. It stays open while she remembers either.
+pub fn Game.unlock(edit self, side: Side) {
+  require @here().doors.on(side) == :locked
+  claim succeeds == (old @hand == :iron_key)
+  claim if succeeds { @here().doors.on(side) == :open } else { identical(self, old self) }
+  claim identical(self, Game { ..old self, rooms: @rooms }) and @rooms.size == old @rooms.size
+  claim every place: Place { @rooms.has(place) == (old @rooms).has(place) }
+
+  // That door is all that changes.
+  claim every place, was in old @rooms {
+    @rooms.get(place) is some(now)
+      and now == Room { ..was, doors: now.doors }
+      and every wall: Side {
+        now.doors.on(wall) == was.doors.on(wall) or is_same_door(@place, side, place, wall)
+      }
+  }
+
+  if @hand != :iron_key { fail Refusal.locked }
+  next = @place.next(side) else panic("a door leads out of the palace")
+  @rooms[@place].doors.set(side, :open)
+  if edit @rooms.get(next) is some(neighbor) { neighbor.doors.set(opposite(side), :open) }
+}
+
+// A Mirror is a shortcut. It leads to any room that she remembers, in one step.
+pub fn Game.pass_through_mirror(edit self, place: Place) {
+  claim identical(@rooms, old @rooms)
+  claim succeeds
+    == ((old self).here().kind == :mirror and @rooms.has(place) and place != old @place)
+  claim if succeeds { @place == place } else { identical(self, old self) }
+
+  if @here().kind is not :mirror { fail Refusal.nothing_to_use }
+  if not @rooms.has(place) { fail Refusal.not_remembered }
+  if place == @place { fail Refusal.already_there }
+  @step_to(place)
+}
+
+// A step that she has no water for is her last, unless it ends at a Well.
+fn Game.step_to(edit self, place: Place) {
+  require @rooms.has(place) and place != @place
+
+  @place = place
+  @steps = one_more_step(@steps)
+  if @here().kind is :well {
+    @water = flask_size
+  } else if @water >= @step_cost() {
+    @water -= @step_cost()
+  } else {
+    @water = 0
+    @ending = :parched
   }
 }
 
-spec fn is_nowhere(game: Game, item: Item) -> Bool {
-  game.hand != item and every _, room in game.rooms { room.item != item }
-}
-
-// A step costs a sip, or two with the parcel, and one that she can't pay for ends the game. A Well
-// or a new floor fills the flask, and nothing else costs water or counts as a step.
-pub spec fn pays_for_steps(was: Game, now: Game) -> Bool {
-  if now.floor == was.floor and now.place == was.place {
-    return now.steps == was.steps
-      and now.water == was.water
-      and (now.ending == was.ending or now.ending == :delivered)
+// If `may_come_back`, this room takes the place of any other that she could have brought back.
+pub fn Game.forget(edit self, place: Place, may_come_back: Bool) {
+  claim succeeds == ((old @rooms).has(place) and place != old @place)
+  claim if succeeds { not @rooms.has(place) } else { identical(self, old self) }
+  claim every other: Place {
+    other == place or @rooms.get(other) == (old @rooms).get(other)
   }
 
-  is_refilled = now.floor != was.floor or now.rooms.get(now.place)?.kind == :well
-  left = if is_refilled { 30 } else if was.hand == :parcel { was.water - 2 } else { was.water - 1 }
-  now.steps == was.steps + 1
-    and now.water == max(left, 0)
-    and if left < 0 { now.ending == :parched } else { now.ending == was.ending }
+  if place == @place { fail Refusal.standing_there }
+  room = @rooms.swap_remove(place) else fail Refusal.not_remembered
+  if may_come_back {
+    @forgotten = Forgotten { place, room, had_lost_parcel: @has_ever_lost_parcel }
+  }
+
+  if room.item == :parcel { @has_ever_lost_parcel = true }
 }
 
-// **It comes back as it was,** with its old number or else the lowest free one, and only once.
-// If it can't, nothing changes.
-pub spec fn brings_back(was: Game, now: Game) -> Bool {
-  if not can_bring_back(was) { return identical(now, was) }
-  was.forgotten is some(last)
-    and now.rooms.get(last.place) is some(room)
-    and room == Room { ..last.room, number: room.number }
-    and (room.number == last.room.number
-      or (is_taken(was.rooms, last.room.number)
-        and every lower in 1..room.number { is_taken(was.rooms, lower) }))
-    and now.has_ever_lost_parcel
-      == if room.item == :parcel { last.had_lost_parcel } else { was.has_ever_lost_parcel }
-    and identical(now, Game {
-      ..was,
-      rooms: now.rooms,
-      has_ever_lost_parcel: now.has_ever_lost_parcel,
-      forgotten: none,
-    })
-    and every place: Place {
-      place == last.place or now.rooms.get(place) == was.rooms.get(place)
-    }
+// She has one free hand, so picking a thing up, putting it down and trading it are all one action.
+pub fn Game.swap_item(edit self) {
+  claim @hand == (old self).here().item and @here().item == old @hand
+  claim identical(self, Game { ..old self, rooms: @rooms, hand: @hand })
+
+  if @hand is none and @here().item is none { fail Refusal.nothing_to_take }
+  swap(edit @hand, edit @rooms[@place].item)
 }
 
-pub spec fn can_bring_back(game: Game) -> Bool {
-  game.forgotten is some(last) and still_fits(game, last.place, last.room)
+// Opens a gate, climbs the stairs or delivers the parcel, if this is the room for it.
+pub fn Game.use_room(edit self) {
+  claim if fails { identical(self, old self) }
+
+  // The parcel is never left downstairs, and nobody wins without it or past a closed gate.
+  claim if @floor != old @floor or @ending != old @ending {
+    @hand == :parcel and (old self).here().gate is none
+  }
+
+  kind = @here().kind
+  if kind is not :stairs | :throne { fail Refusal.nothing_to_use }
+  if @here().gate is some(key) {
+    if @hand != key { fail Refusal.needs_key }
+    @rooms[@place].gate = none
+    return
+  }
+
+  if @hand != :parcel { fail Refusal.needs_parcel }
+  if kind is :stairs { @climb() } else { @ending = :delivered }
 }
 
-spec fn still_fits(game: Game, place: Place, room: Room) -> Bool {
-  game.rooms.size < 7
-    and not game.rooms.has(place)
-    and doors_match(game.rooms, place, room.doors)
-    and suits_neighbors(game.rooms, place, room.kind)
-    and if room.item is some(item) { is_nowhere(game, item) }
-}
-
-spec fn is_taken(rooms: Rooms, number: Int) -> Bool {
-  any _, room in rooms { room.number == number }
-}
-
-// She has forgotten that room on purpose, and done nothing else.
-pub spec fn has_just_forgotten(was: Game, place: Place, now: Game) -> Bool {
-  room = was.rooms.get(place) else return false
-  forgotten = Forgotten { place, room, had_lost_parcel: was.has_ever_lost_parcel }
-  has_ever_lost_parcel = was.has_ever_lost_parcel or room.item == :parcel
-  identical(now, Game { ..was, rooms: now.rooms, forgotten, has_ever_lost_parcel })
-    and now.rooms.size == was.rooms.size - 1
-    and not now.rooms.has(place)
-    and every other: Place {
-      other == place or now.rooms.get(other) == was.rooms.get(other)
-    }
-}
-
-// The same rooms and the same luck, whatever she could bring back.
-pub spec fn is_as_before(was: Game, now: Game) -> Bool {
-  now.rooms == was.rooms
-    and identical(was, Game { ..now, rooms: was.rooms, forgotten: was.forgotten })
-}
-
-// A door has a name in each of the rooms that it joins.
-pub spec fn is_same_door(place: Place, side: Side, other_place: Place, other_side: Side) -> Bool {
-  (other_place == place and other_side == side)
-    or (place.next(side) == some(other_place) and other_side == opposite(side))
-}
-
-spec fn has_open_door(room: Room) -> Bool {
-  doors = room.doors
-  doors.north == :open or doors.east == :open or doors.south == :open or doors.west == :open
+// The new floor has no Well yet, so she starts it with a full flask.
+fn Game.climb(edit self) {
+  @floor = floor_above(@floor) else panic("the top floor has no stairs")
+  @rooms = only_room(@place, :hall)
+  @forgotten = none
+  @water = flask_size
+  @steps = one_more_step(@steps)
 }
 
 pub table Refusal | message: Str {
@@ -247,14 +282,6 @@ pub table Refusal | message: Str {
   kinds_clash     | "That room won't come back to you. Its kind clashes with a neighbor's."
   doors_differ    | "That room won't come back to you. Its doors don't match a neighbor's."
   would_be_eighth | "That room won't come back to you. Your mind is full."
-}
-
-// A palace's number is the seed of its luck, so the same moves there always give the same rooms.
-pub fn Game.new(palace: Int) -> Game {
-  claim result.floor == :ground and result.rooms.size == 1 and result.here().kind == :well
-  claim result.hand == :parcel and result.water == 30 and result.forgotten is none
-
-  Game { rooms: only_room(entrance, :well), place: entrance, rng: random.new(palace) }
 }
 
 pub fn Game.here(self) -> Room { @rooms[@place] }
@@ -302,189 +329,6 @@ pub fn Game.outlook(self, gap: Place, forgotten: Place) -> Outlook {
   var others = copy @rooms
   _ = others.swap_remove(forgotten)
   rules.outlook(others, @floor, gap)
-}
-
-// Goes through a door, and builds the room behind it unless she remembers one.
-pub fn Game.walk(edit self, side: Side) {
-  // She can use any open door, unless it leads to an eighth room.
-  claim succeeds
-    == ((old self).here().doors.on(side) == :open
-      and (old @place).next(side) is some(next)
-      and ((old @rooms).has(next) or old @rooms.size < 7))
-
-  claim if succeeds { (old @place).next(side) == some(@place) }
-  claim if fails { identical(self, old self) }
-
-  // Walking neither changes a room nor forgets one, and only builds the one that she enters.
-  claim every place, room in old @rooms { @rooms.get(place) == some(room) }
-  claim every place, _ in @rooms { (old @rooms).has(place) or place == @place }
-  claim @hand == old @hand and @floor == old @floor
-
-  // **A new room obeys the rules.**
-  claim if not (old @rooms).has(@place) { obeys_rules(old @rooms, @floor, @place, @here().kind) }
-
-  // The way on is never built without its gate.
-  claim if not (old @rooms).has(@place)
-      and @floor != :ground
-      and @here().kind is :stairs | :throne {
-    @here().gate is not none
-  }
-
-  match @here().doors.on(side) {
-    :wall => fail Refusal.wall
-    :locked => fail Refusal.locked
-    :open => {}
-  }
-
-  next = @place.next(side) else panic("a door leads out of the palace")
-  if not @rooms.has(next) {
-    if @rooms.size == memory_size { fail Refusal.eighth_room }
-    missing = @missing_items()
-    @rooms[next] = builder.build(@rooms, @floor, next, free_number(@rooms), missing, edit @rng)
-  }
-
-  @step_to(next)
-}
-
-// A Mirror is a shortcut. It leads to any room that she remembers, in one step.
-pub fn Game.pass_through_mirror(edit self, place: Place) {
-  claim identical(@rooms, old @rooms)
-  claim succeeds
-    == ((old self).here().kind == :mirror and @rooms.has(place) and place != old @place)
-  claim if succeeds { @place == place } else { identical(self, old self) }
-
-  if @here().kind is not :mirror { fail Refusal.nothing_to_use }
-  if not @rooms.has(place) { fail Refusal.not_remembered }
-  if place == @place { fail Refusal.already_there }
-  @step_to(place)
-}
-
-// Opens a locked door from both sides. It stays open while she remembers either.
-pub fn Game.unlock(edit self, side: Side) {
-  require @here().doors.on(side) == :locked
-  claim succeeds == (old @hand == :iron_key)
-  claim if succeeds { @here().doors.on(side) == :open } else { identical(self, old self) }
-  claim identical(self, Game { ..old self, rooms: @rooms }) and @rooms.size == old @rooms.size
-  claim every place: Place { @rooms.has(place) == (old @rooms).has(place) }
-
-  // That door is all that changes.
-  claim every place, was in old @rooms {
-    @rooms.get(place) is some(now)
-      and now == Room { ..was, doors: now.doors }
-      and every wall: Side {
-        now.doors.on(wall) == was.doors.on(wall) or is_same_door(@place, side, place, wall)
-      }
-  }
-
-  if @hand != :iron_key { fail Refusal.locked }
-  next = @place.next(side) else panic("a door leads out of the palace")
-  @rooms[@place].doors.set(side, :open)
-  if edit @rooms.get(next) is some(neighbor) { neighbor.doors.set(opposite(side), :open) }
-}
-
-// A step that she has no water for is her last, unless it ends at a Well.
-fn Game.step_to(edit self, place: Place) {
-  require @rooms.has(place) and place != @place
-
-  @place = place
-  @steps = one_more_step(@steps)
-  if @here().kind is :well {
-    @water = flask_size
-  } else if @water >= @step_cost() {
-    @water -= @step_cost()
-  } else {
-    @water = 0
-    @ending = :parched
-  }
-}
-
-// If `may_come_back`, this room takes the place of any other that she could have brought back.
-pub fn Game.forget(edit self, place: Place, may_come_back: Bool = false) {
-  claim succeeds == ((old @rooms).has(place) and place != old @place)
-  claim if succeeds { not @rooms.has(place) } else { identical(self, old self) }
-  claim every other: Place {
-    other == place or @rooms.get(other) == (old @rooms).get(other)
-  }
-
-  if place == @place { fail Refusal.standing_there }
-  room = @rooms.swap_remove(place) else fail Refusal.not_remembered
-  if may_come_back {
-    @forgotten = Forgotten { place, room, had_lost_parcel: @has_ever_lost_parcel }
-  }
-
-  if room.item == :parcel { @has_ever_lost_parcel = true }
-}
-
-// Takes back her last forgetting, and returns the room's kind.
-pub fn Game.bring_back(edit self) -> Kind {
-  claim brings_back(old self, self) and succeeds == can_bring_back(old self)
-  claim if fails { identical(self, old self) }
-
-  Forgotten { place, room, had_lost_parcel } = @forgotten else fail Refusal.none_forgotten
-  if @obstacle_to(place, room) is some(refusal) { fail refusal }
-  number = if @place_of(room.number) is none { room.number } else { free_number(@rooms) }
-  @rooms[place] = Room { ..room, number }
-  if room.item == :parcel { @has_ever_lost_parcel = had_lost_parcel }
-  @forgotten = none
-  room.kind
-}
-
-pub fn Game.can_bring_back_parcel(self) -> Bool {
-  claim result == (can_bring_back(self) and @forgotten?.room.item == :parcel)
-
-  last = @forgotten else return false
-  last.room.item == :parcel and @obstacle_to(last.place, last.room) is none
-}
-
-// A room only comes back as it was, and no other is changed to suit it.
-fn Game.obstacle_to(self, place: Place, room: Room) -> Refusal? {
-  claim (result is none) == still_fits(self, place, room)
-
-  if @rooms.has(place) { return :place_taken }
-  if room.item is some(item) and @is_within_reach(item) { return :item_elsewhere }
-  if rules.is_banned(@rooms, place, room.kind) { return :kinds_clash }
-  if not builder.doors_fit(@rooms, place, room.doors) { return :doors_differ }
-  if @rooms.size == memory_size { return :would_be_eighth }
-  none
-}
-
-// She has one free hand, so picking a thing up, putting it down and trading it are all one action.
-pub fn Game.swap_item(edit self) {
-  claim @hand == (old self).here().item and @here().item == old @hand
-  claim identical(self, Game { ..old self, rooms: @rooms, hand: @hand })
-
-  if @hand is none and @here().item is none { fail Refusal.nothing_to_take }
-  swap(edit @hand, edit @rooms[@place].item)
-}
-
-// Opens a gate, climbs the stairs or delivers the parcel, if this is the room for it.
-pub fn Game.use_room(edit self) {
-  claim if fails { identical(self, old self) }
-
-  // The parcel is never left downstairs, and nobody wins without it or past a closed gate.
-  claim if @floor != old @floor or @ending != old @ending {
-    @hand == :parcel and (old self).here().gate is none
-  }
-
-  kind = @here().kind
-  if kind is not :stairs | :throne { fail Refusal.nothing_to_use }
-  if @here().gate is some(key) {
-    if @hand != key { fail Refusal.needs_key }
-    @rooms[@place].gate = none
-    return
-  }
-
-  if @hand != :parcel { fail Refusal.needs_parcel }
-  if kind is :stairs { @climb() } else { @ending = :delivered }
-}
-
-// The new floor has no Well yet, so she starts it with a full flask.
-fn Game.climb(edit self) {
-  @floor = floor_above(@floor) else panic("the top floor has no stairs")
-  @rooms = only_room(@place, :hall)
-  @forgotten = none
-  @water = flask_size
-  @steps = one_more_step(@steps)
 }
 
 // This is apart so that it can be the one place where the game may panic, after 2^56 steps.

@@ -112,7 +112,7 @@ test "a forgotten room is built afresh, with its door still in place" {
     game.walk(:north)
     seen.add(game.here())
     game.walk(:south)
-    game.forget(Place { x: 2, y: 3 })
+    game.forget(Place { x: 2, y: 3 }, may_come_back: false)
   }
 
   expect seen.size > 3 and game.rooms.size == 1
@@ -123,7 +123,7 @@ test "an eighth room needs one to be forgotten, and takes its number" {
   side = game.fill_memory()
   expect game.rooms.size == 7
   number = if game.here().number == 3 { 4 } else { 3 }
-  game.forget(game.place_of(number) else panic("each number is in use"))
+  game.forget(game.place_of(number) else panic("each number is in use"), may_come_back: false)
   game.walk(side)
   expect game.here().number == number
 }
@@ -131,8 +131,8 @@ test "an eighth room needs one to be forgotten, and takes its number" {
 test "she can't walk through a wall, or forget where she stands" {
   var game = Game.new(1)
   expect game.walk(:south) fails :wall
-  expect game.forget(entrance) fails :standing_there
-  expect game.forget(Place { x: 0, y: 0 }) fails :not_remembered
+  expect game.forget(entrance, may_come_back: false) fails :standing_there
+  expect game.forget(Place { x: 0, y: 0 }, may_come_back: false) fails :not_remembered
 }
 
 // Paces between the room that she's in and the one to its north, which mustn't be Wells.
@@ -201,7 +201,7 @@ test "a parcel that was forgotten turns up in the next Vault, and in no other" {
   game.walk(:south)
   game.swap_item()
   game.walk(:north)
-  game.forget(entrance)
+  game.forget(entrance, may_come_back: false)
   expect not game.is_within_reach(:parcel) and game.has_ever_lost_parcel
   game.walk(:east)
   expect game.here().kind == :vault and game.here().item == :parcel
@@ -227,7 +227,7 @@ fn Game.reroll_north(edit self, is_wanted: fn(Room) -> Bool) {
     if is_wanted(@here()) { return }
     tried = @place
     @walk(:south)
-    @forget(tried)
+    @forget(tried, may_come_back: false)
   }
 
   panic("no such room was built")
@@ -239,13 +239,13 @@ test "the iron key is in the first Closet, and in another only once that's forgo
   expect game.here().item == :iron_key
   closet = game.place
   game.walk(:south)
-  game.forget(closet)
+  game.forget(closet, may_come_back: false)
   game.reroll_north(room => room.kind == :closet)
   game.swap_item()
   expect game.hand == :iron_key and game.here().item == :parcel
 
   game.walk(:south)
-  game.forget(closet)
+  game.forget(closet, may_come_back: false)
   game.reroll_north(room => room.kind == :closet)
   expect game.here().item is none
 }

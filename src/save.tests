@@ -52,7 +52,7 @@ test "an older save is read, and has nothing to bring back" {
   var wanted = Game.new(3)
   well = wanted.place
   for _ in 0..2 { wanted.walk(:north) }
-  wanted.forget(well)
+  wanted.forget(well, may_come_back: false)
 
   file = codec.from_hex(older_save) else panic("it isn't hex")
   var game = decode(file, 3)?.delivery?.game else panic("it wasn't read")
