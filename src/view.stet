@@ -9,7 +9,7 @@ import ./keys
 import ./plan
 import ./room { Floor, memory_size }
 import ./styles { alarm, bold, faint, notice }
-import ./typing { Typing }
+import ./typing
 
 const screen_width = 80
 const screen_height = 24
@@ -31,7 +31,7 @@ pub fn show(edit state: App, play: fn(edit App, Input)) {
       return small_screen(edit state, columns, rows, play)
     }
 
-    watch_question(state, is_whole: true)
+    typing.watch_question(state, is_shown: true)
 
     // Unlike intercept_keys, on_event also gets the front of a key that was cut short.
     ui.on_event(event => {
@@ -47,24 +47,9 @@ pub fn show(edit state: App, play: fn(edit App, Input)) {
 }
 
 fn obey(edit state: App, input: Input, play: fn(edit App, Input)) {
-  if input is :yes and is_yes_costly(state) and Typing.is_ahead() { return }
+  if typing.is_blind_yes(state, input) { return }
   play(edit state, input)
   if state.mode is :finished { ui.quit() }
-}
-
-// A yes would lose her parcel, her delivery or moves that aren't saved.
-fn is_yes_costly(state: App) -> Bool {
-  match state.mode {
-    :warning(_, _) | :confirming_restart => true
-    :confirming_quit => not state.is_saved
-    :exploring | :forgetting(_) | :gazing | :reading_help | :finished => false
-  }
-}
-
-// A question is new when a key raises it, and again when the terminal grows enough to show it.
-fn watch_question(state: App, is_whole: Bool) {
-  asked = if is_whole and is_yes_costly(state) { "{state.mode}" } else { "" }
-  if ui.has_changed("question", asked) and asked != "" { Typing.note_question() }
 }
 
 // The game is paused here, since a warning might not be seen. All that she can do is quit.
@@ -73,7 +58,7 @@ fn small_screen(edit state: App, columns: Size, rows: Size, play: fn(edit App, I
   question_text = quit_question(state)
   asking = Run { text: question_text, style: bold }
   is_question_whole = columns > 0 and tui.wrap([asking], columns).size <= rows
-  watch_question(state, is_whole: is_asking and is_question_whole)
+  typing.watch_question(state, is_shown: is_asking and is_question_whole)
   if is_asking {
     hints = Run { text: "  {quit_hints}", style: faint }
     ui.canvas((edit frame) => {

@@ -21,11 +21,13 @@ pub fn game_after(take state: App, keys: Str) -> Game {
 
 // Plays the keys that this session has waiting, for a test that keeps a session of its own.
 pub fn draw(edit session: ui.Session, edit state: App) -> Screen {
-  // She sees the screen after each key. The tests in typing.tests type ahead of it.
-  frame = session.render((edit provider) => with ui.View = edit provider, Typing = Backlog.new() {
-    view.show(edit state, (edit current, input) => current.handle(input))
-    Typing.note_waiting([])
-  })
+  with Typing = Backlog.new() {
+    Screen.new(session.render((edit provider) => with ui.View = edit provider {
+      view.show(edit state, (edit current, input) => current.handle(input))
 
-  Screen.new(frame)
+      // She sees the screen after each key, so each is a burst of its own. With no terminal,
+      // nothing else would end it, and a costly yes would never count.
+      Typing.end_burst()
+    }))
+  }
 }
