@@ -1,6 +1,6 @@
 // Lays out the screen, and passes keys to the app.
 import extra/term_ui as ui
-import extra/tui { Run, Style }
+import extra/tui { Event, Run, Style }
 import ./app { App, Input, Mode }
 import ./game { Ending, Game, flask_size }
 import ./guide
@@ -19,65 +19,71 @@ const low_water = 8
 
 const quit_hints = "y quit   n play on"
 
-fn quit_question(state: App) -> Text {
-  if not state.is_saved { return "Quit, and lose what isn't saved?" }
-  "Stop here? Palace {state.palace} is saved."
-}
+// How much of the game the terminal has room for. Unless that's everything, the game is paused,
+// since a warning might not be seen.
+type Fit = everything | quit_question | nothing
 
 // `play` makes a move, and may save it.
 pub fn show(edit state: App, play: fn(edit App, Input)) {
   ui.with_size((columns, rows) => {
-    if columns < screen_width or rows < screen_height {
-      return small_screen(edit state, columns, rows, play)
-    }
-
-    typing.watch_question(state, is_shown: true)
+    fit = fit_of(state, columns, rows)
+    typing.watch_question(state, is_shown: fit is not :nothing)
 
     // Unlike intercept_keys, on_event also gets the front of a key that was cut short.
-    ui.on_event(event => {
-      obey(edit state, keys.input_for(event) else return false, play)
-      true
-    })
-
-    margins = ((columns - screen_width) / 2, (rows - screen_height) / 2)
-    ui.column(height: :fill, padding: margins, () => {
-      if state.mode is :reading_help { help.page(state.is_saved) } else { game_screen(state) }
-    })
+    ui.on_event(event => handle_key(edit state, event, fit, play))
+    if fit is :everything {
+      full_screen(state, columns, rows)
+    } else {
+      small_screen(state, columns)
+    }
   })
 }
 
-fn obey(edit state: App, input: Input, play: fn(edit App, Input)) {
-  if typing.is_blind_yes(state, input) { return }
-  play(edit state, input)
-  if state.mode is :finished { ui.quit() }
+fn fit_of(state: App, columns: Size, rows: Size) -> Fit {
+  if columns >= screen_width and rows >= screen_height { return :everything }
+  if state.mode is not :confirming_quit or columns == 0 { return :nothing }
+  if tui.wrap([quit_run(state)], columns).size <= rows { :quit_question } else { :nothing }
 }
 
-// The game is paused here, since a warning might not be seen. All that she can do is quit.
-fn small_screen(edit state: App, columns: Size, rows: Size, play: fn(edit App, Input)) {
-  is_asking = state.mode is :confirming_quit
-  question_text = quit_question(state)
-  asking = Run { text: question_text, style: bold }
-  is_question_whole = columns > 0 and tui.wrap([asking], columns).size <= rows
-  typing.watch_question(state, is_shown: is_asking and is_question_whole)
-  if is_asking {
+// Returns false to pass the key on to the event loop, which ends the program at Ctrl-C and suspends
+// it at Ctrl-Z. A game that's paused only passes on Ctrl-C.
+fn handle_key(edit state: App, event: Event, fit: Fit, play: fn(edit App, Input)) -> Bool {
+  if keys.input_for(event) is some(input) {
+    if is_allowed(fit, state.mode, input) and not typing.is_blind_yes(state, input) {
+      play(edit state, input)
+      if state.mode is :finished { ui.quit() }
+    }
+
+    return true
+  }
+
+  fit is not :everything and event is not :key(:char('c'), :ctrl)
+}
+
+// While the game is paused, all that she can do is quit.
+table is_allowed(fit: Fit, mode: Mode, input: Input) -> Bool {
+  :everything    | _                | _              => true
+  _              | _                | :quit          => true
+  :quit_question | _                | :yes           => true
+  _              | :confirming_quit | :no or :cancel => true
+  _              | _                | _              => false
+}
+
+fn small_screen(state: App, columns: Size) {
+  if state.mode is :confirming_quit {
     hints = Run { text: "  {quit_hints}", style: faint }
     ui.canvas((edit frame) => {
-      for row, runs in tui.wrap([asking, hints], columns) { frame.put_row(0, row, runs) }
+      for row, runs in tui.wrap([quit_run(state), hints], columns) { frame.put_row(0, row, runs) }
     })
   } else {
     ui.text("Make the terminal at least {screen_width} by {screen_height}, or press q to quit.")
   }
+}
 
-  ui.on_event(event => {
-    match keys.input_for(event) {
-      some(:quit) => obey(edit state, :quit, play)
-      some(:yes) if is_asking and is_question_whole => obey(edit state, :yes, play)
-      some(:no | :cancel) if is_asking => obey(edit state, :cancel, play)
-      else => {}
-    }
-
-    // Any other key stops here. Ctrl-C goes on to the event loop, which ends the program.
-    event is not :key(:char('c'), :ctrl)
+fn full_screen(state: App, columns: Size, rows: Size) {
+  margins = ((columns - screen_width) / 2, (rows - screen_height) / 2)
+  ui.column(height: :fill, padding: margins, () => {
+    if state.mode is :reading_help { help.page(state.is_saved) } else { game_screen(state) }
   })
 }
 
@@ -169,6 +175,13 @@ fn memory_line(game: Game) {
 
   ui.styled_text(runs, wraps: false)
 }
+
+fn quit_question(state: App) -> Text {
+  if not state.is_saved { return "Quit, and lose what isn't saved?" }
+  "Stop here? Palace {state.palace} is saved."
+}
+
+fn quit_run(state: App) -> Run { Run { text: quit_question(state), style: bold } }
 
 fn question(state: App) {
   match state.mode {
