@@ -5,6 +5,37 @@ import ./app { playing }
 import ./game { starting_in }
 import ./helpers/session { press }
 
+test "the example in README.md goes as it says" {
+  var state = App.new(9)
+  expect press(edit state, " waf2ddwwaf4f3f2dsas").text.trim_end() == """
+    Floor 1/3  Steps 11  Water ███████████████████░░░░░░░░░░░ 19  Hand empty
+    ·        ·        ·        ·        ·        · NEIGHBOR RULES
+                                                   Never side by side:
+                                                    two of a kind, except Halls
+    ·        ·        ┌────────┬─╴    ╶─┐        ·  Garden and Armory
+                      │ Closet   Armory             Library and Kitchen
+                      │7        6                  Forced in a gap that touches:
+    ·        ·        ├────────┼─╴    ╶─┤        ·  Library+Kitchen → Stairs*
+                        Garden  Library             Garden+Library → Chapel*
+                       2        5                   Library+Armory → Gallery*
+    ·        ·        ├─╴    ╶─┼─╴    ╶─┘        ·  Armory+Kitchen → Vault*
+                       Kitchen   Stairs             Garden+Kitchen → Well
+                       3  @      forced             Garden+Armory → Mirror
+    ·        ·        ├─╴    ╶─┤        ·        · The topmost that fits wins.
+                         Well                      * appears in no other way.
+                       1    [P]                    Else it's chance, which favors
+    ·        ·        └────────┘        ·        · kinds that you don't remember.
+     1 Well     2 Garden   3 Kitchen  4 ·        5 Library  6 Armory   7 Closet
+     ↑ Garden, as you remember it. Forget it to get the Stairs.
+     → Stairs, forced by its neighbors
+     ↓ Well, as you remember it
+     ← Hall 32%  Closet/Garden/Armory/Mirror 16%  Well 5%
+    The soup has been nearly ready for a hundred years.
+    arrows walk   f forget   space pick up, put down   enter use   ? help   q quit
+    """
+  expect press(edit state, "s wd\r").contains("Floor 2/3  Steps 15 ")
+}
+
 test "a screen of any size can be drawn" (columns: u8, rows: u8) {
   var state = App.new(1)
   _ = press(edit state, "w", (Int(columns), Int(rows)))
