@@ -28,8 +28,8 @@ None.
 14. However the program is stopped, I lose no move or best that it showed without "NOT SAVED", and a
     delivery whose ending it showed that way never comes back. When q says that a palace is saved, its
     save holds the game on the screen.
-15. A saved delivery only goes by its ending or my yes to giving it up, and never by another
-    terminal's attempt to save. A best never gets worse.
+15. A saved delivery only goes by its ending or my yes to giving it up, and no attempt to save
+    overwrites another terminal's. A best never gets worse.
 16. A damaged save is never played, overwritten or removed, and it affects no other palace.
 17. A palace is open in one terminal at a time.
 
@@ -60,7 +60,7 @@ These are the ones that neither SPEC.md nor README.md gives.
   "Another stands in its place.", "What lay in it has turned up elsewhere.", "Its kind clashes with a
   neighbor's.", "Its doors don't match a neighbor's." or "Your mind is full."
 - While u would bring the parcel's room back, the hint about a lost parcel is "The parcel is lost.
-  Press u to remember its room, or build a new Vault." A hint about the room she's in still comes first.
+  Press u to remember its room, or build a new Vault." A hint about the room she's in comes first.
 - Forgetting a room to enter an eighth leaves the one that u would bring back as it was.
 - A parcel that comes back with its room wasn't lost, as far as the Queen can smell.
 

@@ -1,5 +1,4 @@
-// The rule for typing ahead: a yes that would lose something only counts once its question is
-// drawn.
+// Typing ahead: a yes that would lose something only counts once its question has been drawn.
 import screen_io { ScreenIo }
 import tasks
 import ./app { App, Input, Mode }
