@@ -22,7 +22,7 @@ pub fn start(arguments: Str) -> HostProcess {
 // Starts a palace that has no delivery, and closes the help.
 pub fn start_in_palace(palace: Int) -> HostProcess {
   program = start("{palace}")
-  expect send(program, "\r").contains("Steps 0")
+  expect send_burst(program, "\r").contains("Steps 0")
   program
 }
 
